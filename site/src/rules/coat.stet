@@ -1,31 +1,20 @@
-// A coat is a lock of hair at each root. Only this file can change one.
+// A coat is a lock of hair at each root. Only this file can change one, and it has just two ways:
+// `grow` and `apply`.
 import json { Json }
-import ./body { Heading, Spot, lock_count, neighbors, roots }
+import ./body { Spot, lock_count, neighbors, roots }
 import ./flow { Relief }
 import ./genes { Genes }
+import ./lock { Braid, Lock, Millimeters, growth_per_visit }
+import ./touch { Touch }
 
-// The most that a lock grows from one visit to the next.
-pub const growth_per_visit = 14
+pub const fewest_in_braid = 3
 
-// A lock that's this tangled is a mat.
-pub const mat_tangle = 50
-
-pub type Millimeters = Int where 0 <= it <= 100
-pub type Tangle = Int where 0 <= it <= 100
-
-pub data Lock { length: Millimeters, heading: Heading, tangle: Tangle = 0 }
-
-// A saved coat has hundreds of locks, so their fields get short names.
-pub Lock is Json {
-  length as "l"
-  heading as "h"
-  tangle as "t"
-}
-
-pub fn Lock.is_matted(self) -> Bool { @tangle >= mat_tangle }
-
-pub type Coat { pub readonly locks: List<Lock> }
+pub type Coat { pub readonly locks: List<Lock>, braids_tied: Int = 0 }
   claim @locks.size == lock_count
+  // The next braid's number is unused, so a new braid can't merge with an old one.
+  claim every lock in @locks {
+    if lock.braid is some(braid) { braid.number < @braids_tied }
+  }
 
 pub Coat is Json
 
@@ -44,11 +33,21 @@ pub fn Coat.relief(self) -> List<Relief> { flow.relief_of(@locks.map(lock => loc
 
 pub fn Coat.matted_count(self) -> Int { @locks.count(lock => lock.is_matted()) }
 
-// The time from one visit to the next passes. Hair lengthens, falls most of the way back to where
-// the whorls send it, and knots where their flows rub.
+// Each braid, with the locks that are in it.
+pub fn Coat.braids(self) -> Map<Braid, List<Spot>> {
+  var braids = Map<Braid, List<Spot>>()
+  for spot in 0..lock_count {
+    if @locks[spot].braid is some(braid) { braids.get_or_insert(braid, []).push(spot) }
+  }
+
+  braids
+}
+
+// The time from one visit to the next passes.
 pub fn Coat.grow(edit self, genes: Genes) {
   claim every spot in 0..lock_count {
     0 <= @locks[spot].length - old @locks[spot].length <= growth_per_visit
+      and @locks[spot].braid == old @locks[spot].braid
   }
 
   headings = flow.natural_headings(genes.whorls)
@@ -56,16 +55,6 @@ pub fn Coat.grow(edit self, genes: Genes) {
   @locks = List.filled_by(lock_count, spot => {
     @locks[spot].grown(full_length_at(spot, genes), headings[spot], friction_around(spot, relief))
   })
-}
-
-fn Lock.grown(self, full_length: Millimeters, natural: Heading, friction: F64) -> Lock {
-  length = max(@length, min(@length + growth_per_visit, full_length))
-  knots = ((0.03 + 0.4 * friction) * F64(length)).to_int_clamped(0, 100)
-  Lock {
-    length,
-    heading: flow.turned(natural, @heading, 25),
-    tangle: min(@tangle + knots, most_tangle(length)),
-  }
 }
 
 // A knot catches the locks beside it, so a mat is a patch and not a line.
@@ -78,5 +67,68 @@ fn full_length_at(spot: Spot, genes: Genes) -> Millimeters {
   (F64(genes.full_length) * roots[spot].fullness()).to_int_clamped(4, 100)
 }
 
-// Short hair has nothing to knot with.
-fn most_tangle(length: Millimeters) -> Tangle { ((length - 12) * 3).clamp(0, 100) }
+pub fn Coat.apply(edit self, touch: Touch) {
+  // No tool makes hair longer, and only the scissors make it shorter.
+  claim every spot in 0..lock_count {
+    @locks[spot].length == match touch {
+      :trim(spots, length) if spots.has(spot) and old @locks[spot].is_loose() => {
+        min(length, old @locks[spot].length)
+      }
+      else => old @locks[spot].length
+    }
+  }
+
+  // A braided lock can't be taken by another braid, or changed at all, until its own is untied.
+  claim every spot in 0..lock_count {
+    if old @locks[spot].braid is some(braid) {
+      if touch is :untie(number) and number == braid.number {
+        @locks[spot].is_loose()
+      } else {
+        @locks[spot] == old @locks[spot]
+      }
+    }
+  }
+
+  // A new braid shares its number with no older one.
+  claim every spot in 0..lock_count {
+    if old @locks[spot].is_loose() and @locks[spot].braid is some(braid) {
+      every older in old @locks { not older.is_in(braid.number) }
+    }
+  }
+
+  if @is_too_thin(touch) { return }
+  @locks = List.filled_by(lock_count, spot => @touched(spot, touch).0)
+  if touch is :braid(_, _) { @braids_tied += 1 }
+}
+
+// How hard a touch would pull, in hundredths of a point of patience.
+pub fn Coat.pull_of(self, touch: Touch) -> Int {
+  claim result >= 0
+
+  if @is_too_thin(touch) { return 0 }
+  List.filled_by(lock_count, spot => @touched(spot, touch).1).sum()
+}
+
+// Whether this is a braid with too few usable locks to plait.
+pub fn Coat.is_too_thin(self, touch: Touch) -> Bool {
+  :braid(spots, _) = touch else return false
+  spots.count(spot => @locks[spot].can_braid()) < fewest_in_braid
+}
+
+// What a touch would make of one lock, and how hard it would pull there.
+fn Coat.touched(self, spot: Spot, touch: Touch) -> (Lock, Int) {
+  before = @locks[spot]
+  match touch {
+    :comb(headings) if before.is_loose() and headings.get(spot) is some(heading) => {
+      (before.combed(heading), before.comb_pull(heading))
+    }
+    :trim(spots, length) if before.is_loose() and spots.has(spot) => {
+      (before.trimmed(length), before.trim_pull(length))
+    }
+    :braid(spots, ribbon) if before.can_braid() and spots.has(spot) => {
+      (Lock { ..before, braid: Braid { number: @braids_tied, ribbon } }, before.braid_pull())
+    }
+    :untie(number) if before.is_in(number) => (Lock { ..before, braid: none }, lock.untie_pull)
+    else => (before, 0)
+  }
+}

@@ -18,3 +18,64 @@ test "a smooth back doesn't mat in that time" {
   grown = coat_after(4, smooth)
   expect back.all(spot => not grown.locks[spot].is_matted())
 }
+
+fn comb(spots: [Spot], heading: body.Heading) -> Touch {
+  :comb(Map.of(spots, spot => (spot, heading)))
+}
+
+test "the comb turns only the locks that it passes over" {
+  var coat = coat_after(3, smooth)
+  untouched = coat.locks[back[1]]
+  for _ in 0..8 { coat.apply(comb([back[0]], 90)) }
+  expect flow.turn_between(coat.locks[back[0]].heading, 90).abs() <= 2
+  expect coat.locks[back[1]] == untouched
+}
+
+test "combed hair falls back toward its whorls' flow" {
+  var coat = coat_after(3, smooth)
+  natural = coat.locks[back[0]].heading
+  for _ in 0..8 { coat.apply(comb(back, (natural + 80) % 360)) }
+  coat.grow(smooth)
+  expect flow.turn_between(natural, coat.locks[back[0]].heading) == 19
+}
+
+test "combing out mats keeps the hair, but pulls far more than cutting them off" {
+  var combed = coat_after(4, knotty), trimmed = coat_after(4, knotty), combing = 0
+  while back.any(spot => combed.locks[spot].is_matted()) {
+    combing += combed.pull_of(comb(back, 0))
+    combed.apply(comb(back, 0))
+  }
+
+  cut = Touch.trim(Set.of(back), 20)
+  expect combing > 3 * trimmed.pull_of(cut)
+  trimmed.apply(cut)
+  expect back.all(spot => not trimmed.locks[spot].is_matted())
+  expect back.all(spot => (trimmed.locks[spot].length, combed.locks[spot].length) == (20, 70))
+}
+
+test "a second braid takes only the locks that the first left loose" {
+  var coat = coat_after(3, smooth)
+  coat.apply(:braid(Set.of(back[0..5]), :red))
+  coat.apply(:braid(Set.of(back[3..9]), :teal))
+  expect coat.braids().values() == [back[0..5], back[5..9]]
+  coat.apply(:untie(0))
+  expect coat.braids().keys() == [Braid { number: 1, ribbon: :teal }]
+}
+
+test "a braid needs three long, loose locks, and trying with fewer pulls nothing" {
+  for (visits, count) in [(1, 9), (3, 2)] {
+    var coat = coat_after(visits, smooth)
+    braid = Touch.braid(Set.of(back[0..count]), :red)
+    expect coat.pull_of(braid) == 0
+    coat.apply(braid)
+    expect coat.braids().is_empty()
+  }
+}
+
+test "braided hair doesn't mat" {
+  var coat = coat_after(2, knotty)
+  for _ in 0..6 { coat.apply(comb(back, 0)) }
+  coat.apply(:braid(Set.of(back), :red))
+  for _ in 0..9 { coat.grow(knotty) }
+  expect back.all(spot => not coat.locks[spot].is_matted())
+}

@@ -1,0 +1,23 @@
+// The things that can be done to a coat.
+import json { Json }
+import ./body { Heading, Spot }
+import ./lock { Millimeters, Ribbon }
+
+pub type Tool = comb | scissors | ribbon | fingers
+pub Tool is Json
+
+pub type Touch =
+  // A short move of the comb, with the heading that it takes over each lock.
+  | comb(Map<Spot, Heading>)
+  | trim(spots: Set<Spot>, length: Millimeters)
+  | braid(spots: Set<Spot>, ribbon: Ribbon)
+  | untie(number: Int)
+
+pub fn Touch.tool(self) -> Tool {
+  match self {
+    :comb(_) => :comb
+    :trim(_, _) => :scissors
+    :braid(_, _) => :ribbon
+    :untie(_) => :fingers
+  }
+}
