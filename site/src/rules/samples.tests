@@ -1,6 +1,7 @@
 // Animals and coats for other tests to work on.
 import ./coat { Coat }
 import ./genes { Genes, Whorl }
+import ./pig { Pig }
 
 pub fn genes_with(whorls: List<Whorl>, full_length: genes.FullLength = 70) -> Genes {
   require 1 <= whorls.size <= genes.most_whorls
@@ -28,5 +29,11 @@ pub const knotty = genes_with([
 pub fn coat_after(visits: Int, genes: Genes) -> Coat {
   var grown = Coat.newborn(genes)
   for _ in 0..visits { grown.grow(genes) }
+  grown
+}
+
+pub fn pig_after(visits: Int, genes: Genes) -> Pig {
+  var grown = Pig(1, "Sample", :sow, genes)
+  for _ in 0..visits { grown.rest() }
   grown
 }

@@ -1,0 +1,153 @@
+// One guinea pig: its coat, its patience and what it remembers.
+import json { Json }
+import ./body { lock_count }
+import ./coat { Coat }
+import ./genes { Genes }
+import ./lock { growth_per_visit }
+import ./touch { Tool, Touch }
+
+// Ages are counted in visits.
+pub const adult_age = 2
+pub const wary_visits = 3
+
+// A sprig of parsley gives back this much patience.
+pub const treat_patience = 3000
+
+pub type Sex = sow | boar
+pub type Name = Text where 1 <= it.char_count() <= 20, "A name has 1 to 20 letters."
+pub data Parent { id: Int, name: Name }
+
+// A time that it walked away, with the tool that drove it off and how old it was.
+pub data Memory { tool: Tool, age: Size }
+
+pub type Pig {
+  pub readonly key id: Int,
+  pub readonly name: Name,
+  pub readonly sex: Sex,
+  pub readonly parents: List<Parent>,
+  pub readonly genes: Genes,
+  pub readonly coat: Coat,
+  pub readonly age: Size = 0,
+
+  // How much more pulling it will take before the next visit, in hundredths of a point.
+  pub readonly patience: Int,
+  pub readonly is_away: Bool = false,
+  pub readonly has_had_treat: Bool = false,
+  pub readonly memories: List<Memory> = [],
+}
+  claim 0 <= @patience <= @genes.temper * 100
+  // An animal that has walked away always knows why.
+  claim if @is_away { not @memories.is_empty() }
+
+pub Pig is Json
+
+pub fn Pig.new(id: Int, name: Name, sex: Sex, genes: Genes, parents: List<Parent> = []) -> Pig {
+  claim result.id == id and result.genes == genes
+
+  Pig { id, name, sex, parents, genes, coat: Coat.newborn(genes), patience: genes.temper * 100 }
+}
+
+pub fn Pig.full_patience(self) -> Int { @genes.temper * 100 }
+pub fn Pig.is_adult(self) -> Bool { @age >= adult_age }
+
+// It never forgets, but it only flinches at a tool for a few visits.
+pub fn Pig.is_wary_of(self, tool: Tool) -> Bool {
+  @memories.any(memory => memory.tool == tool and @age - memory.age <= wary_visits)
+}
+
+// A tool that it's wary of feels half as bad again.
+pub fn Pig.felt_pull(self, touch: Touch) -> Int {
+  claim result >= @coat.pull_of(touch)
+
+  pull = @coat.pull_of(touch)
+  if @is_wary_of(touch.tool()) { pull + pull / 2 } else { pull }
+}
+
+pub fn Pig.groom(edit self, touch: Touch) {
+  // Grooming never changes what its offspring inherit.
+  claim @genes == old @genes and @id == old @id
+
+  // It walks away exactly when the pull exceeds its patience, and remembers that tool and no other.
+  spec is_too_much = not old @is_away and old @felt_pull(touch) > old @patience
+  claim @is_away == (old @is_away or is_too_much)
+  claim if is_too_much {
+    @memories == old @memories + [Memory { tool: touch.tool(), age: @age }]
+      and @is_wary_of(touch.tool())
+  } else {
+    @memories == old @memories
+  }
+
+  // Nothing is done to an animal that leaves or has left. One that stays pays for every pull.
+  claim if @is_away {
+    @coat == old @coat
+  } else {
+    @patience == old @patience - old @felt_pull(touch)
+  }
+
+  claim keeps_coat_rules(old self, self)
+
+  if @is_away { return }
+  pull = @felt_pull(touch)
+  if pull > @patience {
+    @memories.push(Memory { tool: touch.tool(), age: @age })
+    @is_away = true
+    @patience = 0
+  } else {
+    @patience -= pull
+    @coat.apply(touch)
+  }
+}
+
+// No lock has got longer, and none has gone straight from one braid into another.
+pub spec fn keeps_coat_rules(before: Pig, after: Pig) -> Bool {
+  every spot in 0..lock_count {
+    (was, now) = (before.coat.locks[spot], after.coat.locks[spot])
+    now.length <= was.length and (was.is_loose() or now.is_loose() or now.braid == was.braid)
+  }
+}
+
+pub fn Pig.wants_treat(self) -> Bool {
+  not @is_away and not @has_had_treat and @patience < @full_patience()
+}
+
+pub fn Pig.give_treat(edit self) {
+  claim identical(self, Pig { ..old self, patience: @patience, has_had_treat: @has_had_treat })
+
+  if not @wants_treat() { return }
+  @patience = min(@patience + treat_patience, @full_patience())
+  @has_had_treat = true
+}
+
+pub fn Pig.rename(edit self, name: Name) {
+  claim identical(self, Pig { ..old self, name })
+
+  @name = name
+}
+
+// The time from one visit to the next passes.
+pub fn Pig.rest(edit self) {
+  claim has_only_grown(old self, self)
+  claim not @is_away and @patience == @full_patience()
+
+  @coat.grow(@genes)
+  @age += 1
+  @patience = @full_patience()
+  @is_away = false
+  @has_had_treat = false
+}
+
+// It has the same genes, memories and braids, and no more new hair than grows between two visits.
+pub spec fn has_only_grown(before: Pig, after: Pig) -> Bool {
+  after.id == before.id
+    and after.genes == before.genes
+    and after.memories == before.memories
+    and every spot in 0..lock_count {
+      (was, now) = (before.coat.locks[spot], after.coat.locks[spot])
+      0 <= now.length - was.length <= growth_per_visit and now.braid == was.braid
+    }
+}
+
+pub fn Pig.is_close_kin_of(self, other: Pig) -> Bool {
+  other.parents.any(it => it.id == @id)
+    or @parents.any(mine => mine.id == other.id or other.parents.any(it => it.id == mine.id))
+}

@@ -1,0 +1,69 @@
+import ./samples { pig_after, smooth }
+
+const everywhere = Set.of(body.spots_where(_ => true))
+const back = body.spots_where(root => root.around.abs() < 30.0 and 0.45 < root.along < 0.75)
+
+fn comb_all(heading: body.Heading) -> Touch {
+  :comb(Map.of(body.spots_where(_ => true), it => (it, heading)))
+}
+
+fn driven_off_by_comb() -> Pig {
+  var pig = pig_after(4, smooth)
+  while not pig.is_away { pig.groom(comb_all(180)) }
+  pig
+}
+
+test "a pull that just equals its patience is borne, and one more is not" {
+  snip = Touch.trim(Set.of(back), 10)
+  rested = pig_after(4, smooth)
+  var bears = Pig { ..rested, patience: rested.felt_pull(snip) }
+  var leaves = Pig { ..rested, patience: rested.felt_pull(snip) - 1 }
+  bears.groom(snip)
+  leaves.groom(snip)
+  expect (bears.is_away, bears.patience, bears.coat.locks[back[0]].length) == (false, 0, 10)
+  expect (leaves.is_away, leaves.coat.locks[back[0]].length) == (true, 70)
+  expect leaves.memories == [Memory { tool: :scissors, age: 4 }]
+}
+
+test "one that has walked away can't be trimmed or bribed, and is back by the next visit" {
+  var pig = driven_off_by_comb()
+  gone = copy pig
+  pig.groom(:trim(everywhere, 5))
+  pig.give_treat()
+  expect pig == gone
+  pig.rest()
+  expect not pig.is_away and pig.patience == 10_000
+}
+
+test "the tool that drove it off pulls half as hard again for three visits, and is never forgotten" {
+  var pig = driven_off_by_comb()
+  for _ in 0..3 {
+    pig.rest()
+    expect pig.felt_pull(comb_all(0)) == pig.coat.pull_of(comb_all(0)) * 3 / 2
+    expect pig.felt_pull(:trim(everywhere, 5)) == pig.coat.pull_of(:trim(everywhere, 5))
+  }
+
+  pig.rest()
+  expect not pig.is_wary_of(:comb) and pig.memories.map(it => it.tool) == [:comb]
+}
+
+test "parsley works once between visits, and isn't wasted on a calm animal" {
+  var pig = pig_after(4, smooth)
+  pig.give_treat()
+  expect not pig.has_had_treat
+  pig = Pig { ..pig, patience: 1000 }
+  pig.give_treat()
+  pig.give_treat()
+  expect pig.patience == 4000
+}
+
+fn child(id: Int, parents: [Int]) -> Pig {
+  Pig(id, "Pup", :sow, smooth, parents: parents.map(it => Parent { id: it, name: "Parent" }))
+}
+
+test "parents, children and half siblings are close kin" {
+  (mother, pup) = (child(1, []), child(4, [1, 2]))
+  expect mother.is_close_kin_of(pup) and pup.is_close_kin_of(mother)
+  expect pup.is_close_kin_of(child(5, [3, 2]))
+  expect not pup.is_close_kin_of(child(6, [3, 7])) and not mother.is_close_kin_of(child(2, []))
+}
