@@ -1,0 +1,177 @@
+// All the animals, and the litter that's on its way. Every change to an animal goes through here,
+// and there's no way to put back an earlier copy of one.
+import json { Json }
+import ./founders
+import ./genes { Genes }
+import ./names
+import ./pig { Name, Parent, Pig, Sex, has_only_grown, keeps_coat_rules }
+import ./touch { Touch }
+
+pub const capacity = 12
+pub const litter_size = 3
+
+pub data Litter { mother: Parent, father: Parent, pups: List<Genes> } where pups.size == litter_size
+
+pub table Obstacle | reason: Str {
+  no_pair          | "Choose a sow and a boar."
+  too_young        | "Pups have to grow for two visits before they can be paired."
+  close_kin        | "These two are close family. Try an adopted partner."
+  expecting        | "A litter is already on its way."
+  no_room          | "The hutch has no room for three pups. Find someone a new home first."
+}
+
+pub type Herd {
+  pub readonly pigs: Map<Int, Pig> = Map(),
+  pub readonly litter: Litter? = none,
+  next_id: Int = 0,
+}
+  // An id is never used twice, so a newcomer can't take an older animal's place.
+  claim every id, pig in @pigs { pig.id == id and id < @next_id }
+
+pub Herd is Json
+
+pub fn Herd.new() -> Herd {
+  var herd = Herd {}
+  for founder in founders.founders() {
+    herd.next_id = max(herd.next_id, founder.id + 1)
+    herd.pigs[founder.id] = founder
+  }
+
+  herd
+}
+
+// The places that are free, once those for expected pups are set aside.
+pub fn Herd.room(self) -> Int {
+  capacity - @pigs.size - (if @litter is none { 0 } else { litter_size })
+}
+
+pub fn Herd.groom(edit self, id: Int, touch: Touch) {
+  claim @litter == old @litter
+  claim every other, was in old @pigs {
+    @pigs.get(other) is some(now)
+      and now.genes == was.genes
+      and keeps_coat_rules(was, now)
+      and (other == id or now == was)
+  }
+
+  if edit @pigs.get(id) is some(pig) { pig.groom(touch) }
+}
+
+pub fn Herd.give_treat(edit self, id: Int) {
+  claim keeps_coats(old self, self)
+
+  if edit @pigs.get(id) is some(pig) { pig.give_treat() }
+}
+
+pub fn Herd.rename(edit self, id: Int, name: Name) {
+  claim keeps_coats(old self, self)
+
+  if edit @pigs.get(id) is some(pig) { pig.rename(name) }
+}
+
+// Every animal that was here, and still is, has the genes, coat and memories that it had.
+spec fn keeps_coats(before: Herd, after: Herd) -> Bool {
+  every id, was in before.pigs {
+    if after.pigs.get(id) is some(now) {
+      now.genes == was.genes and now.coat == was.coat and now.memories == was.memories
+    }
+  }
+}
+
+pub fn Herd.obstacle_to_pairing(self, mother_id: Int, father_id: Int) -> Obstacle? {
+  if @litter is not none { return :expecting }
+  mother = @pigs.get(mother_id) else return :no_pair
+  father = @pigs.get(father_id) else return :no_pair
+  if mother.sex != :sow or father.sex != :boar { return :no_pair }
+  if not mother.is_adult() or not father.is_adult() { return :too_young }
+  if mother.is_close_kin_of(father) { return :close_kin }
+  if @room() < litter_size { return :no_room }
+  none
+}
+
+// Does nothing if there's an obstacle.
+pub fn Herd.pair(edit self, mother_id: Int, father_id: Int, luck: u32) {
+  claim identical(@pigs, old @pigs)
+
+  // The pups depend on their parents' genes and on luck, and on nothing else.
+  claim if old @obstacle_to_pairing(mother_id, father_id) is none {
+    @litter is some(litter)
+      and @pigs.get(mother_id) is some(mother)
+      and @pigs.get(father_id) is some(father)
+      and litter.pups == pups_of(mother.genes, father.genes, luck)
+  } else {
+    @litter == old @litter
+  }
+
+  if @obstacle_to_pairing(mother_id, father_id) is not none { return }
+  mother = @pigs.get(mother_id) else return
+  father = @pigs.get(father_id) else return
+  @litter = Litter {
+    mother: Parent { id: mother.id, name: mother.name },
+    father: Parent { id: father.id, name: father.name },
+    pups: pups_of(mother.genes, father.genes, luck),
+  }
+}
+
+pub fn pups_of(mother: Genes, father: Genes, luck: u32) -> List<Genes> {
+  List.filled_by(
+    litter_size,
+    index => genes.inherit(mother, father, Int(luck) * litter_size + index),
+  )
+}
+
+// The time from one visit to the next passes. Returns the ids of any pups that were born.
+pub fn Herd.rest(edit self) -> List<Int> {
+  claim every id, was in old @pigs { @pigs.get(id) is some(now) and has_only_grown(was, now) }
+  claim @litter is none
+  claim if old @litter is some(litter) {
+    result.size == litter_size and every index, id in result {
+      @pigs.get(id) is some(pup) and pup.genes == litter.pups[index]
+    }
+  }
+
+  for _, edit pig in @pigs { pig.rest() }
+  litter = @litter.take() else return []
+  parents: List<Parent> = [litter.mother, litter.father]
+
+  // Every litter has both sexes, so that a herd can always go on.
+  [
+    @welcome(:sow, litter.pups[0], parents),
+    @welcome(:boar, litter.pups[1], parents),
+    @welcome(if @next_id % 2 == 0 { :sow } else { :boar }, litter.pups[2], parents),
+  ]
+}
+
+// Takes in a grown animal from the rescue, and returns its id, or none if there's no room.
+pub fn Herd.adopt(edit self, sex: Sex, luck: u32) -> Int? {
+  claim keeps_coats(old self, self) and @litter == old @litter
+  claim (result is none) == (old @room() < 1)
+
+  if @room() < 1 { return none }
+  id = @welcome(sex, genes.foundling(luck), [])
+  if edit @pigs.get(id) is some(foundling) {
+    for _ in 0..pig.adult_age { foundling.rest() }
+  }
+
+  id
+}
+
+fn Herd.welcome(edit self, sex: Sex, genes: Genes, parents: List<Parent>) -> Int {
+  id = @next_id
+  name = names.name_for(id, @pigs.map((_, other) => other.name))
+  @next_id += 1
+  @pigs[id] = Pig(id, name, sex, genes, parents: parents)
+  id
+}
+
+// An expecting mother stays, and so does the last animal.
+pub fn Herd.can_rehome(self, id: Int) -> Bool {
+  @pigs.has(id) and @pigs.size > 1 and not (@litter is some(litter) and litter.mother.id == id)
+}
+
+pub fn Herd.rehome(edit self, id: Int) {
+  claim keeps_coats(old self, self) and @litter == old @litter
+  claim every other, _ in old @pigs { @pigs.has(other) == (other != id or not old @can_rehome(id)) }
+
+  if @can_rehome(id) { @pigs.retain((other, _) => other != id) }
+}

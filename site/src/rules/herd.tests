@@ -1,0 +1,61 @@
+import ./body
+
+const clementine = 0
+const biscuit = 1
+const pepper = 2
+const truffle = 3
+
+fn Herd.pig(self, id: Int) -> Pig { @pigs.get(id) else panic("there's no such animal") }
+
+test "a pair's three pups arrive at the next visit, and are too young and too close to pair" {
+  var herd = Herd()
+  herd.pair(pepper, truffle, 7)
+  expect herd.obstacle_to_pairing(clementine, biscuit) == :expecting
+  expect herd.rest() == [4, 5, 6]
+  expect herd.pig(4).parents.map(it => it.name) == ["Pepper", "Truffle"]
+  expect herd.obstacle_to_pairing(4, biscuit) == :too_young
+  expect herd.rest().is_empty() and herd.rest().is_empty()
+  expect herd.obstacle_to_pairing(4, biscuit) is none
+  expect herd.obstacle_to_pairing(4, 5) == :close_kin
+  expect herd.obstacle_to_pairing(4, truffle) == :close_kin
+  expect herd.obstacle_to_pairing(biscuit, 4) == :no_pair
+}
+
+test "shaved and combed parents have the same pups as untouched ones" {
+  var groomed = Herd(), untouched = Herd()
+  back = body.spots_where(root => root.around.abs() < 70.0)
+  groomed.groom(pepper, :comb(Map.of(back, spot => (spot, 90))))
+  groomed.groom(truffle, :trim(Set.of(back), 5))
+  expect groomed.pig(pepper).coat != untouched.pig(pepper).coat
+  expect groomed.pig(truffle).coat != untouched.pig(truffle).coat
+  groomed.pair(pepper, truffle, 99)
+  untouched.pair(pepper, truffle, 99)
+  expect groomed.rest().map(id => groomed.pig(id)) == untouched.rest().map(id => untouched.pig(id))
+}
+
+test "the hutch keeps places for expected pups" {
+  var herd = Herd()
+  herd.pair(pepper, truffle, 1)
+  while herd.adopt(:sow, 5) is not none {}
+  expect herd.pigs.size == 9
+  _ = herd.rest()
+  expect herd.pigs.size == 12 and herd.obstacle_to_pairing(pepper, truffle) == :no_room
+  expect Set.of(herd.pigs.map((_, it) => it.name)).size == 12
+}
+
+test "an expecting mother and the last animal can't be rehomed, but a father can" {
+  var herd = Herd()
+  herd.pair(pepper, truffle, 1)
+  for id in 0..4 { herd.rehome(id) }
+  expect herd.pigs.keys() == [pepper]
+  expect herd.rest().size == 3
+  for id in 0..7 { herd.rehome(id) }
+  expect herd.pigs.keys() == [6]
+}
+
+test "a herd reads back as it was saved" {
+  var herd = Herd()
+  herd.pair(pepper, truffle, 1)
+  herd.groom(biscuit, :braid(Set.of([400, 401, 402]), :teal))
+  expect json.try_decode<Herd>(json.encode(herd)) == herd
+}
