@@ -1,0 +1,19 @@
+import browser
+import ../drawing/camera { Camera, Pose }
+import ../drawing/canvas
+import ../drawing/figure { Figure }
+import ../rules/pig { Pig }
+
+// A small picture of an animal as it is now.
+pub view Likeness(pig: Pig) {
+  var surface: HTMLCanvasElement? = none
+
+  task paint {
+    restart on @surface, pig.coat
+
+    pen = canvas.fresh_pen(@surface else return) else return
+    Figure(pig.genes, pig.coat).paint(pen, Camera(Pose {}, zoom: 1.15))
+  }
+
+  <canvas class="likeness" role="img" aria-label={pig.name} on.mount={@surface = element}></canvas>
+}
