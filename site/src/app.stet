@@ -1,10 +1,10 @@
-import ./rules/herd { Herd }
-import ./views/likeness { Likeness }
-
-var animals = Herd()
+import ./views/salon { Salon }
 
 view Page() {
-  <main>
-    for _, pig in @animals.pigs { <Likeness pig={pig}/> }
-  </main>
+  <div class="app light">
+    <header class="masthead">
+      <h1>"A Guinea Pig’s " <em>"Cowlicks"</em></h1>
+    </header>
+    <main><Salon/></main>
+  </div>
 }

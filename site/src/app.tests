@@ -1,10 +1,29 @@
-import test_tabs { open_tab, role, wait }
+import test_tabs { css, open_tab, wait }
 
-test "each animal is drawn in its own color" with test_tabs {
+with test_tabs
+
+const stage = css("#stage")
+
+test "the table shows the chosen animal, in its own color" {
   tab = open_tab("/")
+  box = tab.bounding_box(stage)
   wait(100ms)
-  ginger = tab.color_at(role(:img, "Clementine"), 140.0, 90.0)
+  ginger = tab.color_at(stage, box.width * 0.45, box.height * 0.5)
   expect ginger.r > 150 and ginger.b < 90
-  black = tab.color_at(role(:img, "Pepper"), 175.0, 130.0)
-  expect black.a == 255 and black.r < 90
+  tab.click("Biscuit")
+  wait(100ms)
+  expect tab.name_of(stage) == "Biscuit on the grooming table"
+  expect tab.color_at(stage, box.width * 0.45, box.height * 0.5).g > ginger.g + 25
+}
+
+test "dragging beside the animal turns the table, until the pointer is lifted" {
+  tab = open_tab("/")
+  tab.click("Right")
+  width = tab.bounding_box(stage).width
+  tab.point_at(stage, 10.0, 100.0)
+  tab.pointer_down()
+  tab.point_at(stage, 10.0 + width / 2.0, 100.0)
+  tab.pointer_up()
+  tab.point_at(stage, 10.0, 100.0)
+  expect tab.texts(css(".poses [aria-pressed=true]")) == ["Left"]
 }

@@ -17,6 +17,15 @@ pub type Tilt = Int where 5 <= it <= 90
 pub data Pose { turn: Turn = 48, tilt: Tilt = 20 }
 pub Pose is Json
 
+// The near side follows the pointer, and a drag across the whole picture is one full turn.
+pub fn Pose.dragged(self, by: Point) -> Pose {
+  degrees = by * (360.0 / width)
+  Pose {
+    turn: (@turn - degrees.x.round().to_int_clamped(-9000, 9000) + 180).floor_mod(360) - 180,
+    tilt: (F64(@tilt) + degrees.y).round().to_int_clamped(5, 90),
+  }
+}
+
 pub data Point { x: F64 = 0.0, y: F64 = 0.0 }
 pub Point is vector
 

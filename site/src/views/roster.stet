@@ -1,0 +1,21 @@
+import ../state/hutch
+import ./likeness { Likeness }
+
+// The whole herd, to choose who comes out.
+pub view Roster() {
+  <ul class="roster" aria-label="The herd">
+    for id, pig in hutch.herd.pigs {
+      <li>
+        <button
+          class="plain"
+          aria-label={pig.name}
+          aria-pressed={hutch.chosen?.id == id}
+          on.click={hutch.choose(id)}
+        >
+          <Likeness pig={pig}/>
+          <span>{pig.name}</span>
+        </button>
+      </li>
+    }
+  </ul>
+}
