@@ -31,13 +31,31 @@ body { background: var(--paper); }
 .bench {
   position: relative;
   display: grid;
-  grid-template-rows: minmax(0, 1fr) auto;
+  grid-template-rows: auto minmax(0, 1fr) auto;
+  grid-template-columns: minmax(0, 1fr);
   height: var(--height);
   overflow: hidden;
   border: 1px solid var(--line);
   border-radius: 1.1rem;
   background: var(--card-paper);
 }
+
+.panel {
+  display: grid;
+  align-content: start;
+  gap: 0.8rem;
+  max-height: var(--height);
+  padding: 1rem;
+  overflow: auto;
+  border: 1px solid var(--line);
+  border-radius: 1.1rem;
+  background: var(--card-paper);
+}
+
+.panel h2 { font-size: 1.5rem; }
+.panel p { margin: 0; }
+.memory { padding: 0.5rem 0.7rem; border-radius: 0.6rem; background: var(--paper); font-size: 0.9em; }
+.memory.sore { background: #fce3d9; color: #84290f; }
 
 .poses { position: absolute; top: 0.75rem; right: 0.75rem; }
 .likeness { display: block; width: 100%; aspect-ratio: 900 / 640; }

@@ -12,24 +12,33 @@ import ./shapes { Pen }
 import ./strands { Ground }
 import ./undercoat { Undercoat }
 
-type Part = tuft(Tuft) | eye(side: F64) | ear(side: F64) | muzzle(side: F64)
+// A tuft is named by its position in the figure's list.
+type Part = tuft(Int) | eye(side: F64) | ear(side: F64) | muzzle(side: F64)
 
 // A part is painted behind the body if its skin faces away, and then in order of its place's depth.
 // `head_start` brings it forward by that many millimeters, to stand clear of the hair around it.
 data Piece { part: Part, place: Vector, facing: Vector, head_start: F64 = 0.0 }
 
-pub type Figure { genes: Genes, undercoat: Undercoat, pieces: List<Piece> }
+pub type Figure {
+  pub readonly tufts: List<Tuft>,
+  genes: Genes,
+  undercoat: Undercoat,
+  pieces: List<Piece>,
+}
+
+// The muzzle's locks are lost in the down of the face.
+const drawn_spots = body.spots_where(root => root.along > 0.16)
 
 pub fn Figure.new(genes: Genes, coat: Coat) -> Figure {
   ground = Ground(coat)
+  tufts = drawn_spots.map(spot => tuft_at(spot, genes, coat, ground))
   var pieces = head_pieces(-1.0) + head_pieces(1.0)
-
-  // The muzzle's locks are lost in the down of the face.
-  for spot in body.spots_where(root => root.along > 0.16) {
-    pieces.push(tuft_piece(spot, genes, coat, ground))
+  for index, tuft in tufts {
+    middle = tuft.strand.points[strands.steps / 2]
+    pieces.push(Piece { part: :tuft(index), place: middle, facing: tuft.strand.facing })
   }
 
-  Figure { genes, undercoat: Undercoat(genes, ground.relief), pieces }
+  Figure { tufts, genes, undercoat: Undercoat(genes, ground.relief), pieces }
 }
 
 fn head_pieces(side: F64) -> List<Piece> {
@@ -42,14 +51,13 @@ fn head_pieces(side: F64) -> List<Piece> {
   ]
 }
 
-fn tuft_piece(spot: Spot, genes: Genes, coat: Coat, ground: Ground) -> Piece {
+fn tuft_at(spot: Spot, genes: Genes, coat: Coat, ground: Ground) -> Tuft {
   lock = coat.locks[spot]
 
   // Tangles use up length, and no two locks are quite alike.
   share = (1.0 - 0.005 * F64(lock.tangle)) * (0.92 + 0.1 * jitter(spot, 0))
   strand = ground.strand_from(spot, (F64(lock.length) + 3.0) * share)
-  tuft = Tuft { spot, lock, strand, color: color_at(roots[spot], genes) }
-  Piece { part: :tuft(tuft), place: strand.points[strands.steps / 2], facing: strand.facing }
+  Tuft { spot, lock, strand, color: color_at(roots[spot], genes) }
 }
 
 pub fn Figure.paint(
@@ -75,7 +83,7 @@ pub fn Figure.paint(
 
 fn Figure.paint_part(self, pen: Pen, camera: Camera, part: Part, expression: Expression) {
   match part {
-    :tuft(tuft) => tuft.paint(pen, camera)
+    :tuft(index) => @tufts[index].paint(pen, camera)
     :eye(side) => {
       features.paint_eye(pen, camera, side, color_at(features.eye_skin(side), @genes), expression)
     }

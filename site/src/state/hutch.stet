@@ -2,13 +2,57 @@
 import storage
 import ../rules/herd { Herd }
 import ../rules/pig { Pig }
+import ../rules/touch { Touch }
+
+// Saving at every move of a tool would be slow, so touches wait here, with the animal as they've
+// left it. They're then done again to the newest saved herd, which another tab may have changed.
+data Unsaved { pig: Pig, touches: List<Touch> = [] }
 
 live saved = storage.slot("herd", Herd())
 var chosen_id = 0
+var unsaved: Unsaved? = none
 
 pub live herd = @saved.value
 
 // If the chosen animal has gone to a new home, another comes out.
-pub live chosen: Pig? = @herd.pigs.get(@chosen_id) else @herd.pigs.values().first()
+pub live chosen: Pig? =
+  @unsaved?.pig else @herd.pigs.get(@chosen_id) else @herd.pigs.values().first()
 
-pub fn choose(id: Int) { @chosen_id = id }
+pub fn choose(id: Int) {
+  save_touches()
+  @chosen_id = id
+}
+
+pub fn groom(touch: Touch) {
+  if @unsaved is none { @unsaved = Unsaved { pig: @chosen else return } }
+  if edit @unsaved is some(work) {
+    work.pig.groom(touch)
+    work.touches.push(touch)
+  }
+}
+
+pub fn save_touches() {
+  work = @unsaved.take() else return
+  @saved.change(it => {
+    for touch in work.touches { it.groom(work.pig.id, touch) }
+  })
+}
+
+// Leaving in the middle of a stroke doesn't undo it.
+task save_on_leaving {
+  loop {
+    await Window.wait_for(["blur", "pagehide", "visibilitychange"])
+    save_touches()
+  }
+}
+
+pub fn give_treat(id: Int) {
+  save_touches()
+  @saved.change(it => it.give_treat(id))
+}
+
+// Returns the ids of any pups that were born.
+pub fn rest() -> List<Int> {
+  save_touches()
+  @saved.change(it => it.rest())
+}

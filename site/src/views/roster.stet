@@ -14,6 +14,7 @@ pub view Roster() {
         >
           <Likeness pig={pig}/>
           <span>{pig.name}</span>
+          if pig.is_away { <small>"hiding"</small> }
         </button>
       </li>
     }

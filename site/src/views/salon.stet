@@ -1,5 +1,6 @@
 import ../state/bench
-import ./poses { PoseButtons }
+import ./patience { Patience }
+import ./profile { Profile }
 import ./roster { Roster }
 import ./stage { Stage }
 
@@ -8,9 +9,10 @@ pub view Salon() {
     <Roster/>
     if bench.pig is some(pig) {
       <section class="bench" aria-label="Grooming table">
-        <Stage pig={pig}/>
-        <PoseButtons pose={bench.pose} on.choose={bench.set_pose(value)}/>
+        <Patience pig={pig}/>
+        <Stage key={pig.id} pig={pig}/>
       </section>
+      <Profile pig={pig}/>
     }
   </div>
 }

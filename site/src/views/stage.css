@@ -17,3 +17,34 @@ canvas { position: absolute; inset: 0; width: 100%; height: 100%; }
 @media (max-width: 62rem) {
   .stage { aspect-ratio: 900 / 760; max-height: 75dvh; width: 100%; align-items: end; }
 }
+
+#stage.holding { cursor: none; }
+
+/* The ring shows how far the tool reaches. */
+.ring {
+  position: absolute;
+  aspect-ratio: 1;
+  translate: -50% -50%;
+  border: 2px solid #fff;
+  border-radius: 50%;
+  box-shadow: 0 0 0 1px #0006, inset 0 0 0 1px #0004;
+  pointer-events: none;
+}
+
+.ring.pressing { background: #fff3; }
+
+.gone {
+  position: absolute;
+  top: 50%;
+  left: 50%;
+  width: min(22rem, 86%);
+  padding: 1.1rem 1.3rem;
+  translate: -50% -50%;
+  border-radius: 1rem;
+  background: var(--card-paper);
+  box-shadow: 0 0.5rem 2rem #3b2a1440;
+  text-align: center;
+  pointer-events: none;
+}
+
+.gone p { margin: 0.4rem 0 0; }

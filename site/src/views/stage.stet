@@ -1,17 +1,33 @@
 // The canvas on which an animal is groomed.
 import browser
+import ../drawing/aim
 import ../drawing/camera { Point }
 import ../drawing/canvas
-import ../drawing/turntable
+import ../drawing/features { Expression }
+import ../drawing/scene
 import ../rules/pig { Pig }
 import ../state/bench
+import ./poses { PoseButtons }
+import ./words
 
+const exit_milliseconds = 1400.0
+
+// Give it the animal's id as a key, so that nothing carries over from one animal to the next.
 pub view Stage(pig: Pig) {
   var surface: HTMLCanvasElement? = none
   var window_size = Window.size()
+  var is_blinking = false
+
+  // How far the animal has got with leaving, from 0 to 1.
+  var exit = if pig.is_away { 1.0 } else { 0.0 }
 
   // The pointer that's down. Any other finger is ignored until it's lifted.
   var pointer_id: Int? = none
+
+  live expression: Expression = match words.mood_of(pig) {
+    :purring | :settled => if @is_blinking { :blinking } else { :content }
+    else => :cross
+  }
 
   task follow_window {
     loop {
@@ -20,14 +36,38 @@ pub view Stage(pig: Pig) {
     }
   }
 
-  task paint {
-    restart on @surface, @window_size, pig.coat, bench.pose
+  task blink {
+    loop {
+      await sleep(Duration.from_ms(2500 + Random.below(4000)))
+      @is_blinking = true
+      await sleep(140ms)
+      @is_blinking = false
+    }
+  }
 
-    _ = await Window.next_frame()
+  task come_and_go {
+    restart on pig.is_away
+
+    if not pig.is_away { @exit = 0.0 }
+    if not pig.is_away or @exit == 1.0 { return }
+    if Window.matches_media("(prefers-reduced-motion: reduce)") { @exit = 1.0 }
+    start = await Window.next_frame()
+    while @exit < 1.0 {
+      @exit = min((await Window.next_frame() - start) / exit_milliseconds, 1.0)
+    }
+  }
+
+  task paint {
+    restart on @surface, @window_size, @expression, @exit, pig.coat, bench.pose
+
     pen = canvas.fresh_pen(@surface else return) else return
-    turntable.paint(pen, bench.camera)
-    turntable.paint_shadow(pen, bench.camera)
-    if bench.figure is some(figure) { figure.paint(pen, bench.camera) }
+    scene.paint(pen, bench.figure else return, bench.pose, @expression, @exit)
+  }
+
+  fn begin(element: HTMLCanvasElement) {
+    @surface = element
+    bench.cancel()
+    bench.withdraw()
   }
 
   fn press(event: PointerEvent) {
@@ -36,10 +76,15 @@ pub view Stage(pig: Pig) {
     bench.press(point_of(event))
   }
 
-  fn lift(event: PointerEvent) {
+  fn follow(event: PointerEvent) {
+    if @pointer_id is none or @pointer_id == event.id { bench.move_to(point_of(event)) }
+  }
+
+  fn lift(event: PointerEvent, is_canceled: Bool) {
     if @pointer_id != event.id { return }
     @pointer_id = none
-    bench.release()
+    if is_canceled { bench.cancel() } else { bench.release() }
+    if event.touch { bench.withdraw() }
   }
 
   <div class="stage">
@@ -48,15 +93,39 @@ pub view Stage(pig: Pig) {
         id="stage"
         role="img"
         aria-label="{pig.name} on the grooming table"
-        on.mount={@surface = element}
+        class.holding={bench.holds_tool}
+        on.mount={begin(element)}
         on.pointerdown={press(event)}
-        on.pointermove={
-          if (@pointer_id else event.id) == event.id { bench.move_to(point_of(event)) }
-        }
-        on.pointerup={lift(event)}
-        on.pointercancel={lift(event)}
+        on.pointermove={follow(event)}
+        on.pointerup={lift(event, false)}
+        on.pointercancel={lift(event, true)}
+        on.pointerleave={bench.withdraw()}
       ></canvas>
+      if bench.holds_tool and bench.hand is some(hand) { <Ring hand={hand}/> }
     </div>
+    <PoseButtons pose={bench.pose} on.choose={bench.set_pose(value)}/>
+    if pig.is_away and @exit == 1.0 { <Gone pig={pig}/> }
+  </div>
+}
+
+view Ring(hand: Point) {
+  <div
+    class="ring"
+    class.pressing={bench.is_pressing}
+    style.left="{100.0 * hand.x / camera.width}%"
+    style.top="{100.0 * hand.y / camera.height}%"
+    style.width="{200.0 * aim.reach * bench.camera.scale / camera.width}%"
+  ></div>
+}
+
+view Gone(pig: Pig) {
+  memory = pig.memories.last() else return
+
+  <div class="gone" role="alert">
+    <h3>"{pig.name} has had enough"</h3>
+    <p>
+      "That pulled too hard. {pig.name} is hiding until after the next visit, and will remember {words.noun_for(memory.tool)}."
+    </p>
   </div>
 }
 

@@ -1,0 +1,85 @@
+import test_tabs { BrowserTab, css, open_tab, role, wait }
+import ./hands { point_at_skin, saved_pig, scrub_until_gone, stage, stroke }
+import ./rules/body
+import ./rules/flow
+
+with test_tabs
+
+fn open_from_above(name: Str) -> BrowserTab {
+  tab = open_tab("/")
+  tab.click(name)
+  tab.click("Top")
+  tab
+}
+
+const right_of_spine =
+  body.spots_where(root => 0.58 < root.along < 0.62 and 8.0 < root.around < 30.0)
+
+test "combing toward the right flank turns that hair right, costs patience and is saved" {
+  tab = open_from_above("Biscuit")
+  expect tab.texts(css("#patience")) == ["Patience 135 of 135"]
+  stroke(tab, (0.6, -10.0), (0.6, 55.0))
+  tab.reload()
+  tab.click("Biscuit")
+  biscuit = saved_pig(tab, "Biscuit")
+  expect right_of_spine.size > 2
+  expect right_of_spine.all(
+    spot => flow.turn_between(biscuit.coat.locks[spot].heading, 90).abs() < 15
+  )
+  expect 13_000 < biscuit.patience < 13_400
+  expect tab.texts(css("#patience")) == ["Patience {(biscuit.patience + 99) / 100} of 135"]
+}
+
+test "moving without pressing combs nothing" {
+  tab = open_from_above("Biscuit")
+  stroke(tab, (0.6, -10.0), (0.6, 55.0))
+  before = tab.texts(css("#patience"))
+  point_at_skin(tab, 0.3, 0.0)
+  expect tab.texts(css("#patience")) == before and tab.count(css(".ring")) == 1
+}
+
+test "a reload in the middle of a stroke doesn't undo it" {
+  tab = open_from_above("Biscuit")
+  point_at_skin(tab, 0.6, -10.0)
+  tab.pointer_down()
+  point_at_skin(tab, 0.6, 55.0)
+  tab.reload()
+  expect saved_pig(tab, "Biscuit").patience < 13_500
+}
+
+test "an animal that's pulled too much leaves the table, and comes back wary of the comb" {
+  tab = open_from_above("Pepper")
+  tab.set_frame_rate(5)
+  scrub_until_gone(tab)
+  wait(2s)
+  expect tab.has_text(
+    role(:alert),
+    "Pepper is hiding until after the next visit, and will remember the comb.",
+  )
+  box = tab.bounding_box(stage)
+  expect tab.color_at(stage, box.width / 2.0, box.height / 2.0)
+    == test_tabs.TestColor { r: 93, g: 156, b: 148, a: 255 }
+  expect tab.is_disabled("Offer parsley")
+
+  gone = saved_pig(tab, "Pepper")
+  stroke(tab, (0.6, -10.0), (0.6, 55.0))
+  expect saved_pig(tab, "Pepper") == gone
+
+  tab.click("Next visit")
+  expect tab.texts(css("#patience")) == ["Patience 75 of 75"] and not tab.is_visible(role(:alert))
+  expect tab.texts(css(".memory"))
+    == ["Walked away from the comb once. It uses up half as much patience again for now."]
+  for _ in 0..3 { tab.click("Next visit") }
+  expect tab.texts(css(".memory"))
+    == ["Walked away from the comb once. Forgiven, but not forgotten."]
+}
+
+test "parsley gives back patience, once" {
+  tab = open_from_above("Biscuit")
+  expect tab.is_disabled("Offer parsley")
+  stroke(tab, (0.8, 0.0), (0.4, 0.0))
+  tab.click("Offer parsley")
+  expect tab.texts(css("#patience")) == ["Patience 135 of 135"]
+  stroke(tab, (0.4, 0.0), (0.8, 0.0))
+  expect tab.is_disabled("Parsley eaten")
+}

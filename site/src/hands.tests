@@ -1,0 +1,48 @@
+// What page tests do at the grooming table, and how they read back the saved herd.
+import json
+import test_tabs { BrowserTab, css }
+import ./drawing/camera { Camera, Pose }
+import ./rules/body
+import ./rules/herd { Herd }
+import ./rules/pig { Pig }
+
+pub const stage = css("#stage")
+
+// The pose that the Top button gives.
+const from_above = Camera(Pose { turn: 90, tilt: 90 })
+
+// Points at a place on the skin of an animal that's seen from above.
+pub fn point_at_skin(tab: BrowserTab, along: F64, around: F64) {
+  point = from_above.project(body.skin_at(along, around).position)
+  scale = tab.bounding_box(stage).width / camera.width
+  tab.point_at(stage, point.x * scale, point.y * scale)
+}
+
+pub fn stroke(tab: BrowserTab, from: (F64, F64), to: (F64, F64)) {
+  point_at_skin(tab, from.0, from.1)
+  tab.pointer_down()
+  point_at_skin(tab, to.0, to.1)
+  tab.pointer_up()
+}
+
+pub fn saved_herd(tab: BrowserTab) -> Herd {
+  text = tab.stored(:local, "herd") else return Herd()
+  json.try_decode<Herd>(text) else panic("the saved herd can't be read")
+}
+
+pub fn saved_pig(tab: BrowserTab, name: Str) -> Pig {
+  saved_herd(tab).pigs.values().first_where(pig => pig.name == name)
+    else panic("nobody has that name")
+}
+
+// Scrubs back and forth with the tool that's in hand, until the animal has had enough.
+pub fn scrub_until_gone(tab: BrowserTab) {
+  point_at_skin(tab, 0.4, 0.0)
+  tab.pointer_down()
+  for pass in 0..100 {
+    if tab.is_visible("Gone to hide") { break }
+    point_at_skin(tab, if pass % 2 == 0 { 0.85 } else { 0.4 }, 0.0)
+  }
+
+  tab.pointer_up()
+}

@@ -1,0 +1,55 @@
+// How the page speaks of animals and tools.
+import ../rules/pig { Pig }
+import ../rules/touch { Tool }
+
+pub table noun_for(tool: Tool) -> Str {
+  :comb     => "the comb"
+  :scissors => "the scissors"
+  :ribbon   => "the ribbon"
+  :fingers  => "your fingers"
+}
+
+// Any patience at all shows as at least a point.
+pub fn points(patience: Int) -> Int { patience.ceil_div(100) }
+
+pub table Mood | label: Str {
+  purring      | "Purring"
+  settled      | "Putting up with it"
+  fidgeting    | "Fidgeting"
+  chattering   | "Teeth chattering!"
+  gone         | "Gone to hide"
+}
+
+pub fn mood_of(pig: Pig) -> Mood {
+  if pig.is_away { return :gone }
+  match pig.patience * 100 / pig.full_patience() {
+    0..=14 => :chattering
+    15..=39 => :fidgeting
+    40..=74 => :settled
+    else => :purring
+  }
+}
+
+pub fn introduction(pig: Pig) -> Text {
+  kind = if pig.is_adult() { pig.sex.name } else { "{pig.sex.name} pup" }
+  born = match pig.parents {
+    [mother, father] => ", born to {mother.name} and {father.name}"
+    else => ""
+  }
+
+  "A {kind} with {pig.genes.whorls.size.with_noun("whorl", "whorls")}{born}"
+}
+
+// What it remembers about a tool, if anything.
+pub fn grudge(pig: Pig, tool: Tool) -> Text? {
+  times = pig.memories.count(memory => memory.tool == tool)
+  if times == 0 { return none }
+  how_often = if times == 1 { "once" } else { "{times} times" }
+  feeling = if pig.is_wary_of(tool) {
+    "It uses up half as much patience again for now."
+  } else {
+    "Forgiven, but not forgotten."
+  }
+
+  "Walked away from {noun_for(tool)} {how_often}. {feeling}"
+}
