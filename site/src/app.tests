@@ -19,7 +19,8 @@ test "the table shows the chosen animal, in its own color" {
 test "dragging beside the animal turns the table, until the pointer is lifted" {
   tab = open_tab("/")
   tab.click("Right")
-  width = tab.bounding_box(stage).width
+  box = tab.bounding_box(stage)
+  width = min(box.width, box.height * 900.0 / 640.0)
   tab.point_at(stage, 10.0, 100.0)
   tab.pointer_down()
   tab.point_at(stage, 10.0 + width / 2.0, 100.0)

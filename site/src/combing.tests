@@ -83,3 +83,22 @@ test "parsley gives back patience, once" {
   stroke(tab, (0.4, 0.0), (0.8, 0.0))
   expect tab.is_disabled("Parsley eaten")
 }
+
+fn colors_across(tab: BrowserTab) -> List<test_tabs.TestColor> {
+  box = tab.bounding_box(stage)
+  List.filled_by(60, index => {
+    across = 0.25 + 0.05 * F64(index % 10)
+    tab.color_at(stage, box.width * across, box.height * (0.36 + 0.07 * F64(index / 10)))
+  })
+}
+
+test "repainting just what a stroke changed gives the same picture as painting it all" {
+  tab = open_from_above("Clementine")
+  before = colors_across(tab)
+  stroke(tab, (0.75, -20.0), (0.45, 30.0))
+  patched = colors_across(tab)
+  tab.click("Left")
+  tab.click("Top")
+  expect patched != before
+  expect colors_across(tab) == patched
+}

@@ -1,7 +1,8 @@
 // What page tests do at the grooming table, and how they read back the saved herd.
 import json
 import test_tabs { BrowserTab, css }
-import ./drawing/camera { Camera, Pose }
+import ./drawing/camera { Camera, Point, Pose }
+import ./drawing/canvas { Fit }
 import ./rules/body
 import ./rules/herd { Herd }
 import ./rules/pig { Pig }
@@ -14,8 +15,9 @@ const from_above = Camera(Pose { turn: 90, tilt: 90 })
 // Points at a place on the skin of an animal that's seen from above.
 pub fn point_at_skin(tab: BrowserTab, along: F64, around: F64) {
   point = from_above.project(body.skin_at(along, around).position)
-  scale = tab.bounding_box(stage).width / camera.width
-  tab.point_at(stage, point.x * scale, point.y * scale)
+  box = tab.bounding_box(stage)
+  on_screen = Fit(Point { x: box.width, y: box.height }).to_box(point)
+  tab.point_at(stage, on_screen.x, on_screen.y)
 }
 
 pub fn stroke(tab: BrowserTab, from: (F64, F64), to: (F64, F64)) {

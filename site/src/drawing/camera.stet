@@ -29,7 +29,7 @@ pub fn Pose.dragged(self, by: Point) -> Pose {
 pub data Point { x: F64 = 0.0, y: F64 = 0.0 }
 pub Point is vector
 
-pub fn Point.length(self) -> F64 { @x.hypot(@y) }
+pub fn Point.length(self) -> F64 { (@x * @x + @y * @y).sqrt() }
 
 // A quarter turn from this direction, and one pixel long.
 pub fn Point.across(self) -> Point { Point { x: -@y, y: @x } / max(@length(), 0.001) }
@@ -42,8 +42,8 @@ pub fn Camera.new(pose: Pose, zoom: F64 = 1.0) -> Camera {
   right = Vector { x: turn.sin(), z: -turn.cos() }
 
   // From above, the whole length of the animal may have to fit in the picture's height.
-  scale = zoom * (2.55 - 0.6 * tilt.sin() * tilt.sin())
-  center = Point { x: width / 2.0, y: height * (0.5 + 0.03 * tilt.cos()) }
+  scale = zoom * (2.45 - 0.55 * tilt.sin() * tilt.sin())
+  center = Point { x: width / 2.0, y: height * (0.5 - 0.01 * tilt.cos()) }
   Camera { right, up: toward.cross(right), toward, center, scale }
 }
 
@@ -66,7 +66,7 @@ pub fn Camera.shade_of(self, normal: Vector) -> F64 {
 
 test "from the animal's right, its nose points right and its back is up" {
   camera = Camera(Pose { turn: 90, tilt: 5 })
-  expect camera.project(Vector { x: 100.0, y: 62.0 }).x > 700.0
+  expect camera.project(Vector { x: 100.0, y: 62.0 }).x.is_near(450.0 + 100.0 * camera.scale, 0.001)
   expect camera.project(Vector { y: 120.0 }).y < 200.0
   expect camera.nearness(Vector { z: 1.0 }) > 0.99
 }

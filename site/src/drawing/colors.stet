@@ -1,4 +1,5 @@
 // The color of the hair at each place on an animal.
+import random
 import ../rules/body { Skin }
 import ../rules/genes { Fur, Genes }
 
@@ -49,12 +50,18 @@ pub fn Color.lit(self, light: F64) -> Color {
   if light < 0.0 { @toward(shadow, min(-light, 1.0)) } else { @toward(sunlight, min(light, 1.0)) }
 }
 
-pub fn Color.css(self) -> Text { "rgb({channel(@r)} {channel(@g)} {channel(@b)})" }
+pub fn Color.css(self) -> Text {
+  "#{(channel(@r) * 65536 + channel(@g) * 256 + channel(@b)).hex(6)}"
+}
 
 fn channel(value: F64) -> Int { value.to_int_clamped(0, 255) }
 
-// A number from -1 to 1 that looks random, and is the same each time that a picture is drawn.
-pub fn jitter(index: Int, salt: Int) -> F64 {
-  wave = (F64(index) * 12.9898 + F64(salt) * 78.233).sin() * 43758.5453
-  2.0 * (wave - wave.floor()) - 1.0
+const jitters = make_jitters()
+
+fn make_jitters() -> List<F64> {
+  var rng = random.new(1)
+  List.filled_by(1021, _ => (2.0 * rng.float() - 1.0).round_to(2))
 }
+
+// A number from -1 to 1 that looks random, and is the same each time that a picture is drawn.
+pub fn jitter(index: Int, salt: Int) -> F64 { jitters[(index * 37 + salt * 211) % jitters.size] }

@@ -2,6 +2,7 @@
 import browser
 import ../rules/body { Skin }
 import ../rules/vector { Vector, up }
+import ./area { Area }
 import ./camera { Camera }
 import ./colors { Color }
 import ./shapes { Pen, Sheet, at, fill_disc, fill_oval, on_sheet, stroke_curve }
@@ -14,6 +15,13 @@ pub type Expression = content | blinking | cross
 pub fn eye_skin(side: F64) -> Skin { body.skin_at(0.185, 56.0 * side) }
 pub fn ear_skin(side: F64) -> Skin { body.skin_at(0.3, 44.0 * side) }
 pub const nose = Vector { x: 118.0, y: 50.0 }
+
+pub fn eye_area(camera: Camera) -> Area {
+  area.around_all(
+    [-1.0, 1.0].map(side => camera.project(eye_skin(side).position)),
+    16.0 * camera.scale,
+  )
+}
 
 pub fn paint_eye(pen: Pen, camera: Camera, side: F64, fur: Color, expression: Expression) {
   skin = eye_skin(side)
@@ -93,7 +101,6 @@ pub fn paint_whiskers(pen: Pen, camera: Camera, side: F64) {
   }
 }
 
-// `stride` is the angle of a walk's cycle, and 0 for an animal that's standing.
 pub fn paint_feet(pen: Pen, camera: Camera, stride: F64) {
   for side in [-1.0, 1.0] {
     swing = 11.0 * side * stride.sin()

@@ -4,6 +4,7 @@ import ../rules/body { Spot, roots }
 import ../rules/coat { Coat }
 import ../rules/genes { Genes }
 import ../rules/vector { Vector }
+import ./area { Area }
 import ./camera { Camera }
 import ./colors { color_at, jitter }
 import ./features { Expression }
@@ -60,32 +61,52 @@ fn tuft_at(spot: Spot, genes: Genes, coat: Coat, ground: Ground) -> Tuft {
   Tuft { spot, lock, strand, color: color_at(roots[spot], genes) }
 }
 
-pub fn Figure.paint(
-  self,
-  pen: Pen,
-  camera: Camera,
+pub data Manner {
   expression: Expression = :content,
+
+  // The angle of a walk's cycle, which is 0 for an animal that's standing.
   stride: F64 = 0.0,
-) {
+
+  // While the whole animal is moving, fewer wisps are painted.
+  is_hurried: Bool = false,
+
+  // Hair that's outside this area may be left out.
+  within: Area = area.everywhere,
+}
+
+pub fn Figure.paint(self, pen: Pen, camera: Camera, manner: Manner = Manner {}) {
   depths = @pieces.map(piece => camera.nearness(piece.place) + piece.head_start)
   order = List.filled_by(depths.size, index => index).sorted_by(index => depths[index])
-  features.paint_feet(pen, camera, stride)
-  for is_near_side in [false, true] {
-    if is_near_side { @undercoat.paint(pen, camera) }
-    for index in order {
-      piece = @pieces[index]
-      if (camera.nearness(piece.facing) > -0.12) == is_near_side {
-        @paint_part(pen, camera, piece.part, expression)
-      }
+  features.paint_feet(pen, camera, manner.stride)
+  for index in order {
+    if @pieces[index].is_behind(camera) and not @is_hidden(@pieces[index].part, camera) {
+      @paint_part(pen, camera, @pieces[index].part, manner)
+    }
+  }
+
+  @undercoat.paint(pen, camera, manner.within)
+  for index in order {
+    if not @pieces[index].is_behind(camera) {
+      @paint_part(pen, camera, @pieces[index].part, manner)
     }
   }
 }
 
-fn Figure.paint_part(self, pen: Pen, camera: Camera, part: Part, expression: Expression) {
+fn Piece.is_behind(self, camera: Camera) -> Bool { camera.nearness(@facing) < -0.12 }
+
+// Whether the body would be painted over all of this part.
+fn Figure.is_hidden(self, part: Part, camera: Camera) -> Bool {
+  part is :tuft(index) and @tufts[index].strand.points.all(it => @undercoat.covers(it, camera))
+}
+
+fn Figure.paint_part(self, pen: Pen, camera: Camera, part: Part, manner: Manner) {
   match part {
-    :tuft(index) => @tufts[index].paint(pen, camera)
+    :tuft(index) => if @tufts[index].area(camera).overlaps(manner.within) {
+      @tufts[index].paint(pen, camera, manner.is_hurried)
+    }
     :eye(side) => {
-      features.paint_eye(pen, camera, side, color_at(features.eye_skin(side), @genes), expression)
+      lid = color_at(features.eye_skin(side), @genes)
+      features.paint_eye(pen, camera, side, lid, manner.expression)
     }
     :ear(side) => features.paint_ear(pen, camera, side, color_at(features.ear_skin(side), @genes))
     :muzzle(side) => {
@@ -93,4 +114,16 @@ fn Figure.paint_part(self, pen: Pen, camera: Camera, part: Part, expression: Exp
       features.paint_whiskers(pen, camera, side)
     }
   }
+}
+
+// The part of the picture that differs from an earlier figure of the same animal.
+pub fn Figure.changes_since(self, before: Figure, camera: Camera) -> Area {
+  var changed = @undercoat.changes_since(before.undercoat, camera)
+  for index, tuft in @tufts {
+    if tuft != before.tufts[index] {
+      changed = changed.joined(tuft.area(camera)).joined(before.tufts[index].area(camera))
+    }
+  }
+
+  changed
 }

@@ -2,6 +2,7 @@
 import browser
 import ../rules/body { Spot }
 import ../rules/lock { Lock }
+import ./area { Area }
 import ./camera { Camera, Point }
 import ./colors { Color, jitter }
 import ./shapes { Pen, at }
@@ -20,14 +21,25 @@ const layers: List<Layer> = [
   Layer { wisps: 2, thickness: 0.45, light: 0.2 },
 ]
 
-pub fn Tuft.paint(self, pen: Pen, camera: Camera) {
+const hurried_layers: List<Layer> = [
+  Layer { wisps: 1, thickness: 4.6, light: -0.12 },
+  Layer { wisps: 2, thickness: 1.9, light: 0.03 },
+]
+
+// All that its wisps could stray into.
+pub fn Tuft.area(self, camera: Camera) -> Area {
+  margin = if @lock.is_matted() { 14.0 } else { 11.0 }
+  area.around_all(@strand.points.map(point => camera.project(point)), margin * camera.scale)
+}
+
+pub fn Tuft.paint(self, pen: Pen, camera: Camera, is_hurried: Bool) {
   path = @strand.points.map(point => camera.project(point))
   dulled = if @lock.is_matted() { @color.toward(felt, 0.3) } else { @color }
   light = camera.shade_of(@strand.facing) + 0.04 * jitter(@spot, 1)
 
   // Short hair is finer, and casts less of a shadow.
   bulk = 0.2 + 0.8 * min(F64(@lock.length) / 30.0, 1.0)
-  for depth, layer in layers {
+  for depth, layer in (if is_hurried { hurried_layers } else { layers }) {
     pen.begin_path()
     for wisp in 0..layer.wisps {
       own_path = @strayed(path, @spot * 16 + depth * 4 + wisp, camera.scale)

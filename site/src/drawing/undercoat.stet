@@ -5,13 +5,14 @@ import ../rules/body { Skin, roots }
 import ../rules/flow { Relief }
 import ../rules/genes { Genes }
 import ../rules/vector { Vector }
+import ./area { Area }
 import ./camera { Camera }
 import ./colors { Color, color_at, jitter }
 import ./shapes { Pen }
 
 const skin_pink = Color { r: 232.0, g: 156.0, b: 146.0 }
 const ball_count = 24
-const down_count = 900
+const down_count = 700
 
 data Ball { center: Vector, radius: F64, normal: Vector, color: Color }
 data Down { skin: Skin, color: Color }
@@ -48,15 +49,34 @@ fn down_at(index: Int, genes: Genes) -> Down {
   Down { skin, color: color_at(skin, genes).lit(0.035 * jitter(index, 0)) }
 }
 
-pub fn Undercoat.paint(self, pen: Pen, camera: Camera) {
+pub fn Undercoat.paint(self, pen: Pen, camera: Camera, within: Area) {
   for ball in @bulk { ball.paint(pen, camera) }
-  visible = @patches.filter(patch => camera.nearness(patch.normal) > -0.2)
+  visible =
+    @patches.filter(it => camera.nearness(it.normal) > -0.2 and it.area(camera).overlaps(within))
   for patch in visible.sorted_by(it => camera.nearness(it.normal)) { patch.paint(pen, camera) }
 
   // Each hair lies over the root of the one behind it.
   for _, hair in reverse @down {
-    if camera.nearness(hair.skin.normal) > -0.15 { hair.paint(pen, camera) }
+    if camera.nearness(hair.skin.normal) > -0.15 { hair.paint(pen, camera, within) }
   }
+}
+
+// Whether a point, and the wisps around it, are well inside the body's outline.
+pub fn Undercoat.covers(self, point: Vector, camera: Camera) -> Bool {
+  @bulk.any(ball => (point - ball.center).flattened(camera.toward).length() < ball.radius - 7.0)
+}
+
+pub fn Undercoat.changes_since(self, before: Undercoat, camera: Camera) -> Area {
+  var changed = area.nowhere
+  for spot, patch in @patches {
+    if patch != before.patches[spot] { changed = changed.joined(patch.area(camera)) }
+  }
+
+  changed
+}
+
+fn Ball.area(self, camera: Camera) -> Area {
+  area.around(camera.project(@center), (@radius + 2.0) * camera.scale)
 }
 
 fn Ball.paint(self, pen: Pen, camera: Camera) {
@@ -64,11 +84,15 @@ fn Ball.paint(self, pen: Pen, camera: Camera) {
   shapes.fill_disc(pen, camera.project(@center), @radius * camera.scale, color)
 }
 
-fn Down.paint(self, pen: Pen, camera: Camera) {
+fn Down.paint(self, pen: Pen, camera: Camera, within: Area) {
+  if not area.around(camera.project(@skin.position), 11.0 * camera.scale).overlaps(within) {
+    return
+  }
+
   course = @skin.rumpward + @skin.normal * 0.12
   path = [-4.0, 0.0, 4.0, 9.0].map(reach => camera.project(@skin.position + course * reach))
   pen.begin_path()
-  shapes.trace_wisp(pen, path, 2.6 * camera.scale)
+  shapes.trace_wisp(pen, path, 2.9 * camera.scale)
   pen.fill_style = @color.lit(camera.shade_of(@skin.normal)).css()
   pen.fill()
 }

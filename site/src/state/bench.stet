@@ -18,10 +18,11 @@ pub var hand: Point? = none
 var gesture: Gesture? = none
 
 pub live pig = hutch.chosen
-pub live figure = @pig.map(it => Figure(it.genes, it.coat))
+pub live figure = @pig.map(it => Frozen.of(Figure(it.genes, it.coat)))
 pub live camera = Camera(@pose)
 pub live is_present = @pig is some(it) and not it.is_away
 pub live is_pressing = @gesture is not none
+pub live is_turning = @gesture is some(:turning(_, from)) and from != @pose
 
 // Whether the hand is using the tool, or would if it pressed now. Otherwise it turns the table.
 pub live holds_tool = match @gesture {

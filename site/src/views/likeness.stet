@@ -11,8 +11,12 @@ pub view Likeness(pig: Pig) {
   task paint {
     restart on @surface, pig.coat
 
-    pen = canvas.fresh_pen(@surface else return) else return
-    Figure(pig.genes, pig.coat).paint(pen, Camera(Pose {}, zoom: 1.15))
+    target = @surface else return
+    canvas.match_screen(target)
+    canvas.repaint(
+      target,
+      pen => Figure(pig.genes, pig.coat).paint(pen, Camera(Pose {}, zoom: 1.3)),
+    )
   }
 
   <canvas class="likeness" role="img" aria-label={pig.name} on.mount={@surface = element}></canvas>

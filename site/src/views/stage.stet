@@ -1,10 +1,11 @@
 // The canvas on which an animal is groomed.
 import browser
 import ../drawing/aim
+import ../drawing/area
 import ../drawing/camera { Point }
-import ../drawing/canvas
+import ../drawing/canvas { Fit }
 import ../drawing/features { Expression }
-import ../drawing/scene
+import ../drawing/scene { Scene }
 import ../rules/pig { Pig }
 import ../state/bench
 import ./poses { PoseButtons }
@@ -16,6 +17,7 @@ const exit_milliseconds = 1400.0
 pub view Stage(pig: Pig) {
   var surface: HTMLCanvasElement? = none
   var window_size = Window.size()
+  var painted: Scene? = none
   var is_blinking = false
 
   // How far the animal has got with leaving, from 0 to 1.
@@ -58,10 +60,21 @@ pub view Stage(pig: Pig) {
   }
 
   task paint {
-    restart on @surface, @window_size, @expression, @exit, pig.coat, bench.pose
+    restart on @surface, @window_size, @expression, @exit, pig.coat, bench.pose, bench.is_turning
 
-    pen = canvas.fresh_pen(@surface else return) else return
-    scene.paint(pen, bench.figure else return, bench.pose, @expression, @exit)
+    target = @surface else return
+    scene = Scene {
+      figure: bench.figure else return,
+      pose: bench.pose,
+      expression: @expression,
+      exit: @exit,
+      is_turning: bench.is_turning,
+    }
+
+    if canvas.match_screen(target) { @painted = none }
+    changed = @painted.map(before => scene.changes_since(before)) else area.everywhere
+    canvas.repaint(target, pen => scene.paint(pen, changed), within: changed)
+    @painted = scene
   }
 
   fn begin(element: HTMLCanvasElement) {
@@ -88,19 +101,19 @@ pub view Stage(pig: Pig) {
   }
 
   <div class="stage">
+    <canvas
+      id="stage"
+      role="img"
+      aria-label="{pig.name} on the grooming table"
+      class.holding={bench.holds_tool}
+      on.mount={begin(element)}
+      on.pointerdown={press(event)}
+      on.pointermove={follow(event)}
+      on.pointerup={lift(event, false)}
+      on.pointercancel={lift(event, true)}
+      on.pointerleave={bench.withdraw()}
+    ></canvas>
     <div class="frame">
-      <canvas
-        id="stage"
-        role="img"
-        aria-label="{pig.name} on the grooming table"
-        class.holding={bench.holds_tool}
-        on.mount={begin(element)}
-        on.pointerdown={press(event)}
-        on.pointermove={follow(event)}
-        on.pointerup={lift(event, false)}
-        on.pointercancel={lift(event, true)}
-        on.pointerleave={bench.withdraw()}
-      ></canvas>
       if bench.holds_tool and bench.hand is some(hand) { <Ring hand={hand}/> }
     </div>
     <PoseButtons pose={bench.pose} on.choose={bench.set_pose(value)}/>
@@ -130,5 +143,5 @@ view Gone(pig: Pig) {
 }
 
 fn point_of(event: PointerEvent) -> Point {
-  Point { x: event.x, y: event.y } * (camera.width / max(event.width, 1.0))
+  Fit(Point { x: event.width, y: event.height }).to_picture(Point { x: event.x, y: event.y })
 }
