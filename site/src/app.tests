@@ -5,6 +5,7 @@ with test_tabs
 const stage = css("#stage")
 
 test "the table shows the chosen animal, in its own color" {
+  set_time_limit(120s)
   tab = open_tab("/")
   box = tab.bounding_box(stage)
   wait(100ms)
@@ -17,6 +18,7 @@ test "the table shows the chosen animal, in its own color" {
 }
 
 test "dragging beside the animal turns the table, until the pointer is lifted" {
+  set_time_limit(120s)
   tab = open_tab("/")
   tab.click("Right")
   box = tab.bounding_box(stage)

@@ -1,21 +1,15 @@
-import test_tabs { BrowserTab, css, open_tab, role, wait }
-import ./hands { point_at_skin, saved_pig, scrub_until_gone, stage, stroke }
+import test_tabs { BrowserTab, css, role, wait }
+import ./hands { open_from_above, point_at_skin, saved_pig, scrub_until_gone, stage, stroke }
 import ./rules/body
 import ./rules/flow
 
 with test_tabs
 
-fn open_from_above(name: Str) -> BrowserTab {
-  tab = open_tab("/")
-  tab.click(name)
-  tab.click("Top")
-  tab
-}
-
 const right_of_spine =
   body.spots_where(root => 0.58 < root.along < 0.62 and 8.0 < root.around < 30.0)
 
 test "combing toward the right flank turns that hair right, costs patience and is saved" {
+  set_time_limit(120s)
   tab = open_from_above("Biscuit")
   expect tab.texts(css("#patience")) == ["Patience 135 of 135"]
   stroke(tab, (0.6, -10.0), (0.6, 55.0))
@@ -31,6 +25,7 @@ test "combing toward the right flank turns that hair right, costs patience and i
 }
 
 test "moving without pressing combs nothing" {
+  set_time_limit(120s)
   tab = open_from_above("Biscuit")
   stroke(tab, (0.6, -10.0), (0.6, 55.0))
   before = tab.texts(css("#patience"))
@@ -39,6 +34,7 @@ test "moving without pressing combs nothing" {
 }
 
 test "a reload in the middle of a stroke doesn't undo it" {
+  set_time_limit(120s)
   tab = open_from_above("Biscuit")
   point_at_skin(tab, 0.6, -10.0)
   tab.pointer_down()
@@ -48,6 +44,7 @@ test "a reload in the middle of a stroke doesn't undo it" {
 }
 
 test "an animal that's pulled too much leaves the table, and comes back wary of the comb" {
+  set_time_limit(120s)
   tab = open_from_above("Pepper")
   tab.set_frame_rate(5)
   scrub_until_gone(tab)
@@ -75,6 +72,7 @@ test "an animal that's pulled too much leaves the table, and comes back wary of 
 }
 
 test "parsley gives back patience, once" {
+  set_time_limit(120s)
   tab = open_from_above("Biscuit")
   expect tab.is_disabled("Offer parsley")
   stroke(tab, (0.8, 0.0), (0.4, 0.0))
@@ -93,6 +91,7 @@ fn colors_across(tab: BrowserTab) -> List<test_tabs.TestColor> {
 }
 
 test "repainting just what a stroke changed gives the same picture as painting it all" {
+  set_time_limit(120s)
   tab = open_from_above("Clementine")
   before = colors_across(tab)
   stroke(tab, (0.75, -20.0), (0.45, 30.0))

@@ -1,6 +1,6 @@
 // What page tests do at the grooming table, and how they read back the saved herd.
 import json
-import test_tabs { BrowserTab, css }
+import test_tabs { BrowserTab, css, open_tab }
 import ./drawing/camera { Camera, Point, Pose }
 import ./drawing/canvas { Fit }
 import ./rules/body
@@ -47,4 +47,11 @@ pub fn scrub_until_gone(tab: BrowserTab) {
   }
 
   tab.pointer_up()
+}
+
+pub fn open_from_above(name: Str) -> BrowserTab {
+  tab = open_tab("/")
+  tab.click(name)
+  tab.click("Top")
+  tab
 }

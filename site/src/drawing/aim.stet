@@ -36,3 +36,8 @@ pub fn Aim.comb_headings(self, figure: Figure, stroke: Point) -> Map<Spot, Headi
 
   Map.of(combed, tuft => (tuft.spot, roots[tuft.spot].heading_of(direction)))
 }
+
+// The scissors reach any loose lock that they can see.
+pub fn Aim.tufts_to_trim(self, figure: Figure) -> List<Tuft> {
+  figure.tufts.filter(tuft => tuft.lock.is_loose() and @covers_hair(tuft))
+}

@@ -1,7 +1,11 @@
 // The grooming bench: how it's turned, and what the hand over it is doing.
 import ../drawing/aim { Aim }
 import ../drawing/camera { Camera, Point, Pose }
+import ../drawing/clippings { Clipping }
 import ../drawing/figure { Figure }
+import ../drawing/strands
+import ../rules/body { Spot }
+import ../rules/lock { Millimeters }
 import ../rules/touch { Tool, Touch }
 import ./hutch
 
@@ -12,6 +16,8 @@ type Gesture = turning(from: Point, pose: Pose) | stroking(last_dab: Point)
 
 pub var pose = Pose {}
 pub var tool = Tool.comb
+pub var trim_length: Millimeters = 15
+pub var clippings: List<Clipping> = []
 
 // Where the tool is in the picture.
 pub var hand: Point? = none
@@ -42,9 +48,22 @@ pub fn set_pose(pose: Pose) {
   @pose = pose
 }
 
+pub fn pick_up(tool: Tool) {
+  cancel()
+  @tool = tool
+}
+
+pub fn set_trim_length(length: Millimeters) { @trim_length = length }
+
 pub fn press(point: Point) {
   @hand = point
-  @gesture = if is_on_pig(point) { :stroking(point) } else { :turning(point, @pose) }
+  if not is_on_pig(point) {
+    @gesture = :turning(point, @pose)
+    return
+  }
+
+  @gesture = :stroking(point)
+  if @tool == :scissors { trim(@figure else return, aim_at(point)) }
 }
 
 pub fn move_to(point: Point) {
@@ -77,7 +96,38 @@ fn stroke(from: Point, to: Point) {
   for count in 1..=dabs { dab(shown, aim_at(from + step * F64(count)), step) }
 }
 
-fn dab(figure: Figure, aim: Aim, step: Point) { apply(:comb(aim.comb_headings(figure, step))) }
+fn dab(figure: Figure, aim: Aim, step: Point) {
+  if @tool == :comb { apply(:comb(aim.comb_headings(figure, step))) } else { trim(figure, aim) }
+}
+
+fn trim(figure: Figure, aim: Aim) {
+  tufts = aim.tufts_to_trim(figure).filter(tuft => length_at(tuft.spot) > @trim_length)
+  apply(:trim(Set.of(tufts.map(tuft => tuft.spot)), @trim_length))
+  if not @is_present { return }
+  for tuft in tufts {
+    @clippings.push(Clipping {
+      from: @camera.project(tuft.strand.points[strands.steps - 2]),
+      length: 8.0 + F64(tuft.lock.length - @trim_length),
+      color: tuft.color,
+      seed: tuft.spot,
+    })
+  }
+}
+
+// A figure shows the coat as it was before this move of the hand, and this is how it is now.
+fn length_at(spot: Spot) -> Int { @pig.map(it => it.coat.locks[spot].length) else 0 }
+
+task let_clippings_fall {
+  run while not @clippings.is_empty()
+
+  var last_frame = await Window.next_frame()
+  loop {
+    now = await Window.next_frame()
+    for edit clipping in @clippings { clipping.seconds += (now - last_frame) / 1000.0 }
+    @clippings.retain(clipping => not clipping.has_landed())
+    last_frame = now
+  }
+}
 
 fn apply(touch: Touch) {
   if not @is_present { return }

@@ -3,6 +3,7 @@ import ./patience { Patience }
 import ./profile { Profile }
 import ./roster { Roster }
 import ./stage { Stage }
+import ./toolbar { Toolbar }
 
 pub view Salon() {
   <div class="workspace">
@@ -11,6 +12,7 @@ pub view Salon() {
       <section class="bench" aria-label="Grooming table">
         <Patience pig={pig}/>
         <Stage key={pig.id} pig={pig}/>
+        <Toolbar pig={pig}/>
       </section>
       <Profile pig={pig}/>
     }

@@ -11,7 +11,8 @@
 
 /* This lies over the part of the canvas that the picture is fitted to. */
 .frame { position: relative; width: min(100cqw, 100cqh * 900 / 640); aspect-ratio: 900 / 640; pointer-events: none; }
-canvas { position: absolute; inset: 0; width: 100%; height: 100%; }
+.stage :global(canvas) { position: absolute; inset: 0; width: 100%; height: 100%; }
+.stage :global(.overlay) { pointer-events: none; }
 #stage { cursor: grab; touch-action: none; outline-offset: -4px; }
 
 @media (max-width: 62rem) {
@@ -29,6 +30,18 @@ canvas { position: absolute; inset: 0; width: 100%; height: 100%; }
   border-radius: 50%;
   box-shadow: 0 0 0 1px #0006, inset 0 0 0 1px #0004;
   pointer-events: none;
+}
+
+.ring :global(svg) {
+  position: absolute;
+  top: -0.7rem;
+  right: -0.9rem;
+  width: 1.9rem;
+  height: 1.9rem;
+  padding: 0.3rem;
+  border-radius: 50%;
+  background: var(--primary);
+  color: #fff;
 }
 
 .ring.pressing { background: #fff3; }

@@ -8,7 +8,9 @@ import ../drawing/features { Expression }
 import ../drawing/scene { Scene }
 import ../rules/pig { Pig }
 import ../state/bench
+import ./overlay { Overlay }
 import ./poses { PoseButtons }
+import ./toolbar { ToolIcon }
 import ./words
 
 const exit_milliseconds = 1400.0
@@ -113,6 +115,7 @@ pub view Stage(pig: Pig) {
       on.pointercancel={lift(event, true)}
       on.pointerleave={bench.withdraw()}
     ></canvas>
+    <Overlay/>
     <div class="frame">
       if bench.holds_tool and bench.hand is some(hand) { <Ring hand={hand}/> }
     </div>
@@ -128,7 +131,9 @@ view Ring(hand: Point) {
     style.left="{100.0 * hand.x / camera.width}%"
     style.top="{100.0 * hand.y / camera.height}%"
     style.width="{200.0 * aim.reach * bench.camera.scale / camera.width}%"
-  ></div>
+  >
+    <ToolIcon tool={bench.tool}/>
+  </div>
 }
 
 view Gone(pig: Pig) {

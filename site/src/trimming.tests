@@ -1,0 +1,47 @@
+import test_tabs { BrowserTab, css, open_tab }
+import ./hands { open_from_above, point_at_skin, saved_pig, stroke }
+import ./rules/body
+
+with test_tabs
+
+const mid_back = body.spots_where(root => 0.55 < root.along < 0.7 and root.around.abs() < 8.0)
+const low_flanks = body.spots_where(root => 0.55 < root.along < 0.7 and root.around.abs() > 80.0)
+
+fn lengths(tab: BrowserTab, spots: [body.Spot]) -> List<Int> {
+  coat = saved_pig(tab, "Biscuit").coat
+  Set.of(spots.map(spot => Int(coat.locks[spot].length))).keys()
+}
+
+test "the scissors cut to the chosen length, and only growing brings the hair back" {
+  set_time_limit(120s)
+  tab = open_from_above("Biscuit")
+  tab.click("Trim")
+  tab.type("Length to leave", "20")
+  expect tab.is_visible("Leave 20 mm")
+  stroke(tab, (0.5, 0.0), (0.75, 0.0))
+  expect (lengths(tab, mid_back), lengths(tab, low_flanks)) == ([20], [56])
+
+  tab.type("Length to leave", "50")
+  stroke(tab, (0.5, 0.0), (0.75, 0.0))
+  tab.reload()
+  expect lengths(tab, mid_back) == [20]
+  tab.click("Next visit")
+  expect (lengths(tab, mid_back), lengths(tab, low_flanks)) == ([34], [70])
+}
+
+test "a stroke that ends after another tab's cut doesn't bring that hair back" {
+  set_time_limit(120s)
+  slow = open_from_above("Biscuit")
+  point_at_skin(slow, 0.4, 0.0)
+  slow.pointer_down()
+  point_at_skin(slow, 0.4, 40.0)
+
+  quick = open_from_above("Biscuit")
+  quick.click("Trim")
+  stroke(quick, (0.5, 0.0), (0.75, 0.0))
+
+  point_at_skin(slow, 0.4, 60.0)
+  slow.pointer_up()
+  expect lengths(slow, mid_back) == [15]
+  expect slow.texts(css("#patience")) == quick.texts(css("#patience"))
+}

@@ -1,0 +1,20 @@
+import browser
+import ../drawing/canvas
+import ../state/bench
+
+// A clear sheet over the stage, for things that move too often to be painted with the fur.
+pub view Overlay() {
+  var surface: HTMLCanvasElement? = none
+
+  task paint {
+    restart on @surface, bench.clippings
+
+    target = @surface else return
+    canvas.match_screen(target)
+    canvas.repaint(target, pen => {
+      for clipping in bench.clippings { clipping.paint(pen) }
+    })
+  }
+
+  <canvas id="overlay" class="overlay" aria-hidden="true" on.mount={@surface = element}></canvas>
+}
