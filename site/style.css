@@ -11,7 +11,7 @@
   --ginger: #b9531a;
 }
 
-body { background: var(--paper); }
+html, body, .app { background: var(--paper); }
 
 .app { max-width: 92rem; margin: 0 auto; padding: 0 1.25rem 1.25rem; }
 
@@ -58,6 +58,8 @@ body { background: var(--paper); }
 .memory.sore { background: #fce3d9; color: #84290f; }
 
 .poses { position: absolute; top: 0.75rem; right: 0.75rem; }
+.swatch { width: 1.6rem; height: 1.6rem; min-height: 0; padding: 0; border-radius: 50%; }
+.swatch[aria-pressed="true"] { box-shadow: 0 0 0 2px var(--card-paper), 0 0 0 4px var(--foreground); }
 .likeness { display: block; width: 100%; aspect-ratio: 900 / 640; }
 
 @media (max-width: 62rem) {

@@ -1,3 +1,4 @@
+import widgets/toasts
 import ./state/hutch
 import ./views/salon { Salon }
 
@@ -8,5 +9,6 @@ view Page() {
       <button class="primary end" on.click={_ = hutch.rest()}>"Next visit"</button>
     </header>
     <main><Salon/></main>
+    <toasts.ToastList/>
   </div>
 }

@@ -9,12 +9,13 @@ import ./camera { Camera }
 import ./colors { color_at, jitter }
 import ./features { Expression }
 import ./fur { Tuft }
+import ./plaits { Plait }
 import ./shapes { Pen }
 import ./strands { Ground }
 import ./undercoat { Undercoat }
 
-// A tuft is named by its position in the figure's list.
-type Part = tuft(Int) | eye(side: F64) | ear(side: F64) | muzzle(side: F64)
+// A tuft or a plait is named by its position in the figure's list.
+type Part = tuft(Int) | plait(Int) | eye(side: F64) | ear(side: F64) | muzzle(side: F64)
 
 // A part is painted behind the body if its skin faces away, and then in order of its place's depth.
 // `head_start` brings it forward by that many millimeters, to stand clear of the hair around it.
@@ -22,6 +23,7 @@ data Piece { part: Part, place: Vector, facing: Vector, head_start: F64 = 0.0 }
 
 pub type Figure {
   pub readonly tufts: List<Tuft>,
+  pub readonly plaits: List<Plait>,
   genes: Genes,
   undercoat: Undercoat,
   pieces: List<Piece>,
@@ -32,14 +34,27 @@ const drawn_spots = body.spots_where(root => root.along > 0.16)
 
 pub fn Figure.new(genes: Genes, coat: Coat) -> Figure {
   ground = Ground(coat)
-  tufts = drawn_spots.map(spot => tuft_at(spot, genes, coat, ground))
+  plaits = coat.braids().map((braid, spots) => {
+    Plait(braid, spots, coat, ground, spots.map(spot => color_at(roots[spot], genes)))
+  })
+
+  tufts = drawn_spots.map(spot => tuft_at(spot, genes, coat, ground, plaits))
   var pieces = head_pieces(-1.0) + head_pieces(1.0)
   for index, tuft in tufts {
     middle = tuft.strand.points[strands.steps / 2]
     pieces.push(Piece { part: :tuft(index), place: middle, facing: tuft.strand.facing })
   }
 
-  Figure { tufts, genes, undercoat: Undercoat(genes, ground.relief), pieces }
+  for index, plait in plaits {
+    pieces.push(Piece {
+      part: :plait(index),
+      place: plait.points[2],
+      facing: plait.facing,
+      head_start: 45.0,
+    })
+  }
+
+  Figure { tufts, plaits, genes, undercoat: Undercoat(genes, ground.relief), pieces }
 }
 
 fn head_pieces(side: F64) -> List<Piece> {
@@ -52,12 +67,16 @@ fn head_pieces(side: F64) -> List<Piece> {
   ]
 }
 
-fn tuft_at(spot: Spot, genes: Genes, coat: Coat, ground: Ground) -> Tuft {
+fn tuft_at(spot: Spot, genes: Genes, coat: Coat, ground: Ground, plaits: [Plait]) -> Tuft {
   lock = coat.locks[spot]
 
   // Tangles use up length, and no two locks are quite alike.
   share = (1.0 - 0.005 * F64(lock.tangle)) * (0.92 + 0.1 * jitter(spot, 0))
-  strand = ground.strand_from(spot, (F64(lock.length) + 3.0) * share)
+  strand = match plaits.first_where(plait => plait.braid == lock.braid) {
+    some(plait) => plait.strand_from(spot)
+    none => ground.strand_from(spot, (F64(lock.length) + 3.0) * share)
+  }
+
   Tuft { spot, lock, strand, color: color_at(roots[spot], genes) }
 }
 
@@ -104,6 +123,7 @@ fn Figure.paint_part(self, pen: Pen, camera: Camera, part: Part, manner: Manner)
     :tuft(index) => if @tufts[index].area(camera).overlaps(manner.within) {
       @tufts[index].paint(pen, camera, manner.is_hurried)
     }
+    :plait(index) => @plaits[index].paint(pen, camera)
     :eye(side) => {
       lid = color_at(features.eye_skin(side), @genes)
       features.paint_eye(pen, camera, side, lid, manner.expression)
@@ -118,6 +138,7 @@ fn Figure.paint_part(self, pen: Pen, camera: Camera, part: Part, manner: Manner)
 
 // The part of the picture that differs from an earlier figure of the same animal.
 pub fn Figure.changes_since(self, before: Figure, camera: Camera) -> Area {
+  if @plaits != before.plaits { return area.everywhere }
   var changed = @undercoat.changes_since(before.undercoat, camera)
   for index, tuft in @tufts {
     if tuft != before.tufts[index] {

@@ -111,8 +111,8 @@ pub fn Coat.pull_of(self, touch: Touch) -> Int {
 
 // Whether this is a braid with too few usable locks to plait.
 pub fn Coat.is_too_thin(self, touch: Touch) -> Bool {
-  :braid(spots, _) = touch else return false
-  spots.count(spot => @locks[spot].can_braid()) < fewest_in_braid
+  :braid(headings, _) = touch else return false
+  headings.count((spot, _) => @locks[spot].can_braid()) < fewest_in_braid
 }
 
 // What a touch would make of one lock, and how hard it would pull there.
@@ -125,8 +125,9 @@ fn Coat.touched(self, spot: Spot, touch: Touch) -> (Lock, Int) {
     :trim(spots, length) if before.is_loose() and spots.has(spot) => {
       (before.trimmed(length), before.trim_pull(length))
     }
-    :braid(spots, ribbon) if before.can_braid() and spots.has(spot) => {
-      (Lock { ..before, braid: Braid { number: @braids_tied, ribbon } }, before.braid_pull())
+    :braid(headings, ribbon) if before.can_braid() and headings.get(spot) is some(heading) => {
+      braid = Braid { number: @braids_tied, ribbon }
+      (Lock { ..before, heading, braid }, before.braid_pull())
     }
     :untie(number) if before.is_in(number) => (Lock { ..before, braid: none }, lock.untie_pull)
     else => (before, 0)

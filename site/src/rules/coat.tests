@@ -1,4 +1,4 @@
-import ./samples { coat_after, knotty, smooth }
+import ./samples { braid_of, coat_after, knotty, smooth }
 
 const back = body.spots_where(root => root.around.abs() < 30.0 and 0.45 < root.along < 0.75)
 
@@ -55,8 +55,8 @@ test "combing out mats keeps the hair, but pulls far more than cutting them off"
 
 test "a second braid takes only the locks that the first left loose" {
   var coat = coat_after(3, smooth)
-  coat.apply(:braid(Set.of(back[0..5]), :red))
-  coat.apply(:braid(Set.of(back[3..9]), :teal))
+  coat.apply(braid_of(back[0..5], :red))
+  coat.apply(braid_of(back[3..9], :teal))
   expect coat.braids().values() == [back[0..5], back[5..9]]
   coat.apply(:untie(0))
   expect coat.braids().keys() == [Braid { number: 1, ribbon: :teal }]
@@ -65,7 +65,7 @@ test "a second braid takes only the locks that the first left loose" {
 test "a braid needs three long, loose locks, and trying with fewer pulls nothing" {
   for (visits, count) in [(1, 9), (3, 2)] {
     var coat = coat_after(visits, smooth)
-    braid = Touch.braid(Set.of(back[0..count]), :red)
+    braid = braid_of(back[0..count], :red)
     expect coat.pull_of(braid) == 0
     coat.apply(braid)
     expect coat.braids().is_empty()
@@ -75,7 +75,7 @@ test "a braid needs three long, loose locks, and trying with fewer pulls nothing
 test "braided hair doesn't mat" {
   var coat = coat_after(2, knotty)
   for _ in 0..6 { coat.apply(comb(back, 0)) }
-  coat.apply(:braid(Set.of(back), :red))
+  coat.apply(braid_of(back, :red))
   for _ in 0..9 { coat.grow(knotty) }
   expect back.all(spot => not coat.locks[spot].is_matted())
 }

@@ -1,4 +1,5 @@
 import ./body
+import ./samples
 
 const clementine = 0
 const biscuit = 1
@@ -56,6 +57,6 @@ test "an expecting mother and the last animal can't be rehomed, but a father can
 test "a herd reads back as it was saved" {
   var herd = Herd()
   herd.pair(pepper, truffle, 1)
-  herd.groom(biscuit, :braid(Set.of([400, 401, 402]), :teal))
+  herd.groom(biscuit, samples.braid_of([400, 401, 402], :teal))
   expect json.try_decode<Herd>(json.encode(herd)) == herd
 }

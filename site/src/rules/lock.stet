@@ -70,7 +70,7 @@ pub fn Lock.trim_pull(self, length: Millimeters) -> Int {
   if @length <= length { 0 } else { 6 + @tangle / 10 }
 }
 
-pub fn Lock.braid_pull(self) -> Int { 20 + @length / 2 + @tangle }
+pub fn Lock.braid_pull(self) -> Int { 10 + @length / 4 + @tangle / 2 }
 
 pub const untie_pull = 15
 

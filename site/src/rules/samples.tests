@@ -1,7 +1,10 @@
 // Animals and coats for other tests to work on.
+import ./body { Spot }
 import ./coat { Coat }
 import ./genes { Genes, Whorl }
+import ./lock { Ribbon }
 import ./pig { Pig }
+import ./touch { Touch }
 
 pub fn genes_with(whorls: List<Whorl>, full_length: genes.FullLength = 70) -> Genes {
   require 1 <= whorls.size <= genes.most_whorls
@@ -36,4 +39,8 @@ pub fn pig_after(visits: Int, genes: Genes) -> Pig {
   var grown = Pig(1, "Sample", :sow, genes)
   for _ in 0..visits { grown.rest() }
   grown
+}
+
+pub fn braid_of(spots: [Spot], ribbon: Ribbon) -> Touch {
+  :braid(Map.of(spots, spot => (spot, 0)), ribbon)
 }

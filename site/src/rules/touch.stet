@@ -10,7 +10,8 @@ pub type Touch =
   // A short move of the comb, with the heading that it takes over each lock.
   | comb(Map<Spot, Heading>)
   | trim(spots: Set<Spot>, length: Millimeters)
-  | braid(spots: Set<Spot>, ribbon: Ribbon)
+  // The locks to gather, each with the heading that it's pulled in.
+  | braid(headings: Map<Spot, Heading>, ribbon: Ribbon)
   | untie(number: Int)
 
 pub fn Touch.tool(self) -> Tool {

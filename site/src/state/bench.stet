@@ -1,22 +1,29 @@
 // The grooming bench: how it's turned, and what the hand over it is doing.
+import widgets/toasts
 import ../drawing/aim { Aim }
 import ../drawing/camera { Camera, Point, Pose }
 import ../drawing/clippings { Clipping }
 import ../drawing/figure { Figure }
+import ../drawing/fur { Tuft }
 import ../drawing/strands
 import ../rules/body { Spot }
-import ../rules/lock { Millimeters }
+import ../rules/coat
+import ../rules/lock { Millimeters, Ribbon }
 import ../rules/touch { Tool, Touch }
 import ./hutch
 
 // A tool works once in every so many pixels, so a stroke does the same however fast it's made.
 const dab_spacing = 14.0
 
-type Gesture = turning(from: Point, pose: Pose) | stroking(last_dab: Point)
+type Gesture =
+  | turning(from: Point, pose: Pose)
+  | stroking(last_dab: Point)
+  | gathering(from: Point, tufts: List<Tuft>)
 
 pub var pose = Pose {}
 pub var tool = Tool.comb
 pub var trim_length: Millimeters = 15
+pub var ribbon = Ribbon.red
 pub var clippings: List<Clipping> = []
 
 // Where the tool is in the picture.
@@ -29,6 +36,7 @@ pub live camera = Camera(@pose)
 pub live is_present = @pig is some(it) and not it.is_away
 pub live is_pressing = @gesture is not none
 pub live is_turning = @gesture is some(:turning(_, from)) and from != @pose
+pub live gathered: List<Tuft> = if @gesture is some(:gathering(_, tufts)) { tufts } else { [] }
 
 // Whether the hand is using the tool, or would if it pressed now. Otherwise it turns the table.
 pub live holds_tool = match @gesture {
@@ -37,7 +45,7 @@ pub live holds_tool = match @gesture {
   else => true
 }
 
-fn aim_at(point: Point) -> Aim { Aim { camera: @camera, point } }
+fn aim_at(point: Point) -> Aim { Aim { camera: @camera, point, reach: aim.reach_of(@tool) } }
 
 fn is_on_pig(point: Point) -> Bool {
   @is_present and @figure is some(figure) and aim_at(point).is_on(figure)
@@ -55,6 +63,8 @@ pub fn pick_up(tool: Tool) {
 
 pub fn set_trim_length(length: Millimeters) { @trim_length = length }
 
+pub fn set_ribbon(ribbon: Ribbon) { @ribbon = ribbon }
+
 pub fn press(point: Point) {
   @hand = point
   if not is_on_pig(point) {
@@ -62,8 +72,16 @@ pub fn press(point: Point) {
     return
   }
 
-  @gesture = :stroking(point)
-  if @tool == :scissors { trim(@figure else return, aim_at(point)) }
+  shown = @figure else return
+  match @tool {
+    :comb => @gesture = :stroking(point)
+    :scissors => {
+      @gesture = :stroking(point)
+      trim(shown, aim_at(point))
+    }
+    :ribbon => gather(shown, aim_at(point))
+    :fingers => untie(shown, aim_at(point))
+  }
 }
 
 pub fn move_to(point: Point) {
@@ -71,12 +89,16 @@ pub fn move_to(point: Point) {
   match @gesture else return {
     :turning(from, pose) => @pose = pose.dragged(point - from)
     :stroking(last_dab) => stroke(last_dab, point)
+    :gathering(_, _) => {}
   }
 }
 
-pub fn release() { cancel() }
+pub fn release() {
+  if @gesture is some(:gathering(from, tufts)) and @hand is some(to) { tie(tufts, to - from) }
+  cancel()
+}
 
-// Ends a gesture. What it has already done to the coat stays done.
+// Ends a gesture. What it has already done to the coat stays done, and a braid isn't tied.
 pub fn cancel() {
   @gesture = none
   hutch.save_touches()
@@ -116,6 +138,36 @@ fn trim(figure: Figure, aim: Aim) {
 
 // A figure shows the coat as it was before this move of the hand, and this is how it is now.
 fn length_at(spot: Spot) -> Int { @pig.map(it => it.coat.locks[spot].length) else 0 }
+
+fn gather(figure: Figure, aim: Aim) {
+  tufts = aim.tufts_to_braid(figure)
+  if tufts.size >= coat.fewest_in_braid {
+    @gesture = :gathering(aim.point, tufts)
+  } else {
+    toasts.show(
+      "A braid needs loose hair that’s at least {lock.shortest_to_braid} mm long, and not matted."
+    )
+  }
+}
+
+// Hair that hasn't been pulled any way is braided as it lies.
+fn tie(tufts: [Tuft], pull: Point) {
+  headings = Map.of(tufts, tuft => {
+    is_pulled = pull.length() >= dab_spacing
+    (
+      tuft.spot,
+      if is_pulled { aim.heading_along(pull, tuft.spot, @camera) } else { tuft.lock.heading },
+    )
+  })
+
+  apply(:braid(headings, @ribbon))
+}
+
+fn untie(figure: Figure, aim: Aim) {
+  braid = aim.braid_to_untie(figure) else return toasts.show("There’s no braid there.")
+  apply(:untie(braid.number))
+  hutch.save_touches()
+}
 
 task let_clippings_fall {
   run while not @clippings.is_empty()

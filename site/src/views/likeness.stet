@@ -15,7 +15,7 @@ pub view Likeness(pig: Pig) {
     canvas.match_screen(target)
     canvas.repaint(
       target,
-      pen => Figure(pig.genes, pig.coat).paint(pen, Camera(Pose {}, zoom: 1.3)),
+      pen => Figure(pig.genes, pig.coat).paint(pen, Camera(Pose {}, zoom: 1.15)),
     )
   }
 

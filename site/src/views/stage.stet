@@ -130,7 +130,7 @@ view Ring(hand: Point) {
     class.pressing={bench.is_pressing}
     style.left="{100.0 * hand.x / camera.width}%"
     style.top="{100.0 * hand.y / camera.height}%"
-    style.width="{200.0 * aim.reach * bench.camera.scale / camera.width}%"
+    style.width="{200.0 * aim.reach_of(bench.tool) * bench.camera.scale / camera.width}%"
   >
     <ToolIcon tool={bench.tool}/>
   </div>

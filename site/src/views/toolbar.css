@@ -42,3 +42,8 @@
 .settings p { margin: 0; color: var(--muted-foreground); line-height: 1.3; }
 .setting { display: flex; align-items: center; gap: 0.6rem; font-weight: 600; }
 .setting input[type="range"] { width: 10rem; }
+
+.ribbon-red { background: #de3048; }
+.ribbon-yellow { background: #facc28; }
+.ribbon-teal { background: #1eb0c4; }
+.ribbon-violet { background: #965cd6; }

@@ -1,4 +1,5 @@
 import icons { Icon }
+import ../rules/lock { Ribbon }
 import ../rules/pig { Pig }
 import ../rules/touch { Tool }
 import ../state/bench
@@ -6,6 +7,8 @@ import ../state/bench
 table Kit | tool: Tool | label: Str | hint: Str {
   comb    | :comb      | "Comb"     | "Drag through the coat. Comb hair apart for a parting, or together for a crest."
   trim    | :scissors  | "Trim"     | "Drag to cut all that’s longer than this. It takes visits to grow back."
+  braid   | :ribbon    | "Braid"    | "Take hold of long hair, pull it the way the braid should go, and let go."
+  untie   | :fingers   | "Untie"    | "Press a braid to let it down."
 }
 
 pub view Toolbar(pig: Pig) {
@@ -26,6 +29,7 @@ pub view Toolbar(pig: Pig) {
     </div>
     <div class="settings">
       if bench.tool == :scissors { <TrimLength/> }
+      if bench.tool == :ribbon { <Ribbons/> }
       <p id="hint">{Kit.all.first_where(kit => kit.tool == bench.tool)?.hint else ""}</p>
     </div>
   </div>
@@ -43,6 +47,19 @@ view TrimLength() {
       on.input={bench.set_trim_length(value)}
     />
     <output>"Leave {bench.trim_length} mm"</output>
+  </div>
+}
+
+view Ribbons() {
+  <div class="setting" role="group" aria-label="Ribbon">
+    for ribbon in Ribbon.all {
+      <button
+        class="plain swatch ribbon-{ribbon.name}"
+        aria-label="{ribbon.name} ribbon"
+        aria-pressed={bench.ribbon == ribbon}
+        on.click={bench.set_ribbon(ribbon)}
+      ></button>
+    }
   </div>
 }
 

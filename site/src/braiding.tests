@@ -1,0 +1,70 @@
+import test_tabs { BrowserTab, open_tab }
+import ./hands { open_from_above, point_at_skin, saved_pig, stage, stroke }
+import ./rules/body { Spot }
+import ./rules/flow
+import ./rules/lock { Braid }
+
+with test_tabs
+
+const too_short = "A braid needs loose hair that’s at least 35 mm long, and not matted."
+
+fn braids(tab: BrowserTab) -> Map<Braid, List<Spot>> { saved_pig(tab, "Biscuit").coat.braids() }
+
+test "a braid is tied the way that it's pulled, and one beside it takes none of its locks" {
+  set_time_limit(120s)
+  tab = open_from_above("Biscuit")
+  tab.click("Braid")
+  stroke(tab, (0.6, 0.0), (0.6, 60.0))
+  [first] = braids(tab).values() else panic("there should be one braid")
+  coat = saved_pig(tab, "Biscuit").coat
+  expect first.all(spot => flow.turn_between(coat.locks[spot].heading, 90).abs() < 15)
+
+  tab.click("violet ribbon")
+  stroke(tab, (0.66, 0.0), (0.66, -60.0))
+  expect braids(tab).keys().map(braid => braid.ribbon) == [:red, :violet]
+  expect braids(tab).values()[0] == first
+
+  tab.click("Trim")
+  stroke(tab, (0.5, 0.0), (0.75, 0.0))
+  expect first.all(spot => saved_pig(tab, "Biscuit").coat.locks[spot].length == 56)
+
+  tab.click("Untie")
+  stroke(tab, (0.58, 20.0), (0.58, 20.0))
+  expect braids(tab).keys().map(braid => braid.ribbon) == [:violet]
+}
+
+test "hair that's too short to braid, or has no braid to untie, gets a word and costs nothing" {
+  set_time_limit(120s)
+  tab = open_from_above("Biscuit")
+  tab.click("Braid")
+  stroke(tab, (0.1, 0.0), (0.1, 60.0))
+  expect tab.is_visible(too_short)
+  tab.click("Untie")
+  stroke(tab, (0.6, 0.0), (0.6, 0.0))
+  expect tab.is_visible("There’s no braid there.")
+  expect tab.is_visible("Patience 135 of 135")
+}
+
+test "a braid isn't tied if the touch is canceled, or a second finger changes the animal" {
+  set_time_limit(120s)
+  tab = test_tabs.open_blank_tab()
+  tab.add_touch_screen()
+  tab.visit("/")
+  tab.click("Biscuit")
+  tab.click("Top")
+  tab.click("Braid")
+  box = tab.bounding_box(stage)
+  tab.finger_down(stage, box.width * 0.45, box.height * 0.5)
+  tab.cancel_touch()
+  expect braids(tab).is_empty()
+
+  tab.finger_down(stage, box.width * 0.45, box.height * 0.5)
+  tab.press_in("Truffle", "enter")
+  tab.finger_up()
+  expect braids(tab).is_empty() and saved_pig(tab, "Truffle").coat.braids().is_empty()
+
+  tab.click("Biscuit")
+  tab.finger_down(stage, box.width * 0.45, box.height * 0.5)
+  tab.finger_up()
+  expect braids(tab).size == 1
+}
