@@ -54,8 +54,6 @@ html, body, .app { background: var(--paper); }
 
 .panel h2 { font-size: 1.5rem; }
 .panel p { margin: 0; }
-.memory { padding: 0.5rem 0.7rem; border-radius: 0.6rem; background: var(--paper); font-size: 0.9em; }
-.memory.sore { background: #fce3d9; color: #84290f; }
 
 .poses { position: absolute; top: 0.75rem; right: 0.75rem; }
 .swatch { width: 1.6rem; height: 1.6rem; min-height: 0; padding: 0; border-radius: 50%; }

@@ -31,6 +31,8 @@ pub fn Coat.newborn(genes: Genes) -> Coat {
 
 pub fn Coat.relief(self) -> List<Relief> { flow.relief_of(@locks.map(lock => lock.heading)) }
 
+pub fn Coat.longest(self) -> Int { @locks.map(lock => lock.length).max() else 0 }
+
 pub fn Coat.matted_count(self) -> Int { @locks.count(lock => lock.is_matted()) }
 
 // Each braid, with the locks that are in it.

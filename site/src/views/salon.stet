@@ -1,4 +1,5 @@
 import ../state/bench
+import ../state/hutch
 import ./patience { Patience }
 import ./profile { Profile }
 import ./roster { Roster }
@@ -14,7 +15,7 @@ pub view Salon() {
         <Stage key={pig.id} pig={pig}/>
         <Toolbar pig={pig}/>
       </section>
-      <Profile pig={pig}/>
+      if hutch.herd.pigs.get(pig.id) is some(as_saved) { <Profile pig={as_saved}/> }
     }
   </div>
 }
