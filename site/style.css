@@ -40,19 +40,19 @@ html, body, .app { background: var(--paper); }
   background: var(--card-paper);
 }
 
+.sidebar { display: grid; align-content: start; gap: 0.75rem; max-height: var(--height); overflow: auto; }
+
 .panel {
   display: grid;
   align-content: start;
   gap: 0.8rem;
-  max-height: var(--height);
   padding: 1rem;
-  overflow: auto;
   border: 1px solid var(--line);
   border-radius: 1.1rem;
   background: var(--card-paper);
 }
 
-.panel h2 { font-size: 1.5rem; }
+.panel h2 { font: 600 1.5rem / 1.2 var(--font-heading); }
 .panel p { margin: 0; }
 
 .poses { position: absolute; top: 0.75rem; right: 0.75rem; }
@@ -63,4 +63,15 @@ html, body, .app { background: var(--paper); }
 @media (max-width: 62rem) {
   .app { padding: 0 0.75rem 1rem; }
   .workspace { --height: auto; grid-template-columns: minmax(0, 1fr); }
+}
+
+.hairstyle {
+  position: absolute;
+  top: 0.75rem;
+  left: 1rem;
+  max-width: calc(100% - 19rem);
+  margin: 0;
+  color: var(--ginger);
+  font: italic 600 1.5rem / 1.2 var(--font-heading);
+  pointer-events: none;
 }

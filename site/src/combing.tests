@@ -1,5 +1,7 @@
 import test_tabs { BrowserTab, css, role, wait }
-import ./hands { open_from_above, point_at_skin, saved_pig, scrub_until_gone, stage, stroke }
+import ./hands {
+  let_visits_pass, open_from_above, point_at_skin, saved_pig, scrub_until_gone, stage, stroke,
+}
 import ./rules/body
 import ./rules/flow
 
@@ -62,11 +64,11 @@ test "an animal that's pulled too much leaves the table, and comes back wary of 
   stroke(tab, (0.6, -10.0), (0.6, 55.0))
   expect saved_pig(tab, "Pepper") == gone
 
-  tab.click("Next visit")
+  let_visits_pass(tab, 1)
   expect tab.texts(css("#patience")) == ["Patience 75 of 75"] and not tab.is_visible(role(:alert))
   expect tab.texts(css(".memory"))
     == ["Walked away from the comb once. It uses up half as much patience again for now."]
-  for _ in 0..3 { tab.click("Next visit") }
+  let_visits_pass(tab, 3)
   expect tab.texts(css(".memory"))
     == ["Walked away from the comb once. Forgiven, but not forgotten."]
 }
@@ -100,4 +102,18 @@ test "repainting just what a stroke changed gives the same picture as painting i
   tab.click("Top")
   expect patched != before
   expect colors_across(tab) == patched
+}
+
+test "a dozen strokes make a parting, or a mohawk, and the stage names it" {
+  set_time_limit(120s)
+  tab = open_from_above("Biscuit")
+  expect tab.texts(css("#hairstyle")) == ["Au naturel"]
+  for (from, to, style) in [(14.0, 60.0, "Tidy center parting"), (60.0, 14.0, "Mohawk")] {
+    for step in 0..6 {
+      along = 0.4 + 0.08 * F64(step)
+      for side in [-1.0, 1.0] { stroke(tab, (along, from * side), (along, to * side)) }
+    }
+
+    expect tab.texts(css("#hairstyle")) == [style]
+  }
 }

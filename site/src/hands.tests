@@ -55,3 +55,10 @@ pub fn open_from_above(name: Str) -> BrowserTab {
   tab.click("Top")
   tab
 }
+
+pub fn let_visits_pass(tab: BrowserTab, count: Int) {
+  for _ in 0..count {
+    tab.click("Next visit")
+    tab.click("Carry on")
+  }
+}

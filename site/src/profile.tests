@@ -19,7 +19,7 @@ test "the map puts a whorl on its own flank, and follows the comb" {
   (whorl, ridge) =
     (TestColor { r: 36, g: 115, b: 107, a: 255 }, TestColor { r: 240, g: 160, b: 75, a: 255 })
   tab = open_from_above("Pepper")
-  expect map_has(tab, 0.46, -66.0, whorl) and not map_has(tab, 0.46, 66.0, whorl)
+  expect map_has(tab, 0.52, -58.0, whorl) and not map_has(tab, 0.52, 58.0, whorl)
 
   tab.click("Biscuit")
   expect not map_has(tab, 0.6, 0.0, ridge)

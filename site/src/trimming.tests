@@ -1,5 +1,5 @@
 import test_tabs { BrowserTab, css, open_tab }
-import ./hands { open_from_above, point_at_skin, saved_pig, stroke }
+import ./hands { let_visits_pass, open_from_above, point_at_skin, saved_pig, stroke }
 import ./rules/body
 
 with test_tabs
@@ -25,7 +25,7 @@ test "the scissors cut to the chosen length, and only growing brings the hair ba
   stroke(tab, (0.5, 0.0), (0.75, 0.0))
   tab.reload()
   expect lengths(tab, mid_back) == [20]
-  tab.click("Next visit")
+  let_visits_pass(tab, 1)
   expect (lengths(tab, mid_back), lengths(tab, low_flanks)) == ([34], [70])
 }
 

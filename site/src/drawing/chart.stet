@@ -14,9 +14,9 @@ const paper = "#f3e7d0"
 const ink = "#5b4630"
 
 pub table Terrain | label: Str | color: Literal {
-  ridge   | "Ridge"   | "#f0a04b"
-  parting | "Parting" | "#a9d6e5"
-  mat     | "Mat"     | "#9c6b98"
+  ridge           | "Ridge"    | "#f0a04b"
+  parting         | "Parting"  | "#a9d6e5"
+  mat             | "Mat"      | "#9c6b98"
 }
 
 pub data Chart { whorls: List<Whorl>, headings: List<Heading>, terrain: List<Terrain?> }
@@ -24,7 +24,8 @@ pub data Chart { whorls: List<Whorl>, headings: List<Heading>, terrain: List<Ter
 // The coat as it is now.
 pub fn of_coat(whorls: List<Whorl>, coat: Coat) -> Chart {
   relief = coat.relief()
-  terrain = List.filled_by(lock_count, spot => terrain_of(relief[spot], coat.locks[spot].is_matted()))
+  terrain =
+    List.filled_by(lock_count, spot => terrain_of(relief[spot], coat.locks[spot].is_matted()))
   Chart { whorls, headings: coat.locks.map(lock => lock.heading), terrain }
 }
 

@@ -35,8 +35,8 @@ const biscuit = Genes {
 // down the spine.
 const pepper = Genes {
   whorls: [
-    Whorl { along: 46, around: -66, spin: :burst, reach: 64 },
-    Whorl { along: 72, around: -62, spin: :burst, reach: 66 },
+    Whorl { along: 52, around: -58, spin: :burst, reach: 70 },
+    Whorl { along: 71, around: -54, spin: :burst, reach: 70 },
   ],
   full_length: 60,
   temper: 75,
@@ -48,8 +48,8 @@ const pepper = Genes {
 
 const truffle = Genes {
   whorls: [
-    Whorl { along: 46, around: 64, spin: :burst, reach: 64 },
-    Whorl { along: 70, around: 64, spin: :clockwise, reach: 66 },
+    Whorl { along: 52, around: 58, spin: :burst, reach: 70 },
+    Whorl { along: 70, around: 54, spin: :clockwise, reach: 70 },
   ],
   full_length: 72,
   temper: 95,

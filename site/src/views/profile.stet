@@ -17,7 +17,9 @@ pub view Profile(pig: Pig) {
       <Legend/>
     </div>
     <dl class="figures">
-      <div><dt>"Longest lock"</dt><dd>"{pig.coat.longest()} of {pig.genes.full_length} mm"</dd></div>
+      <div>
+        <dt>"Longest lock"</dt><dd>"{pig.coat.longest()} of {pig.genes.full_length} mm"</dd>
+      </div>
       <div><dt>"Matted locks"</dt><dd>{pig.coat.matted_count()}</dd></div>
       <div><dt>"Braids"</dt><dd>{pig.coat.braids().size}</dd></div>
     </dl>

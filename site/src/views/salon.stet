@@ -5,6 +5,7 @@ import ./profile { Profile }
 import ./roster { Roster }
 import ./stage { Stage }
 import ./toolbar { Toolbar }
+import ./visit { Wish }
 
 pub view Salon() {
   <div class="workspace">
@@ -15,7 +16,10 @@ pub view Salon() {
         <Stage key={pig.id} pig={pig}/>
         <Toolbar pig={pig}/>
       </section>
-      if hutch.herd.pigs.get(pig.id) is some(as_saved) { <Profile pig={as_saved}/> }
+      <div class="sidebar">
+        <Wish/>
+        if hutch.herd.pigs.get(pig.id) is some(as_saved) { <Profile pig={as_saved}/> }
+      </div>
     }
   </div>
 }

@@ -7,6 +7,7 @@ import ../drawing/canvas { Fit }
 import ../drawing/features { Expression }
 import ../drawing/scene { Scene }
 import ../rules/pig { Pig }
+import ../rules/styles
 import ../state/bench
 import ./overlay { Overlay }
 import ./poses { PoseButtons }
@@ -119,6 +120,7 @@ pub view Stage(pig: Pig) {
     <div class="frame">
       if bench.holds_tool and bench.hand is some(hand) { <Ring hand={hand}/> }
     </div>
+    <p class="hairstyle" id="hairstyle">{words.hairstyle(styles.styles_of(pig.genes, pig.coat))}</p>
     <PoseButtons pose={bench.pose} on.choose={bench.set_pose(value)}/>
     if pig.is_away and @exit == 1.0 { <Gone pig={pig}/> }
   </div>

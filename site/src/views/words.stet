@@ -1,5 +1,6 @@
 // How the page speaks of animals and tools.
 import ../rules/pig { Pig }
+import ../rules/styles { Style }
 import ../rules/touch { Tool }
 
 pub table noun_for(tool: Tool) -> Str {
@@ -7,6 +8,10 @@ pub table noun_for(tool: Tool) -> Str {
   :scissors => "the scissors"
   :ribbon   => "the ribbon"
   :fingers  => "your fingers"
+}
+
+pub fn hairstyle(worn: [Style]) -> Text {
+  if worn.is_empty() { "Au naturel" } else { worn.map(style => style.title).join(" · ") }
 }
 
 // Any patience at all shows as at least a point.

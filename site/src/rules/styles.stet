@@ -1,0 +1,121 @@
+// The hairstyles that have names, and how each is recognized in a coat.
+import ./body { Heading, Spot, roots }
+import ./coat { Coat }
+import ./flow
+import ./genes { Genes }
+
+// A coat may be in several styles at once, and they're named in this order.
+pub table Style    | title: Str             | recipe: Str {
+  accident         | "Magnificent accident" | "A permanent mohawk, left to grow long and matted."
+  punk             | "Punk"                 | "A mohawk, with both flanks trimmed short."
+  permanent_mohawk | "Permanent mohawk"     | "Breed a pup with whorls on both flanks, and let it grow."
+  mohawk           | "Mohawk"               | "Comb both sides up toward the spine, from shoulders to hips."
+  maypole          | "Maypole"              | "Five braids or more."
+  pigtails         | "Pigtails"             | "Just two braids, one on each side."
+  parting          | "Tidy center parting"  | "Comb down each side from the spine, and leave no mats on the back."
+  lion             | "Little lion"          | "Keep a long mane, and trim short all that’s behind the shoulders."
+  mullet           | "Mullet"               | "Trim the front half short, and keep the rump long."
+  velvet           | "Velvet"               | "Trim the whole coat to 10 mm."
+  rosettes         | "Rosette garden"       | "Breed five whorls or more, and keep the grown coat nearly free of mats."
+  ballgown         | "Ballgown"             | "Grow a coat to 80 mm, and keep it nearly free of mats."
+  haystack         | "Haystack"             | "Let 150 locks mat."
+  comb_over        | "Comb-over"            | "Sweep long hair across the spine, all to one side."
+}
+
+// A stretch of the back, with the locks on each side of the spine.
+data Stretch { left: List<Spot>, right: List<Spot> }
+
+// How the two sides of a stretch lean.
+type Lie = together | apart | leftward | rightward | plain
+
+const stretches = List.filled_by(8, index => stretch_from(0.38 + 0.055 * F64(index)))
+
+const trunk = body.spots_where(root => root.along > 0.4)
+const back = body.spots_where(root => 0.38 < root.along < 0.82 and root.around.abs() < 35.0)
+const spine = back.filter(spot => roots[spot].around.abs() < 15.0)
+const flanks = trunk.filter(spot => 55.0 < roots[spot].around.abs() < 110.0)
+const shoulders = body.spots_where(root => 0.33 < root.along < 0.47)
+const hindquarters = body.spots_where(root => root.along > 0.65)
+
+fn stretch_from(along: F64) -> Stretch {
+  near =
+    body.spots_where(root => along <= root.along < along + 0.055 and 8.0 < root.around.abs() < 38.0)
+  Stretch {
+    left: near.filter(spot => roots[spot].around < 0.0),
+    right: near.filter(spot => roots[spot].around > 0.0),
+  }
+}
+
+// The measurements that styles are judged by.
+data Survey { coat: Coat, whorls: Int, mats: Int, lies: List<Lie>, has_born_ridge: Bool }
+
+pub fn styles_of(genes: Genes, coat: Coat) -> List<Style> {
+  survey = Survey {
+    coat,
+    whorls: genes.whorls.size,
+    mats: coat.matted_count(),
+    lies: lies_of(coat.locks.map(lock => lock.heading)),
+    has_born_ridge: has_born_ridge(genes),
+  }
+
+  Style.all.filter(style => survey.shows(style))
+}
+
+// Whether the whorls alone push the hair together along the spine.
+pub fn has_born_ridge(genes: Genes) -> Bool {
+  is_ridge(lies_of(flow.natural_headings(genes.whorls)))
+}
+
+fn is_ridge(lies: [Lie]) -> Bool { lies.count(lie => lie == :together) >= 5 }
+
+fn Survey.shows(self, style: Style) -> Bool {
+  match style {
+    :accident => @shows(:permanent_mohawk) and @length(spine) >= 45 and @mats >= 25
+    :punk => @shows(:mohawk) and @length(flanks) <= 22
+    :permanent_mohawk => @shows(:mohawk) and @has_born_ridge
+    :mohawk => is_ridge(@lies) and @length(spine) >= 25
+    :maypole => @coat.braids().size >= 5
+    :pigtails => @coat.braids().values() is [one, other] and side_of(one) * side_of(other) < 0.0
+    :parting => {
+      @count(:apart) >= 6
+        and @length(back) >= 25
+        and back.all(spot => not @coat.locks[spot].is_matted())
+    }
+    :lion => @length(shoulders) >= 35 and @length(hindquarters) <= 22
+    :mullet => @length(shoulders) <= 22 and @length(hindquarters) >= 40
+    :velvet => @length(trunk) <= 12 and @length(shoulders) <= 12
+    :rosettes => @whorls >= 5 and @length(trunk) >= 25 and @mats <= 10
+    :ballgown => @length(trunk) >= 80 and @mats <= 10
+    :haystack => @mats >= 150
+    :comb_over => max(@count(:leftward), @count(:rightward)) >= 7 and @length(back) >= 40
+  }
+}
+
+fn Survey.count(self, wanted: Lie) -> Int { @lies.count(lie => lie == wanted) }
+
+// The mean length of some locks.
+fn Survey.length(self, spots: [Spot]) -> Int {
+  spots.sum(spot => Int(@coat.locks[spot].length)) / spots.size
+}
+
+fn side_of(spots: [Spot]) -> F64 { spots.sum(spot => roots[spot].around) }
+
+fn lies_of(headings: [Heading]) -> List<Lie> {
+  stretches.map(stretch => lie_of(lean(stretch.left, headings), lean(stretch.right, headings)))
+}
+
+fn lie_of(left: Int, right: Int) -> Lie {
+  match (left, right) {
+    (1, -1) => :together
+    (-1, 1) => :apart
+    (-1, -1) => :leftward
+    (1, 1) => :rightward
+    else => :plain
+  }
+}
+
+// 1 if these locks lean clearly to the animal's right, -1 if to its left, and otherwise 0.
+fn lean(spots: [Spot], headings: [Heading]) -> Int {
+  mean = spots.sum(spot => F64(headings[spot]).to_radians().sin()) / F64(spots.size)
+  if mean > 0.4 { 1 } else if mean < -0.4 { -1 } else { 0 }
+}

@@ -1,0 +1,26 @@
+// Visits, which are what makes time pass.
+import storage
+import ../rules/guestbook { Guestbook, Visitor }
+import ../rules/pig { Pig }
+import ./bench
+import ./hutch
+
+// What happened at the last visit. The star is as the visitor saw it, before its hair grew.
+pub data Report { visitor: Visitor, star: Pig?, pups: List<Pig>, has_filled_book: Bool }
+
+live saved = storage.slot("guestbook", Guestbook())
+
+pub live book = @saved.value
+pub live star = guestbook.star_for(@book.expected, hutch.herd)
+pub var report: Report? = none
+
+pub fn open_door() {
+  if @report is not none { return }
+  bench.cancel()
+  (visitor, seen, was_full) = (@book.expected, @star, @book.is_full())
+  @saved.change(it => it.see_off(seen is not none))
+  pups = hutch.rest().filter_map(id => hutch.herd.pigs.get(id))
+  @report = Report { visitor, star: seen, pups, has_filled_book: @book.is_full() and not was_full }
+}
+
+pub fn close_report() { @report = none }

@@ -1,0 +1,52 @@
+import test_tabs { css, open_tab }
+import ./hands { open_from_above, stroke }
+import ./rules/guestbook { Visitor }
+
+with test_tabs
+
+const wish = css(".wish > *")
+
+test "a visitor signs the guest book only on seeing the style that they wished for" {
+  set_time_limit(120s)
+  tab = open_from_above("Biscuit")
+  expect tab.texts(wish) == [
+    "Visit 1 · The librarian would love to see",
+    "Tidy center parting",
+    "Comb down each side from the spine, and leave no mats on the back.",
+    "Then: Pigtails",
+  ]
+
+  tab.click("Next visit")
+  expect tab.is_visible("The librarian came by")
+  tab.click("Carry on")
+  expect tab.texts(css("#signatures")) == ["Guest book: 0 of 14"]
+
+  tab.click("Braid")
+  for side in [-1.0, 1.0] { stroke(tab, (0.5, 40.0 * side), (0.5, 70.0 * side)) }
+  expect tab.is_visible("Biscuit is ready to be seen.")
+  tab.click("Next visit")
+  expect tab.is_visible("The twins next door admired Biscuit, and signed the guest book.")
+  tab.reload()
+  expect tab.texts(css("#signatures")) == ["Guest book: 1 of 14"]
+  expect tab.texts(wish)[0] == "Visit 3 · A drummer would love to see"
+}
+
+test "pressing Next visit twice lets just one week pass" {
+  set_time_limit(120s)
+  tab = open_tab("/")
+  tab.double_click("Next visit")
+  tab.press("escape")
+  expect tab.texts(wish)[0] == "Visit 2 · The twins next door would love to see"
+}
+
+test "the last signature is celebrated, once" {
+  set_time_limit(120s)
+  tab = open_tab("/")
+  others = Visitor.all.filter(it => it != :mayor).map(it => "\"{it.name}\"").join(",")
+  tab.store(:local, "guestbook", `{"visit":30,"expected":"mayor","signed":[` + others + "]}")
+  tab.click("Next visit")
+  expect tab.is_visible("The guest book is full. Yours is the finest salon in town!")
+  tab.click("Carry on")
+  tab.click("Next visit")
+  expect not tab.is_visible("The guest book is full. Yours is the finest salon in town!")
+}
