@@ -11,12 +11,14 @@
   --ginger: #b9531a;
 }
 
-html, body, .app { background: var(--paper); }
+html, body, .app :is(h1, h2, h3) { margin: 0; }
+.app { background: var(--paper); }
 
 .app { max-width: 92rem; margin: 0 auto; padding: 0 1.25rem 1.25rem; }
 
 .masthead { display: flex; flex-wrap: wrap; align-items: center; gap: 0.5rem 2rem; padding: 0.8rem 0; }
 .masthead h1 { font-size: 1.55rem; font-weight: 600; }
+.masthead [role="tablist"] { margin: 0; border: 0; font-size: 1.05em; }
 .masthead em { color: var(--ginger); }
 
 /* The salon and the studio both have the herd, an animal and a card, side by side. */
@@ -56,6 +58,22 @@ html, body, .app { background: var(--paper); }
 .panel p { margin: 0; }
 
 .poses { position: absolute; top: 0.75rem; right: 0.75rem; }
+/* A picture of an animal that can be chosen. */
+.tile {
+  display: block;
+  width: 100%;
+  padding: 0.2rem 0.3rem 0.4rem;
+  border: 2px solid transparent;
+  border-radius: 0.9rem;
+  font-weight: 600;
+  text-align: center;
+  overflow-wrap: anywhere;
+  outline-offset: -2px;
+}
+
+.tile:hover { background: var(--card-paper); }
+.tile[aria-pressed="true"] { border-color: var(--primary); background: var(--card-paper); }
+
 .swatch { width: 1.6rem; height: 1.6rem; min-height: 0; padding: 0; border-radius: 50%; }
 .swatch[aria-pressed="true"] { box-shadow: 0 0 0 2px var(--card-paper), 0 0 0 4px var(--foreground); }
 .likeness { display: block; width: 100%; aspect-ratio: 900 / 640; }

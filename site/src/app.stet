@@ -1,13 +1,25 @@
 import icons { Icon }
+import widgets/tabs
 import widgets/toasts
 import ./state/visits
+import ./views/nursery { Nursery }
 import ./views/salon { Salon }
 import ./views/visit { Signatures, VisitReport }
+
+table Room | label: Str {
+  salon    | "Salon"
+  nursery  | "Nursery"
+}
+
+var room = Room.salon
 
 view Page() {
   <div class="app light">
     <header class="masthead">
       <h1>"A Guinea Pig’s " <em>"Cowlicks"</em></h1>
+      <tabs.Tabs id="rooms" aria-label="Rooms" items={Room.all} selected={@room} on.select={@room = value}>
+        view label(item) { {item.label} }
+      </tabs.Tabs>
       <div class="row end">
         <Signatures/>
         <button class="primary" on.click={visits.open_door()}>
@@ -16,7 +28,14 @@ view Page() {
         </button>
       </div>
     </header>
-    <main><Salon/></main>
+    <main>
+      <tabs.Panel id="rooms">
+        match @room {
+          :salon => <Salon/>
+          :nursery => <Nursery/>
+        }
+      </tabs.Panel>
+    </main>
     if visits.report is some(report) { <VisitReport report={report}/> }
     <toasts.ToastList/>
   </div>

@@ -43,7 +43,7 @@ fn terrain_of(relief: Relief, is_matted: Bool) -> Terrain? {
 }
 
 pub fn place_of(along: F64, around: F64) -> Point {
-  at(305.0 - 290.0 * along, size.y / 2.0 + 0.78 * around.to_radians() * body.radius_at(along))
+  at(305.0 - 290.0 * along, size.y / 2.0 + 0.74 * around.to_radians() * body.radius_at(along))
 }
 
 pub fn Chart.paint(self, pen: Pen) {

@@ -65,10 +65,11 @@ fn relief_at(spot: Spot, directions: [Vector]) -> Relief {
   }
 
   // All hair closes in where the body tapers to the rump, but there it just falls off the end.
+  // It spreads out from the nose for the same reason, and that isn't a parting.
   fade = 1.0 - ramp(root.along, 0.88, 0.96)
   Relief {
     ridge: ramp(closing, 0.05, 0.4) * fade,
-    parting: ramp(-closing, 0.1, 0.4),
+    parting: ramp(-closing, 0.1, 0.4) * ramp(root.along, 0.12, 0.18),
     friction: ramp(sliding.abs(), 0.11, 0.3) * ramp(closing, -0.2, -0.05) * fade,
   }
 }

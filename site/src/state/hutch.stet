@@ -1,7 +1,7 @@
 // The herd as it's saved in this browser, and which animal is out of the hutch.
 import storage
 import ../rules/herd { Herd }
-import ../rules/pig { Pig }
+import ../rules/pig { Pig, Sex }
 import ../rules/touch { Touch }
 
 // Saving at every move of a tool would be slow, so touches wait here, with the animal as they've
@@ -46,13 +46,26 @@ task save_on_leaving {
   }
 }
 
-pub fn give_treat(id: Int) {
-  save_touches()
-  @saved.change(it => it.give_treat(id))
-}
+pub fn give_treat(id: Int) { change(it => it.give_treat(id)) }
 
 // Returns the ids of any pups that were born.
-pub fn rest() -> List<Int> {
+pub fn rest() -> List<Int> { change(it => it.rest()) }
+
+pub fn pair(mother_id: Int, father_id: Int) {
+  luck = fresh_luck()
+  change(it => it.pair(mother_id, father_id, luck))
+}
+
+// Returns the newcomer, or none if there was no room.
+pub fn adopt(sex: Sex) -> Pig? {
+  luck = fresh_luck()
+  @herd.pigs.get(try change(it => it.adopt(sex, luck)))
+}
+
+fn fresh_luck() -> u32 { u32(Random.below(1 << 32)) }
+
+// Any touches that are waiting came first, so they're saved first.
+fn change<R: Owned>(make_change: pure fn(edit Herd) -> R) -> R {
   save_touches()
-  @saved.change(it => it.rest())
+  @saved.change(make_change)
 }

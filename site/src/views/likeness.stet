@@ -2,22 +2,25 @@ import browser
 import ../drawing/camera { Camera, Pose }
 import ../drawing/canvas
 import ../drawing/figure { Figure }
+import ../rules/coat { Coat }
+import ../rules/genes { Genes }
 import ../rules/pig { Pig }
 
-// A small picture of an animal as it is now.
+// A small picture of an animal as it is now. A pup is drawn smaller.
 pub view Likeness(pig: Pig) {
+  <Sketch genes={pig.genes} coat={pig.coat} label={pig.name} zoom={if pig.is_adult() { 1.15 } else { 0.9 }}/>
+}
+
+pub view Sketch(genes: Genes, coat: Coat, label: Str, zoom: F64 = 1.1) {
   var surface: HTMLCanvasElement? = none
 
   task paint {
-    restart on @surface, pig.coat
+    restart on @surface, genes, coat, zoom
 
     target = @surface else return
     canvas.match_screen(target)
-    canvas.repaint(
-      target,
-      pen => Figure(pig.genes, pig.coat).paint(pen, Camera(Pose {}, zoom: 1.15)),
-    )
+    canvas.repaint(target, pen => Figure(genes, coat).paint(pen, Camera(Pose {}, zoom: zoom)))
   }
 
-  <canvas class="likeness" role="img" aria-label={pig.name} on.mount={@surface = element}></canvas>
+  <canvas class="likeness" role="img" aria-label={label} on.mount={@surface = element}></canvas>
 }

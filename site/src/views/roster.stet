@@ -7,7 +7,7 @@ pub view Roster() {
     for id, pig in hutch.herd.pigs {
       <li>
         <button
-          class="plain"
+          class="plain tile"
           aria-label={pig.name}
           aria-pressed={hutch.chosen?.id == id}
           on.click={hutch.choose(id)}

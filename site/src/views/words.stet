@@ -58,3 +58,7 @@ pub fn grudge(pig: Pig, tool: Tool) -> Text? {
 
   "Walked away from {noun_for(tool)} {how_often}. {feeling}"
 }
+
+pub fn room(places: Int) -> Text {
+  if places > 0 { "There’s room for {places} more." } else { "Every place is taken or promised." }
+}

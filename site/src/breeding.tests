@@ -1,0 +1,62 @@
+import test_tabs { BrowserTab, css, open_tab }
+import ./hands { let_visits_pass, open_from_above, saved_herd, saved_pig, stroke }
+
+with test_tabs
+
+fn choose_pair(tab: BrowserTab, mother: Str, father: Str) {
+  tab.click("Nursery")
+  tab.click(mother)
+  tab.click(father)
+}
+
+test "a litter arrives at the next visit, with its parents' whorls, and can't be paired yet" {
+  set_time_limit(120s)
+  tab = open_tab("/")
+  choose_pair(tab, "Pepper", "Truffle")
+  expect tab.texts(css(".traits"))[0]
+    == "A sow with 2 whorls. Its coat grows to 60 mm, and its patience is 75."
+  tab.click("Pair Pepper and Truffle")
+  expect tab.is_visible("Pepper and Truffle are expecting three pups at the next visit.")
+  expect tab.texts(css("#room")) == ["The hutch holds 4 of 12. There’s room for 5 more."]
+
+  tab.click("Next visit")
+  expect tab.texts(css(".births li")) == ["Marzipan", "Bramble", "Tofu"]
+  tab.click("Carry on")
+  parents = saved_pig(tab, "Pepper").genes.whorls + saved_pig(tab, "Truffle").genes.whorls
+  expect saved_pig(tab, "Tofu").genes.whorls.all(whorl => parents.any(it => whorl.takes_after(it)))
+
+  choose_pair(tab, "Marzipan", "Truffle")
+  expect tab.is_disabled("Pair Marzipan and Truffle")
+  expect tab.is_visible("Pups have to grow for two visits before they can be paired.")
+  let_visits_pass(tab, 2)
+  expect tab.is_visible("These two are close family. Try an adopted partner.")
+  tab.click("Biscuit")
+  expect tab.is_enabled("Pair Marzipan and Biscuit")
+}
+
+test "the odds of a mohawk follow the pair, and not their haircuts" {
+  set_time_limit(120s)
+  tab = open_from_above("Truffle")
+  choose_pair(tab, "Pepper", "Biscuit")
+  expect tab.texts(css("#odds")) == ["Of 100 imagined pups, 0 would have a permanent mohawk."]
+  tab.click("Truffle")
+  odds = tab.texts(css("#odds"))
+  expect odds == ["Of 100 imagined pups, 17 would have a permanent mohawk."]
+  tab.click("Salon")
+  stroke(tab, (0.8, 30.0), (0.4, 30.0))
+  tab.click("Nursery")
+  expect tab.texts(css("#odds")) == odds
+}
+
+test "adopting stops when the hutch is full" {
+  set_time_limit(120s)
+  tab = open_tab("/")
+  tab.click("Nursery")
+  tab.click("Adopt a boar")
+  expect tab.is_visible("Marzipan has moved in from the rescue.")
+  tab.click("Pair Clementine and Marzipan")
+  for _ in 0..4 { tab.click("Adopt a sow") }
+  expect tab.texts(css("#room")) == ["The hutch holds 9 of 12. Every place is taken or promised."]
+  expect tab.is_disabled("Adopt a sow") and tab.is_disabled("Adopt a boar")
+  expect saved_herd(tab).pigs.count((_, pig) => pig.sex == :sow) == 6
+}

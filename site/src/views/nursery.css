@@ -1,0 +1,19 @@
+.nursery {
+  display: grid;
+  grid-template-columns: repeat(auto-fit, minmax(min(19rem, 100%), 1fr));
+  gap: 1rem;
+}
+
+header { display: flex; align-items: center; justify-content: space-between; gap: 0.5rem; }
+h3 { font-size: 1em; }
+
+.candidates { display: grid; grid-template-columns: repeat(auto-fill, minmax(6.5rem, 1fr)); gap: 0.3rem; }
+.traits { text-align: center; text-wrap: balance; }
+
+.daydreams {
+  display: grid;
+  grid-template-columns: 1fr 1fr;
+  padding: 0.5rem;
+  border-radius: 0.9rem;
+  background: #e7f1e6;
+}

@@ -1,0 +1,120 @@
+// Where pairs are chosen for the next litter.
+import icons { Icon }
+import widgets/toasts
+import ../drawing/chart
+import ../rules/forecast
+import ../rules/genes { Genes }
+import ../rules/herd { Litter }
+import ../rules/pig { Pig, Sex }
+import ../state/hutch
+import ./coat_map { CoatMap, Legend }
+import ./likeness { Likeness, Sketch }
+import ./words
+
+var mother_id: Int? = none
+var father_id: Int? = none
+
+live mother = candidate(:sow, @mother_id)
+live father = candidate(:boar, @father_id)
+
+fn candidates(sex: Sex) -> List<Pig> { hutch.herd.pigs.values().filter(pig => pig.sex == sex) }
+
+// The first of its sex stands in until one is chosen, or if the chosen one has left.
+fn candidate(sex: Sex, id: Int?) -> Pig? {
+  candidates(sex).first_where(pig => pig.id == id) else candidates(sex).first()
+}
+
+pub view Nursery() {
+  <div class="nursery">
+    <Parent sex={:sow} chosen={@mother} on.choose={@mother_id = value}/>
+    <Parent sex={:boar} chosen={@father} on.choose={@father_id = value}/>
+    <section class="panel" aria-label="The next litter">
+      <h2>"The next litter"</h2>
+      if hutch.herd.litter is some(litter) {
+        <Expecting litter={litter}/>
+      } else if @mother is some(sow) and @father is some(boar) {
+        <Pairing sow={sow} boar={boar}/>
+      } else {
+        <p>"A litter takes a sow and a boar. Adopt the one that’s missing."</p>
+      }
+      <p class="muted" id="room">"The hutch holds {hutch.herd.pigs.size} of {herd.capacity}. {words.room(hutch.herd.room())}"</p>
+    </section>
+  </div>
+}
+
+view Parent(sex: Sex, chosen: Pig?, on.choose: Int) {
+  fn adopt() {
+    newcomer = hutch.adopt(sex) else return
+    on.choose(newcomer.id)
+    toasts.show("{newcomer.name} has moved in from the rescue.")
+  }
+
+  <section class="panel" aria-label="The {sex.name}">
+    <header>
+      <h2>if sex == :sow { "Mother" } else { "Father" }</h2>
+      <button class="small" disabled={hutch.herd.room() < 1} on.click={adopt()}>
+        <Icon name={icons.plus}/>
+        "Adopt a {sex.name}"
+      </button>
+    </header>
+    <div class="candidates">
+      for pig in candidates(sex) {
+        <button
+          class="plain tile"
+          aria-label={pig.name}
+          aria-pressed={chosen?.id == pig.id}
+          on.click={on.choose(pig.id)}
+        >
+          <Likeness pig={pig}/>
+          {pig.name}
+        </button>
+      }
+    </div>
+    if chosen is some(pig) {
+      <div>
+        <CoatMap shown={chart.of_whorls(pig.genes.whorls)} label="Map of {pig.name}’s whorls"/>
+        <Legend/>
+      </div>
+      <p class="traits">
+        "{words.introduction(pig)}. Its coat grows to {pig.genes.full_length} mm, and its patience is {pig.genes.temper}."
+      </p>
+    } else {
+      <p class="muted">"There’s no {sex.name} in the herd."</p>
+    }
+  </section>
+}
+
+view Pairing(sow: Pig, boar: Pig) {
+  live obstacle = hutch.herd.obstacle_to_pairing(sow.id, boar.id)
+
+  <p>"Each whorl on these maps has an even chance of reaching a pup, whatever you’ve done to the coat over it."</p>
+  <Daydreams mother={sow.genes} father={boar.genes}/>
+  <button class="primary" disabled={@obstacle is not none} on.click={hutch.pair(sow.id, boar.id)}>
+    <Icon name={icons.heart}/>
+    "Pair {sow.name} and {boar.name}"
+  </button>
+  if @obstacle is some(obstacle) { <p class="alert warning">{obstacle.reason}</p> }
+}
+
+view Daydreams(mother: Genes, father: Genes) {
+  var first_luck = 0
+  live mohawks = forecast.mohawks_in_100(mother, father)
+
+  <header>
+    <h3>"Their pups might grow up like this"</h3>
+    <button class="ghost small" on.click={@first_luck += 4}>"Imagine more"</button>
+  </header>
+  <div class="daydreams">
+    for index in 0..4 {
+      pup = forecast.daydream(mother, father, @first_luck + index)
+      <Sketch genes={pup.genes} coat={pup.coat} label="A possible pup"/>
+    }
+  </div>
+  <p id="odds">"Of 100 imagined pups, {@mohawks} would have a permanent mohawk."</p>
+}
+
+view Expecting(litter: Litter) {
+  <p class="alert success" role="status">
+    "{litter.mother.name} and {litter.father.name} are expecting three pups at the next visit."
+  </p>
+}
