@@ -1,10 +1,15 @@
 import icons { Icon }
+import widgets/dialog
 import widgets/tabs
 import widgets/toasts
+import ./state/hutch
 import ./state/visits
 import ./views/nursery { Nursery }
 import ./views/salon { Salon }
 import ./views/visit { Signatures, VisitReport }
+
+// No animal leaves the herd unless the player has said yes.
+claim before hutch.rehome(_) { dialog.confirm returned true }
 
 table Room | label: Str {
   salon    | "Salon"
@@ -37,6 +42,7 @@ view Page() {
       </tabs.Panel>
     </main>
     if visits.report is some(report) { <VisitReport report={report}/> }
+    <dialog.ConfirmDialog/>
     <toasts.ToastList/>
   </div>
 }

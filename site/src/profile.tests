@@ -37,3 +37,40 @@ test "the card counts whorls, length, mats and braids" {
   mats = saved_pig(tab, "Truffle").coat.locks.count(lock => lock.tangle >= 50)
   expect mats > 0 and tab.texts(css(".figures dd")) == ["56 of 72 mm", "{mats}", "1"]
 }
+
+const roster = css(".roster span")
+
+test "a new name is trimmed, and a blank or abandoned one isn't kept" {
+  set_time_limit(120s)
+  tab = open_tab("/")
+  tab.click("Rename")
+  tab.type(css("input"), "   ")
+  expect tab.is_disabled("Save")
+  tab.type(css("input"), "Half done")
+  tab.press("escape")
+  tab.click("Rename")
+  expect tab.value(css("input")) == "Clementine"
+  tab.type(css("input"), " Señora Floof ")
+  tab.click("Save")
+  tab.reload()
+  expect tab.texts(roster) == ["Señora Floof", "Biscuit", "Pepper", "Truffle"]
+}
+
+test "an animal goes to a new home only after a yes, and never while it's expecting" {
+  set_time_limit(120s)
+  tab = open_tab("/")
+  tab.click("Nursery")
+  tab.click("Pair Clementine and Biscuit")
+  tab.click("Salon")
+  tab.click("Find a new home")
+  expect tab.is_visible("Clementine is expecting a litter, and has to stay.")
+
+  tab.click("Pepper")
+  tab.click("Find a new home")
+  tab.click("Cancel")
+  expect tab.count(roster) == 4
+  tab.click("Find a new home")
+  tab.click("Say goodbye")
+  expect tab.texts(roster) == ["Clementine", "Biscuit", "Truffle"]
+  expect tab.name_of(hands.stage) == "Clementine on the grooming table"
+}

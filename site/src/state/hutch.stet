@@ -1,7 +1,7 @@
 // The herd as it's saved in this browser, and which animal is out of the hutch.
 import storage
 import ../rules/herd { Herd }
-import ../rules/pig { Pig, Sex }
+import ../rules/pig { Name, Pig, Sex }
 import ../rules/touch { Touch }
 
 // Saving at every move of a tool would be slow, so touches wait here, with the animal as they've
@@ -61,6 +61,10 @@ pub fn adopt(sex: Sex) -> Pig? {
   luck = fresh_luck()
   @herd.pigs.get(try change(it => it.adopt(sex, luck)))
 }
+
+pub fn rename(id: Int, name: Name) { change(it => it.rename(id, name)) }
+
+pub fn rehome(id: Int) { change(it => it.rehome(id)) }
 
 fn fresh_luck() -> u32 { u32(Random.below(1 << 32)) }
 

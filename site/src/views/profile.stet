@@ -2,6 +2,7 @@ import ../drawing/chart
 import ../rules/pig { Pig }
 import ../rules/touch { Tool }
 import ./coat_map { CoatMap, Legend }
+import ./papers { Papers }
 import ./words
 
 // The card beside the table, which says who is on it. `pig` is as it was last saved, so the map is
@@ -28,5 +29,6 @@ pub view Profile(pig: Pig) {
         <p class="memory" class.sore={pig.is_wary_of(tool)}>{grudge}</p>
       }
     }
+    <Papers key={pig.id} pig={pig}/>
   </aside>
 }
