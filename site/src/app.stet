@@ -6,6 +6,7 @@ import ./state/hutch
 import ./state/visits
 import ./views/nursery { Nursery }
 import ./views/salon { Salon }
+import ./views/studio { Studio }
 import ./views/visit { Signatures, VisitReport }
 
 // No animal leaves the herd unless the player has said yes.
@@ -14,6 +15,7 @@ claim before hutch.rehome(_) { dialog.confirm returned true }
 table Room | label: Str {
   salon    | "Salon"
   nursery  | "Nursery"
+  studio | "Studio"
 }
 
 var room = Room.salon
@@ -38,6 +40,7 @@ view Page() {
         match @room {
           :salon => <Salon/>
           :nursery => <Nursery/>
+          :studio => <Studio/>
         }
       </tabs.Panel>
     </main>

@@ -1,0 +1,66 @@
+import test_tabs { BrowserTab, css, open_tab, wait }
+import ./hands { let_visits_pass, open_from_above, scrub_until_gone, stroke }
+
+with test_tabs
+
+const captions = css(".photo > :not(canvas)")
+const first_print = css(".wall li:first-child canvas")
+
+fn colors_of_first_print(tab: BrowserTab) -> List<test_tabs.TestColor> {
+  wait(100ms)
+  box = tab.bounding_box(first_print)
+  [0.05, 0.35, 0.45, 0.55].map(
+    share => tab.color_at(first_print, box.width * share, box.height * 0.5)
+  )
+}
+
+test "a portrait records a style, and stays as it was when the animal changes" {
+  set_time_limit(120s)
+  tab = open_from_above("Biscuit")
+  tab.click("Braid")
+  for side in [-1.0, 1.0] { stroke(tab, (0.5, 40.0 * side), (0.5, 70.0 * side)) }
+  tab.click("Studio")
+  expect tab.texts(css("#collected")) == ["0 of 14 in the album"]
+  tab.click("Meadow")
+  tab.click("Take portrait")
+  expect tab.is_visible("Biscuit’s portrait is in the album. New in the style book: Pigtails.")
+  taken = colors_of_first_print(tab)
+  expect taken[0].g > taken[0].r and taken[2].r > taken[2].b + 30
+
+  tab.click("Salon")
+  tab.click("Trim")
+  stroke(tab, (0.35, 0.0), (0.85, 0.0))
+  let_visits_pass(tab, 1)
+  tab.reload()
+  tab.click("Studio")
+  expect colors_of_first_print(tab) == taken
+  expect tab.texts(captions) == ["Biscuit", "Pigtails"]
+  expect tab.texts(css(".collected strong")) == ["Pigtails"]
+  expect tab.texts(css("#collected")) == ["1 of 14 in the album"]
+}
+
+test "the same picture isn't taken twice, and the newest comes first" {
+  set_time_limit(120s)
+  tab = open_tab("/")
+  tab.click("Studio")
+  tab.click("Take portrait")
+  expect tab.is_disabled(test_tabs.role(:button, "In the album"))
+  tab.type("Tilt", "40")
+  tab.click("Take portrait")
+  tab.click("Pepper")
+  tab.click("Take portrait")
+  expect tab.texts(captions)
+    == ["Pepper", "Comb-over", "Clementine", "Au naturel", "Clementine", "Au naturel"]
+  expect tab.texts(css("#album-size")) == ["3 of 48 portraits"]
+}
+
+test "an animal that's hiding won't sit" {
+  set_time_limit(120s)
+  tab = open_from_above("Pepper")
+  scrub_until_gone(tab)
+  tab.click("Studio")
+  expect tab.is_visible(
+    "Pepper is hiding, and won’t sit for a portrait until after the next visit."
+  )
+  expect not tab.is_visible("Take portrait")
+}
