@@ -2,6 +2,7 @@ import icons { Icon }
 import widgets/dialog
 import widgets/tabs
 import widgets/toasts
+import ./state/album
 import ./state/hutch
 import ./state/visits
 import ./views/nursery { Nursery }
@@ -9,8 +10,9 @@ import ./views/salon { Salon }
 import ./views/studio { Studio }
 import ./views/visit { Signatures, VisitReport }
 
-// No animal leaves the herd unless the player has said yes.
+// No animal leaves the herd, and no portrait the album, unless the player has said yes.
 claim before hutch.rehome(_) { dialog.confirm returned true }
+claim before album.remove(_) { dialog.confirm returned true }
 
 table Room | label: Str {
   salon    | "Salon"

@@ -1,4 +1,7 @@
+import json
 import test_tabs { BrowserTab, css, open_tab, wait }
+import ./drawing/camera { Pose }
+import ./drawing/portrait { Portrait }
 import ./hands { let_visits_pass, open_from_above, scrub_until_gone, stroke }
 
 with test_tabs
@@ -63,4 +66,44 @@ test "an animal that's hiding won't sit" {
     "Pepper is hiding, and won’t sit for a portrait until after the next visit."
   )
   expect not tab.is_visible("Take portrait")
+}
+
+test "a portrait downloads as a picture, and leaves the album only after a yes" {
+  set_time_limit(120s)
+  tab = open_tab("/")
+  tab.click("Studio")
+  tab.click("Take portrait")
+  tab.click("Pepper")
+  tab.click("Take portrait")
+  tab.click(first_print)
+  tab.click("Download")
+
+  // Chromium encodes the picture in real time, which a wait on the test's clock doesn't cover.
+  while tab.is_disabled("Download") { wait(1ms) }
+  [file] = tab.downloads() else panic("there should be one download")
+  expect file.name == "Pepper.png" and file.body[1..4] == "PNG".bytes
+  expect (file.body.be32(16), file.body.be32(20)) == (1920, 1580)
+
+  tab.click("Remove")
+  tab.click("Cancel")
+  expect tab.count(css(".photo")) == 2
+  tab.click("Remove")
+  tab.click("Remove it")
+  expect tab.texts(captions) == ["Clementine", "Au naturel"]
+  expect tab.texts(css("#collected")) == ["0 of 14 in the album"] and not tab.is_visible("Download")
+}
+
+test "a full album takes no more until one is removed" {
+  set_time_limit(120s)
+  tab = open_tab("/")
+  old_one = json.encode(Portrait(hands.saved_pig(tab, "Pepper"), Pose {}, :meadow))
+  entries = List.filled_by(48, id => `{"portrait":` + old_one + `,"id":` + "{id}" + "}")
+  tab.store(:local, "album", `{"next_id":48,"entries":[` + entries.join(",") + "]}")
+  tab.click("Studio")
+  expect tab.is_disabled("The album is full")
+  tab.click(first_print)
+  tab.click("Remove")
+  tab.click("Remove it")
+  tab.click("Take portrait")
+  expect tab.texts(captions)[0] == "Clementine" and tab.is_visible("48 of 48 portraits")
 }

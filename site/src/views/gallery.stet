@@ -1,9 +1,12 @@
 // The album's wall of portraits.
 import ../state/album
+import ./enlargement { Enlargement }
 import ./print { Print }
 import ./words
 
 pub view Gallery() {
+  var enlarged_id: Int? = none
+
   <section class="panel" aria-label="Album">
     <hgroup>
       <h2>"Album"</h2>
@@ -15,13 +18,16 @@ pub view Gallery() {
     <ul class="wall">
       for index, entry in album.entries {
         <li>
-          <div class="photo">
+          <button class="plain photo" on.click={@enlarged_id = entry.id}>
             <Print shown={entry.portrait} delay={40ms * index}/>
             <strong>{entry.portrait.name}</strong>
             <small>{words.hairstyle(entry.portrait.styles)}</small>
-          </div>
+          </button>
         </li>
       }
     </ul>
   </section>
+  if album.entries.first_where(it => it.id == @enlarged_id) is some(entry) {
+    <Enlargement entry={entry} on.close={@enlarged_id = none}/>
+  }
 }
