@@ -1,8 +1,7 @@
 import test_tabs { css, open_tab, wait }
+import ./hands { stage }
 
 with test_tabs
-
-const stage = css("#stage")
 
 test "the table shows the chosen animal, in its own color" {
   set_time_limit(120s)
@@ -29,4 +28,21 @@ test "dragging beside the animal turns the table, until the pointer is lifted" {
   tab.pointer_up()
   tab.point_at(stage, 10.0, 100.0)
   expect tab.texts(css(".poses [aria-pressed=true]")) == ["Left"]
+}
+
+test "an animal can be braided and trimmed by the keys that the help gives" {
+  set_time_limit(120s)
+  tab = hands.open_from_above("Biscuit")
+  tab.click("How to play")
+  expect tab.texts(css(".shortcuts :is(dt, dd)"))
+    == ["Comb", "1", "Trim", "2", "Braid", "3", "Untie", "4"]
+  tab.click("Got it")
+  tab.focus(stage)
+  for key in ["3", "left", "space", "down", "escape"] { tab.press(key) }
+  expect hands.saved_pig(tab, "Biscuit").coat.braids().is_empty()
+  for key in ["space", "down", "space"] { tab.press(key) }
+  expect hands.saved_pig(tab, "Biscuit").coat.braids().size == 1
+
+  for key in ["2", "left", "left", "left", "left", "space", "tab"] { tab.press(key) }
+  expect hands.saved_pig(tab, "Biscuit").coat.locks.count(lock => lock.length == 15) > 10
 }

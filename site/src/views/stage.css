@@ -44,6 +44,12 @@
   color: #fff;
 }
 
+.ring.idle { display: none; }
+.ring.idle :global(svg) { display: none; }
+
+/* A keyboard has no cursor of its own, so it sees the ring beside the animal too. */
+#stage:focus-visible ~ .frame .ring.idle { display: block; border-style: dashed; }
+
 .ring.pressing { background: #fff3; }
 
 .gone {

@@ -9,6 +9,7 @@ import ../drawing/scene { Scene }
 import ../rules/pig { Pig }
 import ../rules/styles
 import ../state/bench
+import ../state/keys
 import ./overlay { Overlay }
 import ./poses { PoseButtons }
 import ./toolbar { ToolIcon }
@@ -82,6 +83,11 @@ pub view Stage(pig: Pig) {
 
   fn begin(element: HTMLCanvasElement) {
     @surface = element
+    let_go()
+  }
+
+  fn let_go() {
+    @pointer_id = none
     bench.cancel()
     bench.withdraw()
   }
@@ -106,7 +112,9 @@ pub view Stage(pig: Pig) {
   <div class="stage">
     <canvas
       id="stage"
-      role="img"
+      role="application"
+      tabindex="0"
+      aria-describedby="hint"
       aria-label="{pig.name} on the grooming table"
       class.holding={bench.holds_tool}
       on.mount={begin(element)}
@@ -115,10 +123,12 @@ pub view Stage(pig: Pig) {
       on.pointerup={lift(event, false)}
       on.pointercancel={lift(event, true)}
       on.pointerleave={bench.withdraw()}
+      on.keydown={if keys.press(event) { event.prevent_default() }}
+      on.blur={let_go()}
     ></canvas>
     <Overlay/>
     <div class="frame">
-      if bench.holds_tool and bench.hand is some(hand) { <Ring hand={hand}/> }
+      if bench.hand is some(hand) { <Ring hand={hand}/> }
     </div>
     <p class="hairstyle" id="hairstyle">{words.hairstyle(styles.styles_of(pig.genes, pig.coat))}</p>
     <PoseButtons pose={bench.pose} on.choose={bench.set_pose(value)}/>
@@ -129,6 +139,7 @@ pub view Stage(pig: Pig) {
 view Ring(hand: Point) {
   <div
     class="ring"
+    class.idle={not bench.holds_tool}
     class.pressing={bench.is_pressing}
     style.left="{100.0 * hand.x / camera.width}%"
     style.top="{100.0 * hand.y / camera.height}%"

@@ -1,4 +1,5 @@
 import icons { Icon }
+import widgets/shortcuts
 import ../rules/lock { Ribbon }
 import ../rules/pig { Pig }
 import ../rules/touch { Tool }
@@ -10,6 +11,10 @@ table Kit | tool: Tool | label: Str | hint: Str {
   braid   | :ribbon    | "Braid"    | "Take hold of long hair, pull it the way the braid should go, and let go."
   untie   | :fingers   | "Untie"    | "Press a braid to let it down."
 }
+
+pub const commands = Kit.all.map(kit => {
+  shortcuts.Command { id: kit.tool, label: kit.label, keys: "{Int(kit) + 1}" }
+})
 
 pub view Toolbar(pig: Pig) {
   <div class="toolbar">
