@@ -81,6 +81,7 @@ html, body, .app :is(h1, h2, h3) { margin: 0; }
 @media (max-width: 62rem) {
   .app { padding: 0 0.75rem 1rem; }
   .workspace { --height: auto; grid-template-columns: minmax(0, 1fr); }
+  .sidebar { max-height: none; }
 }
 
 .hairstyle {
@@ -92,4 +93,13 @@ html, body, .app :is(h1, h2, h3) { margin: 0; }
   color: var(--ginger);
   font: italic 600 1.5rem / 1.2 var(--font-heading);
   pointer-events: none;
+}
+
+@media (max-width: 40rem) {
+  .masthead { gap: 0.3rem 0.5rem; padding: 0.6rem 0; }
+  .masthead h1 { flex: 1 0 100%; font-size: 1.3rem; }
+  .masthead .row { --gap: 0.2rem; }
+  .masthead [role="tablist"] { font-size: 1em; }
+  .hairstyle { top: 0.5rem; left: 0.75rem; max-width: calc(100% - 1.5rem); font-size: 1.15rem; }
+  .poses { top: auto; right: 50%; bottom: 0.4rem; translate: 50%; }
 }

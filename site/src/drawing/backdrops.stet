@@ -5,11 +5,11 @@ import ./camera { height, width }
 import ./colors { jitter }
 import ./shapes { Pen, at, fill_disc, fill_oval, stroke_curve }
 
-pub table Backdrop | label: Str | swatch: Literal {
-  curtain  | "Opera curtain" | "#8c1f35"
-  meadow   | "Meadow"        | "#8fc873"
-  sunburst | "Sunburst"      | "#f6c453"
-  lasers   | "School lasers" | "#3a2f86"
+pub table Backdrop | label: Str      | swatch: Literal {
+  curtain          | "Opera curtain" | "#8c1f35"
+  meadow           | "Meadow"        | "#8fc873"
+  sunburst         | "Sunburst"      | "#f6c453"
+  lasers           | "School lasers" | "#3a2f86"
 }
 
 const horizon = 400.0
@@ -83,7 +83,8 @@ fn paint_lasers(pen: Pen) {
   fill_band(pen, 0.0, horizon, "#1c1850", "#4b3a9c")
   for beam in 0..12 {
     color = if beam % 2 == 0 { "#ff5fc8" } else { "#5fe3ff" }
-    (from, to) = (at(0.0, 190.0 + 320.0 * jitter(beam, 3)), at(width, 190.0 + 320.0 * jitter(beam, 4)))
+    (from, to) =
+      (at(0.0, 190.0 + 320.0 * jitter(beam, 3)), at(width, 190.0 + 320.0 * jitter(beam, 4)))
     stroke_curve(pen, [from, from, to], 11.0, "{color}30")
     stroke_curve(pen, [from, from, to], 2.5, color)
   }

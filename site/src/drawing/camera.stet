@@ -42,8 +42,8 @@ pub fn Camera.new(pose: Pose, zoom: F64 = 1.0) -> Camera {
   right = Vector { x: turn.sin(), z: -turn.cos() }
 
   // From above, the whole length of the animal may have to fit in the picture's height.
-  scale = zoom * (2.45 - 0.55 * tilt.sin() * tilt.sin())
-  center = Point { x: width / 2.0, y: height * (0.5 - 0.01 * tilt.cos()) }
+  scale = zoom * (2.4 - 0.5 * tilt.sin() * tilt.sin())
+  center = Point { x: width / 2.0, y: height * (0.5 + 0.02 * tilt.cos()) }
   Camera { right, up: toward.cross(right), toward, center, scale }
 }
 

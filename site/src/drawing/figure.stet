@@ -77,7 +77,33 @@ fn tuft_at(spot: Spot, genes: Genes, coat: Coat, ground: Ground, plaits: [Plait]
     none => ground.strand_from(spot, (F64(lock.length) + 3.0) * share)
   }
 
-  Tuft { spot, lock, strand, color: color_at(roots[spot], genes) }
+  Tuft {
+    spot,
+    lock,
+    strand,
+    color: color_at(roots[spot], genes),
+    parting: ground.relief[spot].parting,
+  }
+}
+
+// The camera, drawn back from the animal if its hair would otherwise be cut off.
+pub fn Figure.framed_by(self, lens: Camera) -> Camera {
+  var extent = area.nowhere
+  for tuft in @tufts { extent = extent.joined(tuft.area(lens)) }
+  for plait in @plaits {
+    extent =
+      extent.joined(area.around_all(plait.points.map(it => lens.project(it)), 20.0 * lens.scale))
+  }
+
+  center = lens.center
+  overflow = [
+    (center.x - extent.left) / center.x,
+    (center.y - extent.top) / center.y,
+    (extent.right - center.x) / (camera.width - center.x),
+    (extent.bottom - center.y) / (camera.height - center.y),
+  ]
+
+  Camera { ..lens, scale: lens.scale / max(overflow.max() else 1.0, 1.0) }
 }
 
 pub data Manner {

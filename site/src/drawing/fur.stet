@@ -10,7 +10,7 @@ import ./strands { Strand }
 
 const felt = Color { r: 128.0, g: 112.0, b: 92.0 }
 
-pub data Tuft { spot: Spot, lock: Lock, strand: Strand, color: Color }
+pub data Tuft { spot: Spot, lock: Lock, strand: Strand, color: Color, parting: F64 }
 
 // A lock is three coats of wisps, from broad and dark underneath to fine and bright on top.
 data Layer { wisps: Int, thickness: F64, light: F64 }
@@ -58,7 +58,7 @@ pub fn Tuft.paint(self, pen: Pen, camera: Camera, is_hurried: Bool) {
 // One wisp's own path. It starts beside the lock's root, ends near its tip, and kinks if it's
 // tangled.
 fn Tuft.strayed(self, path: [Point], seed: Int, scale: F64) -> List<Point> {
-  at_root = scatter(seed, 1) * (4.6 * scale)
+  at_root = scatter(seed, 1) * ((4.6 - 1.6 * @parting) * scale)
   fanning = scatter(seed, 2) * ((0.6 + 0.045 * F64(@lock.length)) * scale)
   at_tip = at_root * max(0.35, 1.0 - F64(@lock.length) / 40.0) + fanning
   kink = F64(@lock.tangle) * 0.05 * scale

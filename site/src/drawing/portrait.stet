@@ -19,6 +19,7 @@ pub data Portrait {
   pose: Pose,
   backdrop: Backdrop,
 }
+
 pub Portrait is Json
 
 pub fn Portrait.new(pig: Pig, pose: Pose, backdrop: Backdrop) -> Portrait {
@@ -27,9 +28,11 @@ pub fn Portrait.new(pig: Pig, pose: Pose, backdrop: Backdrop) -> Portrait {
 }
 
 pub fn Portrait.paint(self, pen: Pen) {
-  var camera = Camera(@pose, zoom: 1.04)
+  sitter = Figure(@genes, @coat)
+  var camera = Camera(@pose, zoom: 1.08)
   camera.center.y += 38.0
+  camera = sitter.framed_by(camera)
   @backdrop.paint(pen)
   turntable.paint_shadow(pen, camera)
-  Figure(@genes, @coat).paint(pen, camera)
+  sitter.paint(pen, camera)
 }

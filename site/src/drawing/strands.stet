@@ -26,7 +26,11 @@ pub fn Ground.new(coat: Coat) -> Ground {
 
 pub fn Ground.strand_from(self, spot: Spot, length: F64) -> Strand {
   step = length / F64(steps)
-  var points: List<Vector> = [roots[spot].position]
+
+  // In a parting, hair is drawn aside and leaves the skin bare.
+  var points: List<Vector> = [
+    roots[spot].position + @directions[spot] * (4.0 * @relief[spot].parting),
+  ]
   var under = spot, course = @directions[spot], climb = 0.0, facing = roots[spot].normal
   for index in 0..steps {
     position = points[index]
@@ -36,7 +40,8 @@ pub fn Ground.strand_from(self, spot: Spot, length: F64) -> Strand {
 
     // A strand gives way to hair that's going its own way, and rears up against any that isn't.
     agreement = course.dot(@directions[under])
-    climb = max(climb, @relief[under].ridge * (0.8 + 0.2 * ramp(agreement, 0.5, -0.2)))
+    climb =
+      max(climb, ramp(@relief[under].ridge, 0.25, 0.95) * (0.8 + 0.2 * ramp(agreement, 0.5, -0.2)))
     if agreement > 0.0 { course = course.toward(@directions[under], 0.4) }
     course = course.flattened(skin.normal).unit()
 
@@ -44,7 +49,10 @@ pub fn Ground.strand_from(self, spot: Spot, length: F64) -> Strand {
     lying = course + skin.normal * lift_to_lie(position, skin, grown, step)
     standing = skin.normal + course * 0.12
     weight = ramp(grown, 12.0, 70.0) * (1.0 - 0.8 * climb) * ramp(skin.normal.y, 0.9, 0.0)
-    next = position + (lying.toward(standing, climb) - up * (1.1 * weight)).unit() * step
+
+    // The top of a very tall crest crumples.
+    stride = step * (1.0 - 0.5 * climb * ramp(grown, 40.0, 75.0))
+    next = position + (lying.toward(standing, climb) - up * (1.1 * weight)).unit() * stride
     points.push(Vector { ..next, y: max(next.y, 1.0) })
   }
 

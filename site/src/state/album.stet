@@ -28,4 +28,6 @@ pub fn add(portrait: Portrait) {
   })
 }
 
-pub fn remove(id: Int) { @saved.change(album => album.entries.retain(entry => entry.id != id)) }
+pub fn remove(id: Int) {
+  @saved.change(album => album.entries.retain(entry => entry.id != id))
+}

@@ -22,7 +22,9 @@ pub view Enlargement(entry: Entry, on.close) {
     <div class="row">
       <hgroup><h2>{@shown.name}</h2><p>{words.hairstyle(@shown.styles)}</p></hgroup>
       <button class="ghost end" on.click={ask_to_remove(entry.id)}>"Remove"</button>
-      <button disabled={download.running} on.click={download(@shown)}><Icon name={icons.download}/>"Download"</button>
+      <button disabled={download.running} on.click={download(@shown)}>
+        <Icon name={icons.download}/>"Download"
+      </button>
       <button class="primary" autofocus on.click={on.close()}>"Close"</button>
     </div>
   </dialog.Dialog>
@@ -31,7 +33,11 @@ pub view Enlargement(entry: Entry, on.close) {
 action ask_to_remove(id: Int) {
   skip if running
 
-  if await dialog.confirm("Remove this portrait for good?", accept: "Remove it", is_destructive: true) {
+  if await dialog.confirm(
+    "Remove this portrait for good?",
+    accept: "Remove it",
+    is_destructive: true,
+  ) {
     album.remove(id)
   }
 }
@@ -60,7 +66,12 @@ fn paint_card(pen: Pen, shown: Portrait) {
   pen.fill_text(shown.name, card_size.x / 2.0, card_size.y - 66.0, max_width: camera.width)
   pen.fill_style = "#b9531a"
   pen.font = "italic 26px Georgia, serif"
-  pen.fill_text(words.hairstyle(shown.styles), card_size.x / 2.0, card_size.y - 28.0, max_width: camera.width)
+  pen.fill_text(
+    words.hairstyle(shown.styles),
+    card_size.x / 2.0,
+    card_size.y - 28.0,
+    max_width: camera.width,
+  )
 
   pen.translate(margin, margin)
   pen.begin_path()

@@ -13,7 +13,9 @@ pub view Gallery() {
       <p id="album-size">"{album.entries.size} of {album.capacity} portraits"</p>
     </hgroup>
     if album.entries.is_empty() {
-      <p class="muted">"A portrait keeps a hairstyle long after it has grown out. Take the first one above."</p>
+      <p class="muted">
+        "A portrait keeps a hairstyle long after it has grown out. Take the first one above."
+      </p>
     }
     <ul class="wall">
       for index, entry in album.entries {

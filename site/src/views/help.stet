@@ -23,7 +23,9 @@ pub view Help(on.close) {
         "Choose a pair in the nursery. Pups get their parents’ whorls, and never their haircuts. Keep your best work in the studio."
       </p>
       <h3>"Keys in the salon"</h3>
-      <p>"Tab to the table. The arrow keys move your hand, Space presses and lifts it, and Escape lets go."</p>
+      <p>
+        "Tab to the table. The arrow keys move your hand, Space presses and lifts it, and Escape lets go."
+      </p>
       <shortcuts.Sheet commands={toolbar.commands}/>
       <button class="primary" on.click={on.close()}>"Got it"</button>
     </div>

@@ -37,7 +37,9 @@ pub view Nursery() {
       } else {
         <p>"A litter takes a sow and a boar. Adopt the one that’s missing."</p>
       }
-      <p class="muted" id="room">"The hutch holds {hutch.herd.pigs.size} of {herd.capacity}. {words.room(hutch.herd.room())}"</p>
+      <p class="muted" id="room">
+        "The hutch holds {hutch.herd.pigs.size} of {herd.capacity}. {words.room(hutch.herd.room())}"
+      </p>
     </section>
   </div>
 }
@@ -51,7 +53,9 @@ view Parent(sex: Sex, chosen: Pig?, on.choose: Int) {
 
   <section class="panel" aria-label="The {sex.name}">
     <header>
-      <h2>if sex == :sow { "Mother" } else { "Father" }</h2>
+      <h2>
+        if sex == :sow { "Mother" } else { "Father" }
+      </h2>
       <button class="small" disabled={hutch.herd.room() < 1} on.click={adopt()}>
         <Icon name={icons.plus}/>
         "Adopt a {sex.name}"
@@ -87,7 +91,9 @@ view Parent(sex: Sex, chosen: Pig?, on.choose: Int) {
 view Pairing(sow: Pig, boar: Pig) {
   live obstacle = hutch.herd.obstacle_to_pairing(sow.id, boar.id)
 
-  <p>"Each whorl on these maps has an even chance of reaching a pup, whatever you’ve done to the coat over it."</p>
+  <p>
+    "Each whorl on these maps has an even chance of reaching a pup, whatever you’ve done to the coat over it."
+  </p>
   <Daydreams mother={sow.genes} father={boar.genes}/>
   <button class="primary" disabled={@obstacle is not none} on.click={hutch.pair(sow.id, boar.id)}>
     <Icon name={icons.heart}/>

@@ -10,7 +10,9 @@ pub view Papers(pig: Pig) {
   var is_renaming = false
 
   <div class="row">
-    <button class="ghost small" on.click={@is_renaming = true}><Icon name={icons.pencil}/>"Rename"</button>
+    <button class="ghost small" on.click={@is_renaming = true}>
+      <Icon name={icons.pencil}/>"Rename"
+    </button>
     <button class="ghost small" on.click={offer_new_home(pig.id, pig.name)}>
       <Icon name={icons.house_heart}/>
       "Find a new home"
@@ -23,12 +25,22 @@ action offer_new_home(id: Int, name: Text) {
   skip if running
 
   if not hutch.herd.can_rehome(id) {
-    reason = if hutch.herd.pigs.size == 1 { "is the last of the herd" } else { "is expecting a litter" }
+    reason = if hutch.herd.pigs.size == 1 {
+      "is the last of the herd"
+    } else {
+      "is expecting a litter"
+    }
+
     return toasts.show("{name} {reason}, and has to stay.")
   }
 
   detail = "{name} will leave the herd for good. Any portraits stay in the album."
-  if await dialog.confirm("Find {name} a new home?", detail: detail, accept: "Say goodbye", is_destructive: true) {
+  if await dialog.confirm(
+    "Find {name} a new home?",
+    detail: detail,
+    accept: "Say goodbye",
+    is_destructive: true,
+  ) {
     hutch.rehome(id)
   }
 }

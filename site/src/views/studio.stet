@@ -40,7 +40,9 @@ view Sitting(pig: Pig) {
 
   <section class="sitting" aria-label="Portrait sitting">
     if pig.is_away {
-      <p class="empty">"{pig.name} is hiding, and won’t sit for a portrait until after the next visit."</p>
+      <p class="empty">
+        "{pig.name} is hiding, and won’t sit for a portrait until after the next visit."
+      </p>
     } else {
       <div class="viewfinder" class.flash={@is_taken}>
         <Print shown={@shot}/>
@@ -51,7 +53,13 @@ view Sitting(pig: Pig) {
         <PoseSliders pose={bench.pose}/>
         <button class="primary" disabled={@is_taken or album.is_full} on.click={take_portrait()}>
           <Icon name={icons.camera}/>
-          if @is_taken { "In the album" } else if album.is_full { "The album is full" } else { "Take portrait" }
+          if @is_taken {
+            "In the album"
+          } else if album.is_full {
+            "The album is full"
+          } else {
+            "Take portrait"
+          }
         </button>
       </div>
     }
@@ -76,11 +84,23 @@ view Backdrops() {
 view PoseSliders(pose: Pose) {
   <label>
     "Turn"
-    <input type="range" min="-180" max="180" value={pose.turn} on.input={bench.set_pose(Pose { ..pose, turn: value })}/>
+    <input
+      type="range"
+      min="-180"
+      max="180"
+      value={pose.turn}
+      on.input={bench.set_pose(Pose { ..pose, turn: value })}
+    />
   </label>
   <label>
     "Tilt"
-    <input type="range" min="5" max="90" value={pose.tilt} on.input={bench.set_pose(Pose { ..pose, tilt: value })}/>
+    <input
+      type="range"
+      min="5"
+      max="90"
+      value={pose.tilt}
+      on.input={bench.set_pose(Pose { ..pose, tilt: value })}
+    />
   </label>
 }
 

@@ -47,3 +47,8 @@
 .ribbon-yellow { background: #facc28; }
 .ribbon-teal { background: #1eb0c4; }
 .ribbon-violet { background: #965cd6; }
+
+@media (max-width: 40rem) {
+  .tools { flex: 1 0 100%; }
+  .tools button { flex: 1; }
+}

@@ -32,3 +32,8 @@
 }
 
 .births li { margin: 0; }
+
+@media (max-width: 40rem) {
+  .signatures { position: absolute; top: 0.85rem; right: 0.75rem; font-size: 0.85em; }
+  .signatures :global(svg) { display: none; }
+}
