@@ -3,6 +3,7 @@ import widgets/dialog
 import widgets/shortcuts
 import widgets/tabs
 import widgets/toasts
+import ./rules/herd { Herd }
 import ./state/album
 import ./state/bench
 import ./state/hutch
@@ -17,6 +18,9 @@ import ./views/visit { Signatures, VisitReport }
 // No animal leaves the herd, and no portrait the album, unless the player has said yes.
 claim before hutch.rehome(_) { dialog.confirm returned true }
 claim before album.remove(_) { dialog.confirm returned true }
+
+// Time passes for the herd only at a visit.
+claim never uses Herd.rest except [visits.open_door]
 
 table Room | label: Str {
   salon    | "Salon"

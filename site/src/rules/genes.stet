@@ -56,11 +56,15 @@ pub fn Whorl.takes_after(self, parent: Whorl) -> Bool {
     and (@around - parent.around).abs() <= most_drift
 }
 
-// One pup's genes. Each of its parents' whorls has an even chance of being passed on.
-pub fn inherit(mother: Genes, father: Genes, luck: Int) -> Genes {
-  claim every whorl in result.whorls {
+pub spec fn has_whorls_from(pup: Genes, mother: Genes, father: Genes) -> Bool {
+  every whorl in pup.whorls {
     mother.whorls.any(it => whorl.takes_after(it)) or father.whorls.any(it => whorl.takes_after(it))
   }
+}
+
+// One pup's genes. Each of its parents' whorls has an even chance of being passed on.
+pub fn inherit(mother: Genes, father: Genes, luck: Int) -> Genes {
+  claim has_whorls_from(result, mother, father)
 
   var rng = random.new(luck)
   var whorls = List<Whorl>()

@@ -54,7 +54,41 @@ pub fn Herd.groom(edit self, id: Int, touch: Touch) {
       and (other == id or now == was)
   }
 
+  claim if old @pigs.get(id) is some(was) and @pigs.get(id) is some(now) {
+    now.is_away == (was.is_away or was.felt_pull(touch) > was.patience)
+      and (was.is_away or not now.is_away or now.is_wary_of(touch.tool()))
+  }
+
   if edit @pigs.get(id) is some(pig) { pig.groom(touch) }
+}
+
+// However any animal is groomed first, a pair has the very same pups.
+pub proof fn grooming_never_reaches_pups(
+  herd: Herd,
+  id: Int,
+  touch: Touch,
+  mother: Int,
+  father: Int,
+  luck: u32,
+) {
+  claim if groomed(herd, id, touch) returns styled
+      and paired(styled, mother, father, luck) returns with_grooming
+      and paired(herd, mother, father, luck) returns without {
+    with_grooming.litter == without.litter
+  }
+}
+
+// A claim can't edit anything, so it calls these two, which work on a copy.
+fn groomed(herd: Herd, id: Int, touch: Touch) -> Herd {
+  var after = herd
+  after.groom(id, touch)
+  after
+}
+
+fn paired(herd: Herd, mother: Int, father: Int, luck: u32) -> Herd {
+  var after = herd
+  after.pair(mother, father, luck)
+  after
 }
 
 pub fn Herd.give_treat(edit self, id: Int) {
@@ -114,6 +148,8 @@ pub fn Herd.pair(edit self, mother_id: Int, father_id: Int, luck: u32) {
 }
 
 pub fn pups_of(mother: Genes, father: Genes, luck: u32) -> List<Genes> {
+  claim every pup in result { genes.has_whorls_from(pup, mother, father) }
+
   List.filled_by(
     litter_size,
     index => genes.inherit(mother, father, Int(luck) * litter_size + index),
