@@ -11,9 +11,9 @@
   --ginger: #b9531a;
 }
 
-html, body, .app :is(h1, h2, h3) { margin: 0; }
-.app { background: var(--paper); }
+html, body, .app { background: var(--paper); }
 
+.app :is(h1, h2, h3) { margin: 0; }
 .app { max-width: 92rem; margin: 0 auto; padding: 0 1.25rem 1.25rem; }
 
 .masthead { display: flex; flex-wrap: wrap; align-items: center; gap: 0.5rem 2rem; padding: 0.8rem 0; }

@@ -46,3 +46,13 @@ test "an animal can be braided and trimmed by the keys that the help gives" {
   for key in ["2", "left", "left", "left", "left", "space", "tab"] { tab.press(key) }
   expect hands.saved_pig(tab, "Biscuit").coat.locks.count(lock => lock.length == 15) > 10
 }
+
+test "every room fits a phone" {
+  set_time_limit(120s)
+  tab = open_tab("/")
+  tab.resize(360, 740)
+  for name in ["Salon", "Nursery", "Studio"] {
+    tab.click(name)
+    expect not tab.overflows_horizontally(css("html"))
+  }
+}

@@ -12,7 +12,7 @@ test "a visitor signs the guest book only on seeing the style that they wished f
   expect tab.texts(wish) == [
     "Visit 1 · The librarian would love to see",
     "Tidy center parting",
-    "Comb down each side from the spine, and leave no mats on the back.",
+    "In the Top view, comb down each side from the spine, and leave no mats on the back.",
     "Then: Pigtails",
   ]
 

@@ -12,7 +12,7 @@ pub table Style    | title: Str             | recipe: Str {
   mohawk           | "Mohawk"               | "Comb both sides up toward the spine, from shoulders to hips."
   maypole          | "Maypole"              | "Five braids or more."
   pigtails         | "Pigtails"             | "Just two braids, one on each side."
-  parting          | "Tidy center parting"  | "Comb down each side from the spine, and leave no mats on the back."
+  parting          | "Tidy center parting"  | "In the Top view, comb down each side from the spine, and leave no mats on the back."
   lion             | "Little lion"          | "Keep a long mane, and trim short all that’s behind the shoulders."
   mullet           | "Mullet"               | "Trim the front half short, and keep the rump long."
   velvet           | "Velvet"               | "Trim the whole coat to 10 mm."

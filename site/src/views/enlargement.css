@@ -2,3 +2,7 @@
 .row { margin-top: 0.9rem; }
 h2 { font: 600 1.4rem / 1.2 var(--font-heading); }
 p { margin: 0; }
+
+@media (max-width: 40rem) {
+  hgroup { flex: 1 0 100%; }
+}

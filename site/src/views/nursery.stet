@@ -92,7 +92,7 @@ view Pairing(sow: Pig, boar: Pig) {
   live obstacle = hutch.herd.obstacle_to_pairing(sow.id, boar.id)
 
   <p>
-    "Each whorl on these maps has an even chance of reaching a pup, whatever you’ve done to the coat over it."
+    "Each whorl on these maps has about an even chance of reaching a pup, whatever you’ve done to the coat over it."
   </p>
   <Daydreams mother={sow.genes} father={boar.genes}/>
   <button class="primary" disabled={@obstacle is not none} on.click={hutch.pair(sow.id, boar.id)}>

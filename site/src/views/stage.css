@@ -15,6 +15,22 @@
 .stage :global(.overlay) { pointer-events: none; }
 #stage { cursor: grab; touch-action: none; outline-offset: -4px; }
 
+.tip {
+  position: absolute;
+  bottom: 0.5rem;
+  left: 1rem;
+  max-width: 9rem;
+  margin: 0;
+  color: #46635a;
+  font-size: 0.85em;
+  line-height: 1.25;
+  pointer-events: none;
+}
+
+@media (max-width: 40rem) {
+  .tip { display: none; }
+}
+
 @media (max-width: 62rem) {
   .stage { aspect-ratio: 900 / 760; max-height: 75dvh; width: 100%; }
 }

@@ -130,7 +130,10 @@ pub view Stage(pig: Pig) {
     <div class="frame">
       if bench.hand is some(hand) { <Ring hand={hand}/> }
     </div>
-    <p class="hairstyle" id="hairstyle">{words.hairstyle(styles.styles_of(pig.genes, pig.coat))}</p>
+    if not pig.is_away {
+      <p class="hairstyle" id="hairstyle">{words.hairstyle(styles.styles_of(pig.genes, pig.coat))}</p>
+      <p class="tip">"Drag beside {pig.name} to turn the table"</p>
+    }
     <PoseButtons pose={bench.pose} on.choose={bench.set_pose(value)}/>
     if pig.is_away and @exit == 1.0 { <Gone pig={pig}/> }
   </div>

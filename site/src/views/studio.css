@@ -37,3 +37,8 @@
 .styles span { flex: none; color: #a8987c; }
 .styles small { display: block; color: var(--muted-foreground); }
 .styles .collected :is(span, strong) { color: var(--primary); }
+
+/* On a phone these would cover the sitter, and the sliders do the same job. */
+@media (max-width: 40rem) {
+  .viewfinder :global(.poses) { display: none; }
+}
