@@ -69,6 +69,9 @@ view Page() {
       </div>
     </header>
     <main>
+      if hutch.is_unreadable {
+        <p class="alert warning">"Your saved herd couldn’t be read, so this is a new one."</p>
+      }
       <tabs.Panel id="rooms">
         match @room {
           :salon => <Salon/>

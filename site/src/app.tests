@@ -1,3 +1,4 @@
+import json
 import test_tabs { css, open_tab, wait }
 import ./hands { stage }
 
@@ -55,4 +56,36 @@ test "every room fits a phone" {
     tab.click(name)
     expect not tab.overflows_horizontally(css("html"))
   }
+}
+
+test "a saved herd that breaks the rules isn't used, and the page says so" {
+  set_time_limit(120s)
+  notice = "Your saved herd couldn’t be read, so this is a new one."
+  tab = open_tab("/")
+  saved = json.encode(hands.saved_herd(tab)).replace("Clementine", "Cheat")
+  tab.store(:local, "herd", saved)
+  expect tab.is_visible("Cheat") and not tab.is_visible(notice)
+  tab.store(:local, "herd", saved.replace(`"patience":11000`, `"patience":99000`))
+  tab.reload()
+  expect tab.is_visible("Clementine") and tab.is_visible(notice)
+}
+
+test "a cut stays cut when the browser's storage is full" {
+  set_time_limit(120s)
+  tab = hands.open_from_above("Biscuit")
+  tab.set_storage_full(true)
+  tab.click("Trim")
+  hands.stroke(tab, (0.5, 0.0), (0.75, 0.0))
+  expect tab.has_text(css("body"), "Your changes couldn't be saved on this device.")
+  expect not tab.is_visible("Patience 135 of 135")
+  tab.set_storage_full(false)
+  tab.click("Offer parsley")
+  expect hands.saved_pig(tab, "Biscuit").coat.locks.count(lock => lock.length == 15) > 20
+}
+
+test "clicking about at random breaks nothing" {
+  set_time_limit(240s)
+  tab = open_tab("/")
+  tab.set_frame_rate(2)
+  expect tab.run_random_steps(80) succeeds
 }

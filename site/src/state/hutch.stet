@@ -13,6 +13,7 @@ var chosen_id = 0
 var unsaved: Unsaved? = none
 
 pub live herd = @saved.value
+pub live is_unreadable = @saved.is_unreadable
 
 // If the chosen animal has gone to a new home, another comes out.
 pub live chosen: Pig? =
