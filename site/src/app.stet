@@ -3,6 +3,7 @@ import widgets/dialog
 import widgets/shortcuts
 import widgets/tabs
 import widgets/toasts
+import widgets/tooltips
 import ./rules/herd { Herd }
 import ./state/album
 import ./state/bench
@@ -57,7 +58,7 @@ view Page() {
         <button
           class="ghost icon"
           aria-label="How to play"
-          title="How to play"
+          data-tip="How to play"
           on.click={@shows_help = true}
         >
           <Icon name={icons.circle_question_mark}/>
@@ -84,5 +85,6 @@ view Page() {
     if @shows_help { <Help on.close={@shows_help = false}/> }
     <dialog.ConfirmDialog/>
     <toasts.ToastList/>
+    <tooltips.Tooltips/>
   </div>
 }

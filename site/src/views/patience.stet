@@ -17,7 +17,7 @@ pub view Patience(pig: Pig) {
     </div>
     <button
       class="small"
-      title="Gives back up to 30 patience, once between visits"
+      data-tip="Gives back up to 30 patience, once between visits"
       disabled={not pig.wants_treat()}
       on.click={hutch.give_treat(pig.id)}
     >

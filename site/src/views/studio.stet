@@ -71,7 +71,7 @@ view Backdrops() {
     for choice in Backdrop.all {
       <button
         class="plain swatch"
-        title={choice.label}
+        data-tip={choice.label}
         aria-label={choice.label}
         aria-pressed={choice == @backdrop}
         style.background-color={choice.swatch}
