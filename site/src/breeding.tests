@@ -26,6 +26,8 @@ test "a litter arrives at the next visit, with its parents' whorls, and can't be
   expect saved_pig(tab, "Tofu").genes.whorls.all(whorl => parents.any(it => whorl.takes_after(it)))
 
   choose_pair(tab, "Marzipan", "Truffle")
+  expect tab.texts(css(".traits"))[0].starts_with("A sow pup with")
+  expect tab.texts(css(".traits"))[0].contains(", born to Pepper and Truffle.")
   expect tab.is_disabled("Pair Marzipan and Truffle")
   expect tab.is_visible("Pups have to grow for two visits before they can be paired.")
   let_visits_pass(tab, 2)
@@ -34,7 +36,16 @@ test "a litter arrives at the next visit, with its parents' whorls, and can't be
   expect tab.is_enabled("Pair Marzipan and Biscuit")
 }
 
-test "the odds of a mohawk follow the pair, and not their haircuts" {
+fn colors_of_truffles_map(tab: BrowserTab) -> List<test_tabs.TestColor> {
+  map = test_tabs.role(:img, "Map of Truffle’s whorls")
+  box = tab.bounding_box(map)
+  List.filled_by(
+    20,
+    step => tab.color_at(map, box.width * (0.2 + 0.02 * F64(step)), box.height * 0.58),
+  )
+}
+
+test "the maps and the odds of a mohawk follow the pair, and not their haircuts" {
   set_time_limit(120s)
   tab = open_from_above("Truffle")
   choose_pair(tab, "Pepper", "Biscuit")
@@ -42,10 +53,11 @@ test "the odds of a mohawk follow the pair, and not their haircuts" {
   tab.click("Truffle")
   odds = tab.texts(css("#odds"))
   expect odds == ["Of 100 imagined pups, 17 would have a permanent mohawk."]
+  map = colors_of_truffles_map(tab)
   tab.click("Salon")
   stroke(tab, (0.8, 30.0), (0.4, 30.0))
   tab.click("Nursery")
-  expect tab.texts(css("#odds")) == odds
+  expect tab.texts(css("#odds")) == odds and colors_of_truffles_map(tab) == map
 }
 
 test "adopting stops when the hutch is full" {

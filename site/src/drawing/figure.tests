@@ -30,3 +30,15 @@ test "hair stands up where it's combed together, and lies down where it isn't" {
 fn highest(figure: Figure) -> F64 {
   figure.tufts.flat_map(tuft => tuft.strand.points.map(point => point.y)).max() else 0.0
 }
+
+test "the area to repaint after a cut takes in where the hair used to be" {
+  var coat = samples.coat_after(5, samples.smooth)
+  (before, lens) = (Figure(samples.smooth, coat), Camera(Pose { turn: 90, tilt: 90 }))
+  cut = body.spots_where(root => 0.45 < root.along < 0.5 and root.around.abs() < 20.0)
+  coat.apply(:trim(Set.of(cut), 5))
+  changed = Figure(samples.smooth, coat).changes_since(before, lens)
+  expect changed.right - changed.left < camera.width / 2.0
+  for tuft in before.tufts.filter(it => cut.has(it.spot)) {
+    expect tuft.strand.points.all(point => area.around(lens.project(point), 1.0).overlaps(changed))
+  }
+}

@@ -131,7 +131,9 @@ pub view Stage(pig: Pig) {
       if bench.hand is some(hand) { <Ring hand={hand}/> }
     </div>
     if not pig.is_away {
-      <p class="hairstyle" id="hairstyle">{words.hairstyle(styles.styles_of(pig.genes, pig.coat))}</p>
+      <p class="hairstyle" id="hairstyle">
+        {words.hairstyle(styles.styles_of(pig.genes, pig.coat))}
+      </p>
       <p class="tip">"Drag beside {pig.name} to turn the table"</p>
     }
     <PoseButtons pose={bench.pose} on.choose={bench.set_pose(value)}/>
