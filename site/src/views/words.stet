@@ -11,8 +11,19 @@ pub table noun_for(tool: Tool) -> Str {
 }
 
 pub fn hairstyle(worn: [Style]) -> Text {
-  if worn.is_empty() { "Au naturel" } else { worn.map(style => style.title).join(" · ") }
+  named = worn.filter(style => not worn.any(grander => implies(grander, style)))
+  if named.is_empty() { "Au naturel" } else { named.map(style => style.title).join(" · ") }
 }
+
+// A style that another one takes for granted isn't named beside it.
+table implies(grander: Style, plainer: Style) -> Bool {
+  :accident                               | :permanent_mohawk => true
+  :accident or :punk or :permanent_mohawk | :mohawk           => true
+  _                                       | _                 => false
+}
+
+expect hairstyle([:accident, :permanent_mohawk, :mohawk, :haystack])
+  == "Magnificent accident · Haystack"
 
 // Any patience at all shows as at least a point.
 pub fn points(patience: Int) -> Int { patience.ceil_div(100) }
