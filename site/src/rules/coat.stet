@@ -5,7 +5,7 @@ import ./body { Spot, lock_count, neighbors, roots }
 import ./flow { Relief }
 import ./genes { Genes }
 import ./lock { Braid, Lock, Millimeters, growth_per_visit }
-import ./touch { Touch }
+import ./touch { Tool, Touch }
 
 pub const fewest_in_braid = 3
 
@@ -98,9 +98,21 @@ pub fn Coat.apply(edit self, touch: Touch) {
     }
   }
 
+  // The tool that an animal would blame is the one that does that kind of thing to hair.
+  claim every spot in 0..lock_count {
+    (was, now) = (old @locks[spot], @locks[spot])
+    now == was or touch.tool() == tool_that_makes(was, now)
+  }
+
   if @is_too_thin(touch) { return }
   @locks = List.filled_by(lock_count, spot => @touched(spot, touch).0)
   if touch is :braid(_, _) { @braids_tied += 1 }
+}
+
+spec fn tool_that_makes(was: Lock, now: Lock) -> Tool {
+  if now.length != was.length { return :scissors }
+  if now.braid == was.braid { return :comb }
+  if now.braid is none { :fingers } else { :ribbon }
 }
 
 // How hard a touch would pull, in hundredths of a point of patience.

@@ -25,6 +25,22 @@ test "a pull that just equals its patience is borne, and one more is not" {
   expect leaves.memories == [Memory { tool: :scissors, age: 4 }]
 }
 
+test "it blames the tool that drove it off, and is wary of no other" {
+  var braided = pig_after(4, smooth)
+  braided.groom(samples.braid_of(back[..5], :red))
+  for (touch, tool) in [
+    (comb_all(180), Tool.comb),
+    (:trim(everywhere, 5), :scissors),
+    (samples.braid_of(back, :teal), Tool.ribbon),
+    (:untie(0), :fingers),
+  ] {
+    var pig = Pig { ..braided, patience: 0 }
+    pig.groom(touch)
+    expect pig.memories == [Memory { tool, age: 4 }]
+    expect Tool.all.filter(it => pig.is_wary_of(it)) == [tool]
+  }
+}
+
 test "one that has walked away can't be trimmed or bribed, and is back by the next visit" {
   var pig = driven_off_by_comb()
   gone = copy pig

@@ -15,6 +15,11 @@ pub type Touch =
   | untie(number: Int)
 
 pub fn Touch.tool(self) -> Tool {
+  claim (result == :comb) == (self is :comb(_))
+  claim (result == :scissors) == (self is :trim(_, _))
+  claim (result == :ribbon) == (self is :braid(_, _))
+  claim (result == :fingers) == (self is :untie(_))
+
   match self {
     :comb(_) => :comb
     :trim(_, _) => :scissors

@@ -1,0 +1,41 @@
+import json
+import test_tabs { BrowserTab, css, role }
+import ./hands { let_visits_pass, open_from_above, saved_herd, saved_pig, stroke }
+
+with test_tabs
+
+fn use_up_patience(tab: BrowserTab, name: Str) {
+  field = `"patience":`
+  left = saved_pig(tab, name).patience
+  tab.store(:local, "herd", json.encode(saved_herd(tab)).replace("{field}{left},", "{field}0,"))
+}
+
+test "whichever tool is in hand gets the blame, and the pull that was too much isn't made" {
+  set_time_limit(120s)
+  for (label, noun, along) in [
+    ("Comb", "the comb", 0.75),
+    ("Trim", "the scissors", 0.75),
+    ("Braid", "the ribbon", 0.75),
+    ("Untie", "your fingers", 0.5),
+  ] {
+    tab = open_from_above("Biscuit")
+    tab.set_frame_rate(2)
+    tab.click("Braid")
+    stroke(tab, (0.5, 0.0), (0.5, 60.0))
+    use_up_patience(tab, "Biscuit")
+    coat = saved_pig(tab, "Biscuit").coat
+
+    tab.click(label)
+    stroke(tab, (along, 20.0), (along, 50.0))
+    test_tabs.wait(3s)
+    expect tab.has_text(role(:alert), "and will remember {noun}.")
+    expect saved_pig(tab, "Biscuit").coat == coat
+
+    let_visits_pass(tab, 1)
+    expect tab.texts(css(".memory"))
+      == ["Walked away from {noun} once. It uses up half as much patience again for now."]
+    expect tab.attribute(css(".tools button:has(.wary)"), "aria-label") == label
+    tab.store(:local, "herd", none)
+    tab.close()
+  }
+}
