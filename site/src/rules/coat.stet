@@ -70,45 +70,59 @@ fn full_length_at(spot: Spot, genes: Genes) -> Millimeters {
 }
 
 pub fn Coat.apply(edit self, touch: Touch) {
-  // No tool makes hair longer, and only the scissors make it shorter.
-  claim every spot in 0..lock_count {
-    @locks[spot].length == match touch {
-      :trim(spots, length) if spots.has(spot) and old @locks[spot].is_loose() => {
-        min(length, old @locks[spot].length)
-      }
-      else => old @locks[spot].length
-    }
-  }
+  claim follows_touch(old self, self, touch)
 
-  // A braided lock can't be taken by another braid, or changed at all, until its own is untied.
-  claim every spot in 0..lock_count {
-    if old @locks[spot].braid is some(braid) {
-      if touch is :untie(number) and number == braid.number {
-        @locks[spot].is_loose()
-      } else {
-        @locks[spot] == old @locks[spot]
-      }
-    }
-  }
-
-  // A new braid shares its number with no older one.
-  claim every spot in 0..lock_count {
-    if old @locks[spot].is_loose() and @locks[spot].braid is some(braid) {
-      every older in old @locks { not older.is_in(braid.number) }
-    }
-  }
-
-  // The tool that an animal would blame is the one that does that kind of thing to hair.
-  claim every spot in 0..lock_count {
-    (was, now) = (old @locks[spot], @locks[spot])
-    now == was or touch.tool() == tool_that_makes(was, now)
-  }
+  // Nothing is done to a coat without pulling on it.
+  claim every spot in 0..lock_count { @locks[spot] == old @locks[spot] or old @pull_of(touch) > 0 }
 
   if @is_too_thin(touch) { return }
   @locks = List.filled_by(lock_count, spot => @touched(spot, touch).0)
   if touch is :braid(_, _) { @braids_tied += 1 }
 }
 
+// What a touch may do to a coat. An animal and the herd claim this too.
+pub spec fn follows_touch(before: Coat, after: Coat, touch: Touch) -> Bool {
+  every spot in 0..lock_count {
+    (was, now) = (before.locks[spot], after.locks[spot])
+    now.length == length_after(touch, spot, was)
+      and keeps_braid(was, now, touch)
+      and joins_only_a_new_braid(was, now, before)
+      and (now == was or (reaches(touch, spot, was) and touch.tool() == tool_that_makes(was, now)))
+  }
+}
+
+// No tool makes hair longer, and only the scissors make it shorter.
+spec fn length_after(touch: Touch, spot: Spot, was: Lock) -> Int {
+  match touch {
+    :trim(spots, length) if spots.has(spot) and was.braid is none => min(length, was.length)
+    else => was.length
+  }
+}
+
+// A braided lock can't be taken by another braid, or changed at all, until its own is untied.
+spec fn keeps_braid(was: Lock, now: Lock, touch: Touch) -> Bool {
+  braid = was.braid else return true
+  is_untied = touch is :untie(number) and number == braid.number
+  now == if is_untied { Lock { ..was, braid: none } } else { was }
+}
+
+// A new braid shares its number with no older one.
+spec fn joins_only_a_new_braid(was: Lock, now: Lock, before: Coat) -> Bool {
+  if was.braid is none and now.braid is some(braid) {
+    every older in before.locks { older.braid?.number != braid.number }
+  }
+}
+
+// A tool changes only the locks that it's used on.
+spec fn reaches(touch: Touch, spot: Spot, was: Lock) -> Bool {
+  match touch {
+    :comb(headings) | :braid(headings, _) => headings.has(spot)
+    :trim(spots, _) => spots.has(spot)
+    :untie(number) => was.braid?.number == number
+  }
+}
+
+// The tool that an animal would blame is the one that does that kind of thing to hair.
 spec fn tool_that_makes(was: Lock, now: Lock) -> Tool {
   if now.length != was.length { return :scissors }
   if now.braid == was.braid { return :comb }

@@ -4,7 +4,7 @@ import json { Json }
 import ./founders
 import ./genes { Genes }
 import ./names
-import ./pig { Name, Parent, Pig, Sex, has_only_grown, keeps_coat_rules }
+import ./pig { Name, Parent, Pig, Sex, follows_touch, has_only_grown, keeps_coat_rules }
 import ./touch { Touch }
 
 pub const capacity = 12
@@ -54,9 +54,8 @@ pub fn Herd.groom(edit self, id: Int, touch: Touch) {
       and (other == id or now == was)
   }
 
-  claim if old @pigs.get(id) is some(was) and @pigs.get(id) is some(now) {
-    now.is_away == (was.is_away or was.felt_pull(touch) > was.patience)
-      and (was.is_away or not now.is_away or now.is_wary_of(touch.tool()))
+  claim if old @pigs.get(id) is some(was) {
+    @pigs.get(id) is some(now) and follows_touch(was, now, touch)
   }
 
   if edit @pigs.get(id) is some(pig) { pig.groom(touch) }

@@ -60,3 +60,14 @@ test "a herd reads back as it was saved" {
   herd.groom(biscuit, samples.braid_of([400, 401, 402], :teal))
   expect json.try_decode<Herd>(json.encode(herd)) == herd
 }
+
+test "a trim spares a braid, and untying it cuts nothing" {
+  var herd = Herd()
+  spots: List<body.Spot> = [400, 401, 402]
+  herd.groom(biscuit, samples.braid_of(spots, :teal))
+  herd.groom(biscuit, :trim(Set.of(spots + [403]), 5))
+  expect herd.pig(biscuit).coat.braids().values() == [spots]
+  herd.groom(biscuit, :untie(0))
+  expect herd.pig(biscuit).coat.braids().is_empty()
+  expect herd.pig(biscuit).coat.locks[400..404].map(it => Int(it.length)) == [56, 56, 56, 5]
+}

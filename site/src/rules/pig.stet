@@ -66,25 +66,12 @@ pub fn Pig.felt_pull(self, touch: Touch) -> Int {
 pub fn Pig.groom(edit self, touch: Touch) {
   // Grooming never changes what its offspring inherit.
   claim @genes == old @genes and @id == old @id
-
-  // It walks away exactly when the pull exceeds its patience, and remembers that tool and no other.
-  spec is_too_much = not old @is_away and old @felt_pull(touch) > old @patience
-  claim @is_away == (old @is_away or is_too_much)
-  claim if is_too_much {
-    @memories == old @memories + [Memory { tool: touch.tool(), age: @age }]
-      and @is_wary_of(touch.tool())
-  } else {
-    @memories == old @memories
-  }
-
-  // Nothing is done to an animal that leaves or has left. One that stays pays for every pull.
-  claim if @is_away {
-    @coat == old @coat
-  } else {
-    @patience == old @patience - old @felt_pull(touch)
-  }
-
+  claim follows_touch(old self, self, touch)
   claim keeps_coat_rules(old self, self)
+
+  // Whatever is done to its coat costs it some patience.
+  claim @patience < old @patience
+    or every spot in 0..lock_count { @coat.locks[spot] == old @coat.locks[spot] }
 
   if @is_away { return }
   pull = @felt_pull(touch)
@@ -98,11 +85,30 @@ pub fn Pig.groom(edit self, touch: Touch) {
   }
 }
 
+// All that a touch does to an animal. The herd claims this too.
+pub spec fn follows_touch(was: Pig, now: Pig, touch: Touch) -> Bool {
+  // Nothing is done to an animal that has left.
+  if was.is_away { return now == was }
+
+  // It walks away exactly when the pull exceeds its patience. That pull isn't made, and it
+  // remembers that tool and no other.
+  if was.felt_pull(touch) > was.patience {
+    return now.memories == was.memories + [Memory { tool: touch.tool(), age: was.age }]
+      and now.is_wary_of(touch.tool())
+      and now == Pig { ..was, is_away: true, patience: 0, memories: now.memories }
+  }
+
+  // One that stays pays for the pull, and only its coat changes besides.
+  now.patience == was.patience - was.felt_pull(touch)
+    and coat.follows_touch(was.coat, now.coat, touch)
+    and now == Pig { ..was, patience: now.patience, coat: now.coat }
+}
+
 // No lock has got longer, and none has gone straight from one braid into another.
 pub spec fn keeps_coat_rules(before: Pig, after: Pig) -> Bool {
   every spot in 0..lock_count {
     (was, now) = (before.coat.locks[spot], after.coat.locks[spot])
-    now.length <= was.length and (was.is_loose() or now.is_loose() or now.braid == was.braid)
+    now.length <= was.length and (was.braid is none or now.braid is none or now.braid == was.braid)
   }
 }
 
