@@ -4,7 +4,10 @@ import json { Json }
 import ./founders
 import ./genes { Genes }
 import ./names
-import ./pig { Name, Parent, Pig, Sex, follows_touch, has_only_grown, keeps_coat_rules }
+import ./pig {
+  Name, Parent, Pig, Sex, follows_touch, follows_treat, follows_week, is_only_renamed,
+  keeps_coat_rules,
+}
 import ./touch { Touch }
 
 pub const capacity = 12
@@ -46,16 +49,12 @@ pub fn Herd.room(self) -> Int {
 }
 
 pub fn Herd.groom(edit self, id: Int, touch: Touch) {
-  claim @litter == old @litter
-  claim every other, was in old @pigs {
-    @pigs.get(other) is some(now)
-      and now.genes == was.genes
-      and keeps_coat_rules(was, now)
-      and (other == id or now == was)
-  }
-
+  claim changes_only(id, old self, self)
   claim if old @pigs.get(id) is some(was) {
-    @pigs.get(id) is some(now) and follows_touch(was, now, touch)
+    @pigs.get(id) is some(now)
+      and now.genes == was.genes
+      and follows_touch(was, now, touch)
+      and keeps_coat_rules(was, now)
   }
 
   if edit @pigs.get(id) is some(pig) { pig.groom(touch) }
@@ -91,24 +90,27 @@ fn paired(herd: Herd, mother: Int, father: Int, luck: u32) -> Herd {
 }
 
 pub fn Herd.give_treat(edit self, id: Int) {
-  claim keeps_coats(old self, self)
+  claim changes_only(id, old self, self)
+  claim if old @pigs.get(id) is some(was) { @pigs.get(id) is some(now) and follows_treat(was, now) }
 
   if edit @pigs.get(id) is some(pig) { pig.give_treat() }
 }
 
 pub fn Herd.rename(edit self, id: Int, name: Name) {
-  claim keeps_coats(old self, self)
+  claim changes_only(id, old self, self)
+  claim if old @pigs.get(id) is some(was) {
+    @pigs.get(id) is some(now) and is_only_renamed(was, now, name)
+  }
 
   if edit @pigs.get(id) is some(pig) { pig.rename(name) }
 }
 
-// Every animal that was here, and still is, has the genes, coat and memories that it had.
-spec fn keeps_coats(before: Herd, after: Herd) -> Bool {
-  every id, was in before.pigs {
-    if after.pigs.get(id) is some(now) {
-      now.genes == was.genes and now.coat == was.coat and now.memories == was.memories
-    }
-  }
+// Nobody has arrived, the litter is the same, and every animal but this one is just as it was.
+spec fn changes_only(id: Int, before: Herd, after: Herd) -> Bool {
+  after.litter == before.litter
+    and after.next_id == before.next_id
+    and every other, _ in after.pigs { before.pigs.has(other) }
+    and every other, was in before.pigs { other == id or after.pigs.get(other) == was }
 }
 
 pub fn Herd.obstacle_to_pairing(self, mother_id: Int, father_id: Int) -> Obstacle? {
@@ -157,7 +159,7 @@ pub fn pups_of(mother: Genes, father: Genes, luck: u32) -> List<Genes> {
 
 // The time from one visit to the next passes. Returns the ids of any pups that were born.
 pub fn Herd.rest(edit self) -> List<Int> {
-  claim every id, was in old @pigs { @pigs.get(id) is some(now) and has_only_grown(was, now) }
+  claim every id, was in old @pigs { @pigs.get(id) is some(now) and follows_week(was, now) }
   claim @litter is none
   claim if old @litter is some(litter) {
     result.size == litter_size and every index, id in result {
@@ -179,7 +181,8 @@ pub fn Herd.rest(edit self) -> List<Int> {
 
 // Takes in a grown animal from the rescue, and returns its id, or none if there's no room.
 pub fn Herd.adopt(edit self, sex: Sex, luck: u32) -> Int? {
-  claim keeps_coats(old self, self) and @litter == old @litter
+  claim every id, was in old @pigs { @pigs.get(id) == was }
+  claim @litter == old @litter
   claim (result is none) == (old @room() < 1)
 
   if @room() < 1 { return none }
@@ -205,8 +208,8 @@ pub fn Herd.can_rehome(self, id: Int) -> Bool {
 }
 
 pub fn Herd.rehome(edit self, id: Int) {
-  claim keeps_coats(old self, self) and @litter == old @litter
-  claim every other, _ in old @pigs { @pigs.has(other) == (other != id or not old @can_rehome(id)) }
+  claim changes_only(id, old self, self)
+  claim if old @can_rehome(id) { not @pigs.has(id) } else { identical(self, old self) }
 
   if @can_rehome(id) { @pigs.retain((other, _) => other != id) }
 }

@@ -71,3 +71,17 @@ test "a trim spares a braid, and untying it cuts nothing" {
   expect herd.pig(biscuit).coat.braids().is_empty()
   expect herd.pig(biscuit).coat.locks[400..404].map(it => Int(it.length)) == [56, 56, 56, 5]
 }
+
+test "parsley and a new name each go to one animal, and do nothing else" {
+  var herd = Herd()
+  for id in [pepper, truffle] {
+    herd.groom(id, :trim(Set.of(body.spots_where(_ => true)), 5))
+  }
+
+  (tired_pepper, tired_truffle) = (herd.pig(pepper), herd.pig(truffle))
+  herd.rename(pepper, "Salt")
+  expect (herd.pig(pepper).name, herd.pig(pepper).patience) == ("Salt", tired_pepper.patience)
+  herd.give_treat(pepper)
+  expect herd.pig(pepper).patience == tired_pepper.patience + 3000
+  expect herd.pig(truffle) == tired_truffle
+}

@@ -3,7 +3,6 @@ import json { Json }
 import ./body { lock_count }
 import ./coat { Coat }
 import ./genes { Genes }
-import ./lock { growth_per_visit }
 import ./touch { Tool, Touch }
 
 // Ages are counted in visits.
@@ -117,23 +116,32 @@ pub fn Pig.wants_treat(self) -> Bool {
 }
 
 pub fn Pig.give_treat(edit self) {
-  claim identical(self, Pig { ..old self, patience: @patience, has_had_treat: @has_had_treat })
+  claim follows_treat(old self, self)
 
   if not @wants_treat() { return }
   @patience = min(@patience + treat_patience, @full_patience())
   @has_had_treat = true
 }
 
+// Parsley gives back up to 30 points, once between visits, and not to an animal that has left.
+pub spec fn follows_treat(was: Pig, now: Pig) -> Bool {
+  lost = was.genes.temper * 100 - was.patience
+  if was.is_away or was.has_had_treat or lost == 0 { return now == was }
+  now.patience == was.patience + min(lost, 30 * 100)
+    and now == Pig { ..was, patience: now.patience, has_had_treat: true }
+}
+
 pub fn Pig.rename(edit self, name: Name) {
-  claim identical(self, Pig { ..old self, name })
+  claim is_only_renamed(old self, self, name)
 
   @name = name
 }
 
+pub spec fn is_only_renamed(was: Pig, now: Pig, name: Name) -> Bool { now == Pig { ..was, name } }
+
 // The time from one visit to the next passes.
 pub fn Pig.rest(edit self) {
-  claim has_only_grown(old self, self)
-  claim not @is_away and @patience == @full_patience()
+  claim follows_week(old self, self)
 
   @coat.grow(@genes)
   @age += 1
@@ -142,14 +150,22 @@ pub fn Pig.rest(edit self) {
   @has_had_treat = false
 }
 
-// It has the same genes, memories and braids, and no more new hair than grows between two visits.
-pub spec fn has_only_grown(before: Pig, after: Pig) -> Bool {
-  after.id == before.id
-    and after.genes == before.genes
-    and after.memories == before.memories
+// It's a visit older and has all its patience back, with the same genes, memories and braids. No
+// lock is shorter, or more than 14 mm longer.
+pub spec fn follows_week(was: Pig, now: Pig) -> Bool {
+  now.age == was.age + 1
+    and now.patience == was.genes.temper * 100
+    and now == Pig {
+      ..was,
+      coat: now.coat,
+      age: now.age,
+      patience: now.patience,
+      is_away: false,
+      has_had_treat: false,
+    }
     and every spot in 0..lock_count {
-      (was, now) = (before.coat.locks[spot], after.coat.locks[spot])
-      0 <= now.length - was.length <= growth_per_visit and now.braid == was.braid
+      (before, after) = (was.coat.locks[spot], now.coat.locks[spot])
+      0 <= after.length - before.length <= 14 and after.braid == before.braid
     }
 }
 
