@@ -4,6 +4,7 @@ import widgets/shortcuts
 import widgets/tabs
 import widgets/toasts
 import widgets/tooltips
+import ./rules/change { Change }
 import ./rules/herd { Herd }
 import ./state/album
 import ./state/bench
@@ -11,17 +12,37 @@ import ./state/hutch
 import ./state/visits
 import ./views/help { Help }
 import ./views/nursery { Nursery }
+import ./views/papers
 import ./views/salon { Salon }
 import ./views/studio { Studio }
 import ./views/toolbar
 import ./views/visit { Signatures, VisitReport }
 
-// No animal leaves the herd, and no portrait the album, unless the player has said yes.
-claim before hutch.rehome(_) { dialog.confirm returned true }
-claim before album.remove(_) { dialog.confirm returned true }
+// Nothing else writes to the browser's storage, and a new herd is only made when none is saved. So
+// the page can't put back an earlier herd, or start one afresh.
+claim never uses Storage.set except [hutch.save, visits.see_off, album.add, album.remove]
+claim never uses Herd.new except [hutch.saved]
+
+// No animal leaves the herd unless the player was asked about that one, and said yes.
+claim never uses Herd.rehome except [Change.make]
+
+claim before hutch.save(change) {
+  if change is :rehome(id) {
+    dialog.confirm returned true and any papers.confirm_goodbye(pig) returned true { pig.id == id }
+  }
+}
 
 // Time passes for the herd only at a visit.
-claim never uses Herd.rest except [visits.open_door]
+claim never uses Herd.rest except [Change.make]
+
+claim before hutch.save(change) {
+  if change is :rest { visits.see_off called }
+}
+
+claim never uses visits.see_off except [visits.open_door]
+
+// No portrait leaves the album unless the player has said yes.
+claim before album.remove(_) { dialog.confirm returned true }
 
 table Room | label: Str {
   salon    | "Salon"

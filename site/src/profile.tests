@@ -74,3 +74,17 @@ test "an animal goes to a new home only after a yes, and never while it's expect
   expect tab.texts(roster) == ["Clementine", "Biscuit", "Truffle"]
   expect tab.name_of(hands.stage) == "Clementine on the grooming table"
 }
+
+test "a yes is about the animal that was named, even if another tab has rehomed it meanwhile" {
+  set_time_limit(120s)
+  (slow, quick) = (open_tab("/"), open_tab("/"))
+  for tab in [slow, quick] {
+    tab.click("Pepper")
+    tab.click("Find a new home")
+  }
+
+  quick.click("Say goodbye")
+  expect slow.is_visible("Find Pepper a new home?")
+  slow.click("Say goodbye")
+  expect slow.texts(roster) == ["Clementine", "Biscuit", "Truffle"]
+}

@@ -45,3 +45,28 @@ test "a stroke that ends after another tab's cut doesn't bring that hair back" {
   expect lengths(slow, mid_back) == [15]
   expect slow.texts(css("#patience")) == quick.texts(css("#patience"))
 }
+
+test "nothing else that the page can do brings back cut hair" {
+  set_time_limit(120s)
+  tab = open_from_above("Biscuit")
+  tab.click("Trim")
+  stroke(tab, (0.5, 0.0), (0.75, 0.0))
+  cut = saved_pig(tab, "Biscuit").coat
+  expect lengths(tab, mid_back) == [15]
+
+  var presses: List<Text> = [
+    "Offer parsley", "Rename", "Save", "Studio", "Take portrait", "Nursery", "Adopt a sow",
+    "Pair Marzipan and Biscuit", "Salon",
+  ]
+
+  for name in ["Clementine", "Pepper", "Truffle"] {
+    presses.append([name, "Find a new home", "Say goodbye"])
+  }
+
+  for target in presses {
+    tab.click(target)
+    expect saved_pig(tab, "Biscuit").coat == cut
+  }
+
+  expect tab.texts(css(".roster span")) == ["Biscuit", "Marzipan"]
+}

@@ -1,5 +1,6 @@
 // The herd as it's saved in this browser, and which animal is out of the hutch.
 import storage
+import ../rules/change { Change }
 import ../rules/herd { Herd }
 import ../rules/pig { Name, Pig, Sex }
 import ../rules/touch { Touch }
@@ -34,9 +35,7 @@ pub fn groom(touch: Touch) {
 
 pub fn save_touches() {
   work = @unsaved.take() else return
-  @saved.change(it => {
-    for touch in work.touches { it.groom(work.pig.id, touch) }
-  })
+  _ = save(:groom(work.pig.id, work.touches))
 }
 
 // Leaving in the middle of a stroke doesn't undo it.
@@ -47,30 +46,30 @@ task save_on_leaving {
   }
 }
 
-pub fn give_treat(id: Int) { change(it => it.give_treat(id)) }
+pub fn give_treat(id: Int) { _ = make(:give_treat(id)) }
 
 // Returns the ids of any pups that were born.
-pub fn rest() -> List<Int> { change(it => it.rest()) }
+pub fn rest() -> List<Int> { make(:rest) }
 
-pub fn pair(mother_id: Int, father_id: Int) {
-  luck = fresh_luck()
-  change(it => it.pair(mother_id, father_id, luck))
-}
+pub fn pair(mother_id: Int, father_id: Int) { _ = make(:pair(mother_id, father_id, fresh_luck())) }
 
 // Returns the newcomer, or none if there was no room.
 pub fn adopt(sex: Sex) -> Pig? {
-  luck = fresh_luck()
-  @herd.pigs.get(try change(it => it.adopt(sex, luck)))
+  id = try make(:adopt(sex, fresh_luck())).first()
+  @herd.pigs.get(id)
 }
 
-pub fn rename(id: Int, name: Name) { change(it => it.rename(id, name)) }
+pub fn rename(id: Int, name: Name) { _ = make(:rename(id, name)) }
 
-pub fn rehome(id: Int) { change(it => it.rehome(id)) }
+pub fn rehome(id: Int) { _ = make(:rehome(id)) }
 
 fn fresh_luck() -> u32 { u32(Random.below(1 << 32)) }
 
 // Any touches that are waiting came first, so they're saved first.
-fn change<R: Owned>(make_change: pure fn(edit Herd) -> R) -> R {
+fn make(change: Change) -> List<Int> {
   save_touches()
-  @saved.change(make_change)
+  save(change)
 }
+
+// The only function that may write the herd, as app.stet claims.
+fn save(change: Change) -> List<Int> { @saved.change(it => change.make(edit it)) }

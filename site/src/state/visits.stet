@@ -18,9 +18,11 @@ pub fn open_door() {
   if @report is not none { return }
   bench.cancel()
   (visitor, seen, was_full) = (@book.expected, @star, @book.is_full())
-  @saved.change(it => it.see_off(seen is not none))
+  see_off(seen is not none)
   pups = hutch.rest().filter_map(id => hutch.herd.pigs.get(id))
   @report = Report { visitor, star: seen, pups, has_filled_book: @book.is_full() and not was_full }
 }
+
+fn see_off(is_delighted: Bool) { @saved.change(it => it.see_off(is_delighted)) }
 
 pub fn close_report() { @report = none }

@@ -13,7 +13,7 @@ pub view Papers(pig: Pig) {
     <button class="ghost small" on.click={@is_renaming = true}>
       <Icon name={icons.pencil}/>"Rename"
     </button>
-    <button class="ghost small" on.click={offer_new_home(pig.id, pig.name)}>
+    <button class="ghost small" on.click={offer_new_home(pig)}>
       <Icon name={icons.house_heart}/>
       "Find a new home"
     </button>
@@ -21,28 +21,29 @@ pub view Papers(pig: Pig) {
   if @is_renaming { <Rename pig={pig} on.close={@is_renaming = false}/> }
 }
 
-action offer_new_home(id: Int, name: Text) {
+action offer_new_home(pig: Pig) {
   skip if running
 
-  if not hutch.herd.can_rehome(id) {
+  if not hutch.herd.can_rehome(pig.id) {
     reason = if hutch.herd.pigs.size == 1 {
       "is the last of the herd"
     } else {
       "is expecting a litter"
     }
 
-    return toasts.show("{name} {reason}, and has to stay.")
+    return toasts.show("{pig.name} {reason}, and has to stay.")
   }
 
-  detail = "{name} will leave the herd for good. Any portraits stay in the album."
-  if await dialog.confirm(
-    "Find {name} a new home?",
-    detail: detail,
+  if await confirm_goodbye(pig) { hutch.rehome(pig.id) }
+}
+
+fn confirm_goodbye(pig: Pig) -> Bool {
+  await dialog.confirm(
+    "Find {pig.name} a new home?",
+    detail: "{pig.name} will leave the herd for good. Any portraits stay in the album.",
     accept: "Say goodbye",
     is_destructive: true,
-  ) {
-    hutch.rehome(id)
-  }
+  )
 }
 
 view Rename(pig: Pig, on.close) {

@@ -1,0 +1,93 @@
+// Everything that the page can do to the herd, as a value. The page saves a herd only by making one
+// of these changes to the last, so the claims here cover a whole game, and any case that's added.
+import ./body { lock_count }
+import ./genes
+import ./herd { Herd }
+import ./pig { Name, Pig, Sex, follows_treat, follows_week, is_only_renamed }
+import ./touch { Touch }
+
+pub type Change =
+  | groom(id: Int, touches: List<Touch>)
+  | give_treat(id: Int)
+  | rename(id: Int, name: Name)
+  | pair(mother_id: Int, father_id: Int, luck: u32)
+  | adopt(sex: Sex, luck: u32)
+  | rehome(id: Int)
+  | rest
+
+// Returns the ids of any animals that have arrived.
+pub fn Change.make(self, edit animals: Herd) -> List<Int> {
+  // An animal leaves only by being rehomed, and changes only in the way that was asked for.
+  claim every id, was in old animals.pigs {
+    if animals.pigs.get(id) is some(now) {
+      may_become(was, now, self)
+    } else {
+      self is :rehome(gone) and gone == id
+    }
+  }
+
+  // Only pairing and birth change the litter, and only birth and adoption bring anyone.
+  claim self is (:pair(_, _, _) | :rest) or animals.litter == old animals.litter
+  claim self is (:adopt(_, _) | :rest) or every id, _ in animals.pigs { old animals.pigs.has(id) }
+
+  // A new litter has the whorls of the pair that was chosen, and those are the pups that are born.
+  claim if self is :pair(mother_id, father_id, _) and animals.litter != old animals.litter {
+    animals.litter is some(litter)
+      and animals.pigs.get(mother_id) is some(mother)
+      and animals.pigs.get(father_id) is some(father)
+      and every pup in litter.pups { genes.has_whorls_from(pup, mother.genes, father.genes) }
+  }
+
+  claim if self is :rest and old animals.litter is some(litter) {
+    result.size == litter.pups.size and every index, id in result {
+      animals.pigs.get(id) is some(pup) and pup.genes == litter.pups[index]
+    }
+  }
+
+  match self {
+    :groom(id, touches) => groom(edit animals, id, touches)
+    :give_treat(id) => animals.give_treat(id)
+    :rename(id, name) => animals.rename(id, name)
+    :pair(mother_id, father_id, luck) => animals.pair(mother_id, father_id, luck)
+    :adopt(sex, luck) => if animals.adopt(sex, luck) is some(id) { return [id] }
+    :rehome(id) => animals.rehome(id)
+    :rest => return animals.rest()
+  }
+
+  []
+}
+
+spec fn may_become(was: Pig, now: Pig, change: Change) -> Bool {
+  match change {
+    :groom(id, touches) if id == was.id => follows_touches(was, now, touches)
+    :give_treat(id) if id == was.id => follows_treat(was, now)
+    :rename(id, name) if id == was.id => is_only_renamed(was, now, name)
+    :rest => follows_week(was, now)
+    else => now == was
+  }
+}
+
+// Each touch keeps the rules of `Herd.groom`, and this is what a run of them comes to.
+spec fn follows_touches(was: Pig, now: Pig, touches: [Touch]) -> Bool {
+  if was.is_away { return now == was }
+  now.genes == was.genes
+    and now.patience <= was.patience
+    and (if now.is_away {
+      touches.any(
+        touch => now.memories == was.memories + [pig.Memory { tool: touch.tool(), age: was.age }]
+      )
+    } else {
+      now.memories == was.memories
+    })
+    and now.age == was.age
+    and every spot in 0..lock_count {
+      (before, after) = (was.coat.locks[spot], now.coat.locks[spot])
+      after.length <= before.length
+        and (after.length == before.length or touches.any(touch => touch is :trim(_, _)))
+        and (before.braid is none or after == before or touches.any(touch => touch is :untie(_)))
+    }
+}
+
+fn groom(edit animals: Herd, id: Int, touches: [Touch]) {
+  for touch in touches { animals.groom(id, touch) }
+}
