@@ -1,5 +1,5 @@
 import json
-import test_tabs { BrowserTab, css, role }
+import test_tabs { BrowserTab, css, role, wait }
 import ./hands { let_visits_pass, open_from_above, saved_herd, saved_pig, stroke }
 
 with test_tabs
@@ -10,32 +10,43 @@ fn use_up_patience(tab: BrowserTab, name: Str) {
   tab.store(:local, "herd", json.encode(saved_herd(tab)).replace("{field}{left},", "{field}0,"))
 }
 
-test "whichever tool is in hand gets the blame, and the pull that was too much isn't made" {
+// Biscuit has a braid halfway along, and no patience left. The pull that's too much isn't made.
+fn expect_blame(label: Str, noun: Str, along: F64) {
+  tab = open_from_above("Biscuit")
+  tab.set_frame_rate(2)
+  tab.click("Braid")
+  stroke(tab, (0.5, 0.0), (0.5, 60.0))
+  use_up_patience(tab, "Biscuit")
+  coat = saved_pig(tab, "Biscuit").coat
+
+  tab.click(label)
+  stroke(tab, (along, 20.0), (along, 50.0))
+  wait(3s)
+  expect tab.has_text(role(:alert), "and will remember {noun}.")
+  expect saved_pig(tab, "Biscuit").coat == coat
+
+  let_visits_pass(tab, 1)
+  expect tab.texts(css(".memory"))
+    == ["Walked away from {noun} once. It uses up half as much patience again for now."]
+  expect tab.attribute(css(".tools button:has(.wary)"), "aria-label") == label
+}
+
+test "an animal that leaves during combing remembers the comb" {
   set_time_limit(120s)
-  for (label, noun, along) in [
-    ("Comb", "the comb", 0.75),
-    ("Trim", "the scissors", 0.75),
-    ("Braid", "the ribbon", 0.75),
-    ("Untie", "your fingers", 0.5),
-  ] {
-    tab = open_from_above("Biscuit")
-    tab.set_frame_rate(2)
-    tab.click("Braid")
-    stroke(tab, (0.5, 0.0), (0.5, 60.0))
-    use_up_patience(tab, "Biscuit")
-    coat = saved_pig(tab, "Biscuit").coat
+  expect_blame("Comb", "the comb", 0.75)
+}
 
-    tab.click(label)
-    stroke(tab, (along, 20.0), (along, 50.0))
-    test_tabs.wait(3s)
-    expect tab.has_text(role(:alert), "and will remember {noun}.")
-    expect saved_pig(tab, "Biscuit").coat == coat
+test "an animal that leaves during a trim remembers the scissors" {
+  set_time_limit(120s)
+  expect_blame("Trim", "the scissors", 0.75)
+}
 
-    let_visits_pass(tab, 1)
-    expect tab.texts(css(".memory"))
-      == ["Walked away from {noun} once. It uses up half as much patience again for now."]
-    expect tab.attribute(css(".tools button:has(.wary)"), "aria-label") == label
-    tab.store(:local, "herd", none)
-    tab.close()
-  }
+test "an animal that leaves during braiding remembers the ribbon" {
+  set_time_limit(120s)
+  expect_blame("Braid", "the ribbon", 0.75)
+}
+
+test "an animal that leaves during untying remembers your fingers" {
+  set_time_limit(120s)
+  expect_blame("Untie", "your fingers", 0.5)
 }
