@@ -9,6 +9,7 @@ import ./rules/herd { Herd }
 import ./state/album
 import ./state/bench
 import ./state/hutch
+import ./state/portraits { Album }
 import ./state/visits
 import ./views/help { Help }
 import ./views/nursery { Nursery }
@@ -41,8 +42,10 @@ claim before hutch.save(change) {
 
 claim never uses visits.see_off except [visits.open_door]
 
-// No portrait leaves the album unless the player has said yes.
-claim before album.remove(_) { dialog.confirm returned true }
+// No portrait leaves the album unless the player has said yes, and the album is never started
+// afresh.
+claim before Album.remove(_, _) { dialog.confirm returned true }
+claim never uses Album.new except [album.saved]
 
 table Room | label: Str {
   salon    | "Salon"

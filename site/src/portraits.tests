@@ -93,6 +93,20 @@ test "a portrait downloads as a picture, and leaves the album only after a yes" 
   expect tab.texts(css("#collected")) == ["0 of 14 in the album"] and not tab.is_visible("Download")
 }
 
+test "two tabs' portraits are both kept, and a yes removes only the one that was shown" {
+  set_time_limit(120s)
+  (one, other) = (open_tab("/"), open_tab("/"))
+  for tab in [one, other] { tab.click("Studio") }
+  one.click("Take portrait")
+  one.click(first_print)
+  one.click("Remove")
+  other.click("Pepper")
+  other.click("Take portrait")
+  expect other.count(css(".photo")) == 2
+  one.click("Remove it")
+  expect other.texts(captions) == ["Pepper", "Comb-over"]
+}
+
 test "a full album takes no more until one is removed" {
   set_time_limit(120s)
   tab = open_tab("/")

@@ -7,7 +7,8 @@ import ../drawing/camera
 import ../drawing/canvas
 import ../drawing/portrait { Portrait }
 import ../drawing/shapes { Pen, at }
-import ../state/album { Entry }
+import ../state/album
+import ../state/portraits { Entry }
 import ./print { Print }
 import ./words
 

@@ -1,5 +1,6 @@
 // The album's wall of portraits.
 import ../state/album
+import ../state/portraits
 import ./enlargement { Enlargement }
 import ./print { Print }
 import ./words
@@ -10,7 +11,7 @@ pub view Gallery() {
   <section class="panel" aria-label="Album">
     <hgroup>
       <h2>"Album"</h2>
-      <p id="album-size">"{album.entries.size} of {album.capacity} portraits"</p>
+      <p id="album-size">"{album.entries.size} of {portraits.capacity} portraits"</p>
     </hgroup>
     if album.entries.is_empty() {
       <p class="muted">
