@@ -94,9 +94,9 @@ view Page() {
       </div>
     </header>
     <main>
-      if hutch.is_unreadable {
-        <p class="alert warning">"Your saved herd couldn’t be read, so this is a new one."</p>
-      }
+      if hutch.is_unreadable { <Unreadable what="herd"/> }
+      if visits.is_unreadable { <Unreadable what="guest book"/> }
+      if album.is_unreadable { <Unreadable what="album"/> }
       <tabs.Panel id="rooms">
         match @room {
           :salon => <Salon/>
@@ -111,4 +111,8 @@ view Page() {
     <toasts.ToastList/>
     <tooltips.Tooltips/>
   </div>
+}
+
+view Unreadable(what: Str) {
+  <p class="alert warning">"Your saved {what} couldn’t be read, so this is a new one."</p>
 }

@@ -1,8 +1,10 @@
 import json
-import test_tabs { css, open_tab, wait }
+import test_tabs { css, open_blank_tab, open_tab, wait }
 import ./hands { stage }
 
 with test_tabs
+
+const warnings = css("main > .warning")
 
 test "the table shows the chosen animal, in its own color" {
   set_time_limit(120s)
@@ -68,6 +70,33 @@ test "a saved herd that breaks the rules isn't used, and the page says so" {
   tab.store(:local, "herd", saved.replace(`"patience":11000`, `"patience":99000`))
   tab.reload()
   expect tab.is_visible("Clementine") and tab.is_visible(notice)
+}
+
+test "a saved herd with no animals is replaced, and the page says so" {
+  set_time_limit(120s)
+  tab = open_blank_tab()
+  tab.store(:local, "herd", `{"pigs":[],"next_id":9}`)
+  tab.visit("/")
+  expect tab.texts(warnings) == ["Your saved herd couldn’t be read, so this is a new one."]
+  expect tab.name_of(stage) == "Clementine on the grooming table"
+}
+
+test "an unreadable album or guest book gets a notice, and its text is kept when it's replaced" {
+  set_time_limit(120s)
+  tab = open_blank_tab()
+  tab.store(:local, "album", `{"entries":7}`)
+  tab.store(:local, "guestbook", `{"expected":"burglar"}`)
+  tab.visit("/")
+  album_notice = "Your saved album couldn’t be read, so this is a new one."
+  expect tab.texts(warnings)
+    == ["Your saved guest book couldn’t be read, so this is a new one.", album_notice]
+  hands.let_visits_pass(tab, 1)
+  expect tab.texts(warnings) == [album_notice]
+  tab.click("Studio")
+  tab.click("Take portrait")
+  expect tab.texts(warnings).is_empty()
+  expect tab.stored(:local, "album.unread") == `{"entries":7}`
+  expect tab.stored(:local, "guestbook.unread") == `{"expected":"burglar"}`
 }
 
 test "a cut stays cut when the browser's storage is full" {

@@ -30,6 +30,10 @@ pub type Herd {
 }
   // An id is never used twice, so a newcomer can't take an older animal's place.
   claim every id, pig in @pigs { pig.id == id and id < @next_id }
+  // There's always an animal to put on the table, and a place for each one and each expected pup.
+  claim not @pigs.is_empty()
+  claim @pigs.size + (if @litter is none { 0 } else { litter_size }) <= capacity
+  claim if @litter is some(litter) { @pigs.has(litter.mother.id) }
 
 pub Herd is Json
 
@@ -195,6 +199,8 @@ pub fn Herd.adopt(edit self, sex: Sex, luck: u32) -> Int? {
 }
 
 fn Herd.welcome(edit self, sex: Sex, genes: Genes, parents: List<Parent>) -> Int {
+  proved require @room() >= 1
+
   id = @next_id
   name = names.name_for(id, @pigs.map((_, other) => other.name))
   @next_id += 1

@@ -85,3 +85,12 @@ test "parsley and a new name each go to one animal, and do nothing else" {
   expect herd.pig(pepper).patience == tired_pepper.patience + 3000
   expect herd.pig(truffle) == tired_truffle
 }
+
+test "a saved herd is refused if it has no animals, or its litter has no mother" {
+  var herd = Herd()
+  herd.pair(pepper, truffle, 1)
+  saved = json.encode(herd)
+  expect json.try_decode<Herd>(saved.replace(`"mother":{"id":2`, `"mother":{"id":0`)) is not none
+  expect json.try_decode<Herd>(saved.replace(`"mother":{"id":2`, `"mother":{"id":9`)) is none
+  expect json.try_decode<Herd>(`{}`) is none
+}

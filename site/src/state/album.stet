@@ -7,6 +7,7 @@ import ./portraits { Album }
 live saved = storage.slot("album", Album())
 
 pub live entries = @saved.value.entries
+pub live is_unreadable = @saved.is_unreadable
 pub live is_full = @entries.size >= portraits.capacity
 
 pub fn has_style(style: Style) -> Bool { @entries.any(entry => entry.portrait.styles.has(style)) }

@@ -11,6 +11,7 @@ pub data Report { visitor: Visitor, star: Pig?, pups: List<Pig>, has_filled_book
 live saved = storage.slot("guestbook", Guestbook())
 
 pub live book = @saved.value
+pub live is_unreadable = @saved.is_unreadable
 pub live star = guestbook.star_for(@book.expected, hutch.herd)
 pub var report: Report? = none
 
