@@ -10,6 +10,7 @@ import ./state/album
 import ./state/bench
 import ./state/hutch
 import ./state/portraits { Album }
+import ./state/retries
 import ./state/visits
 import ./views/help { Help }
 import ./views/nursery { Nursery }
@@ -21,7 +22,15 @@ import ./views/visit { Signatures, VisitReport }
 
 // Nothing else writes to the browser's storage, and a new herd is only made when none is saved. So
 // the page can't put back an earlier herd, or start one afresh.
-claim never uses Storage.set except [hutch.save, visits.see_off, album.add, album.remove]
+claim never uses Storage.set except [
+  hutch.save,
+  visits.see_off,
+  visits.save_again,
+  album.add,
+  album.remove,
+  album.save_again,
+]
+
 claim never uses Herd.new except [hutch.saved]
 
 // No animal leaves the herd unless the player was asked about that one, and said yes.

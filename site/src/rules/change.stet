@@ -14,6 +14,8 @@ pub type Change =
   | adopt(sex: Sex, luck: u32)
   | rehome(id: Int)
   | rest
+  // This is for saving the herd again as it is.
+  | nothing
 
 // Returns the ids of any animals that have arrived.
 pub fn Change.make(self, edit animals: Herd) -> List<Int> {
@@ -52,6 +54,7 @@ pub fn Change.make(self, edit animals: Herd) -> List<Int> {
     :adopt(sex, luck) => if animals.adopt(sex, luck) is some(id) { return [id] }
     :rehome(id) => animals.rehome(id)
     :rest => return animals.rest()
+    :nothing => {}
   }
 
   []

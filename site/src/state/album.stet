@@ -8,6 +8,7 @@ live saved = storage.slot("album", Album())
 
 pub live entries = @saved.value.entries
 pub live is_unreadable = @saved.is_unreadable
+pub live has_failed = @saved.has_failed
 pub live is_full = @entries.size >= portraits.capacity
 
 pub fn has_style(style: Style) -> Bool { @entries.any(entry => entry.portrait.styles.has(style)) }
@@ -15,3 +16,7 @@ pub fn has_style(style: Style) -> Bool { @entries.any(entry => entry.portrait.st
 pub fn add(portrait: Portrait) { @saved.change(it => it.add(portrait)) }
 
 pub fn remove(id: Int) { @saved.change(it => it.remove(id)) }
+
+pub fn save_again() {
+  @saved.change(_ => {})
+}

@@ -15,6 +15,7 @@ var unsaved: Unsaved? = none
 
 pub live herd = @saved.value
 pub live is_unreadable = @saved.is_unreadable
+pub live has_failed = @saved.has_failed
 
 // If the chosen animal has gone to a new home, another comes out.
 pub live chosen: Pig? =
@@ -62,6 +63,8 @@ pub fn adopt(sex: Sex) -> Pig? {
 pub fn rename(id: Int, name: Name) { _ = make(:rename(id, name)) }
 
 pub fn rehome(id: Int) { _ = make(:rehome(id)) }
+
+pub fn save_again() { _ = save(:nothing) }
 
 fn fresh_luck() -> u32 { u32(Random.below(1 << 32)) }
 

@@ -12,6 +12,7 @@ live saved = storage.slot("guestbook", Guestbook())
 
 pub live book = @saved.value
 pub live is_unreadable = @saved.is_unreadable
+pub live has_failed = @saved.has_failed
 pub live star = guestbook.star_for(@book.expected, hutch.herd)
 pub var report: Report? = none
 
@@ -27,3 +28,7 @@ pub fn open_door() {
 fn see_off(is_delighted: Bool) { @saved.change(it => it.see_off(is_delighted)) }
 
 pub fn close_report() { @report = none }
+
+pub fn save_again() {
+  @saved.change(_ => {})
+}

@@ -1,0 +1,89 @@
+import test_tabs { BrowserTab, css, open_tab, wait }
+import ./hands { let_visits_pass, open_from_above, saved_pig, stroke }
+import ./rules/body
+
+with test_tabs
+
+const notice = "Your changes couldn't be saved on this device."
+const mid_back = body.spots_where(root => 0.55 < root.along < 0.7 and root.around.abs() < 8.0)
+
+fn is_cut_saved(tab: BrowserTab, name: Str) -> Bool {
+  coat = saved_pig(tab, name).coat
+  mid_back.all(spot => coat.locks[spot].length == 15)
+}
+
+fn cut(tab: BrowserTab) {
+  tab.click("Trim")
+  stroke(tab, (0.5, 0.0), (0.75, 0.0))
+}
+
+fn cut_while_full() -> BrowserTab {
+  tab = open_from_above("Biscuit")
+  tab.set_frame_rate(1)
+  tab.set_storage_full(true)
+  cut(tab)
+  expect tab.has_text(css("body"), notice) and not is_cut_saved(tab, "Biscuit")
+  tab
+}
+
+test "a cut that couldn't be saved is saved by itself once there's room" {
+  set_time_limit(120s)
+  tab = cut_while_full()
+  patience = tab.texts(css("#patience"))
+  wait(12s)
+  tab.set_storage_full(false)
+  wait(5s)
+  expect is_cut_saved(tab, "Biscuit") and not tab.has_text(css("body"), notice)
+  tab.reload()
+  tab.click("Biscuit")
+  expect tab.texts(css("#patience")) == patience and tab.browser_messages().is_empty()
+}
+
+test "it's also saved by a reload that comes as soon as there's room" {
+  set_time_limit(120s)
+  tab = cut_while_full()
+  tab.set_storage_full(false)
+  tab.reload()
+  expect is_cut_saved(tab, "Biscuit")
+}
+
+test "the browser asks before a cut is lost, and a dismissed notice doesn't keep coming back" {
+  set_time_limit(120s)
+  tab = cut_while_full()
+  tab.click("Dismiss")
+  wait(12s)
+  expect not tab.has_text(css("body"), notice)
+  tab.reload()
+  expect tab.browser_messages() == ["Leave site?"]
+}
+
+test "trying again never brings back hair that another tab has cut since" {
+  set_time_limit(120s)
+  stale = cut_while_full()
+  stale.set_storage_full(false)
+  other = open_from_above("Truffle")
+  other.set_frame_rate(1)
+  cut(other)
+  wait(12s)
+  expect is_cut_saved(other, "Truffle") and not is_cut_saved(other, "Biscuit")
+  expect stale.has_text(css("body"), notice)
+}
+
+test "a visit and a portrait are saved once there's room too, and just once" {
+  set_time_limit(120s)
+  tab = open_tab("/")
+  tab.set_frame_rate(1)
+  tab.set_storage_full(true)
+  let_visits_pass(tab, 1)
+  tab.click("Studio")
+  tab.click("Take portrait")
+  wait(12s)
+  expect tab.stored_keys(:local).is_empty()
+  tab.set_storage_full(false)
+  wait(5s)
+  expect tab.stored_keys(:local) == ["album", "guestbook", "herd"]
+  tab.reload()
+  expect tab.has_text(css(".wish"), "Visit 2 ·") and saved_pig(tab, "Biscuit").age == 4
+  tab.click("Studio")
+  expect tab.texts(css("#album-size")) == ["1 of 48 portraits"]
+}
