@@ -49,11 +49,12 @@ pub data Genes {
 
 pub Genes is Json
 
+// Claims judge a pup by this, so it has its own number and doesn't follow `most_drift`.
 pub fn Whorl.takes_after(self, parent: Whorl) -> Bool {
   @spin == parent.spin
     and @reach == parent.reach
-    and (@along - parent.along).abs() <= most_drift
-    and (@around - parent.around).abs() <= most_drift
+    and (@along - parent.along).abs() <= 3
+    and (@around - parent.around).abs() <= 3
 }
 
 pub spec fn has_whorls_from(pup: Genes, mother: Genes, father: Genes) -> Bool {

@@ -118,6 +118,13 @@ spec fn changes_only(id: Int, before: Herd, after: Herd) -> Bool {
 }
 
 pub fn Herd.obstacle_to_pairing(self, mother_id: Int, father_id: Int) -> Obstacle? {
+  claim (result is none)
+    == (@litter is none
+      and @pigs.size + 3 <= 12
+      and @pigs.get(mother_id) is some(sow)
+      and @pigs.get(father_id) is some(boar)
+      and may_breed(sow, boar))
+
   if @litter is not none { return :expecting }
   mother = @pigs.get(mother_id) else return :no_pair
   father = @pigs.get(father_id) else return :no_pair
@@ -126,6 +133,17 @@ pub fn Herd.obstacle_to_pairing(self, mother_id: Int, father_id: Int) -> Obstacl
   if mother.is_close_kin_of(father) { return :close_kin }
   if @room() < litter_size { return :no_room }
   none
+}
+
+// A grown sow and a grown boar, who aren't parent and child, and have no parent in common.
+spec fn may_breed(mother: Pig, father: Pig) -> Bool {
+  mother.sex == :sow
+    and father.sex == :boar
+    and min(mother.age, father.age) >= 2
+    and every his in father.parents { his.id != mother.id }
+    and every hers in mother.parents {
+      hers.id != father.id and every his in father.parents { his.id != hers.id }
+    }
 }
 
 // Does nothing if there's an obstacle.

@@ -94,3 +94,20 @@ test "a saved herd is refused if it has no animals, or its litter has no mother"
   expect json.try_decode<Herd>(saved.replace(`"mother":{"id":2`, `"mother":{"id":9`)) is none
   expect json.try_decode<Herd>(`{}`) is none
 }
+
+test "a pair is a sow and a boar who are both two visits old, with just three places free" {
+  var herd = Herd()
+  expect herd.obstacle_to_pairing(pepper, clementine) == :no_pair
+  expect herd.obstacle_to_pairing(biscuit, truffle) == :no_pair
+  herd.pair(pepper, truffle, 7)
+  young_boar = herd.rest()[1]
+  for _ in 0..2 {
+    expect herd.obstacle_to_pairing(clementine, young_boar) == :too_young
+    _ = herd.rest()
+  }
+
+  for _ in 0..2 { _ = herd.adopt(:sow, 5) }
+  expect herd.pigs.size == 9 and herd.obstacle_to_pairing(clementine, young_boar) is none
+  _ = herd.adopt(:sow, 5)
+  expect herd.obstacle_to_pairing(clementine, young_boar) == :no_room
+}
