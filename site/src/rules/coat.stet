@@ -72,6 +72,17 @@ fn full_length_at(spot: Spot, genes: Genes) -> Millimeters {
 pub fn Coat.apply(edit self, touch: Touch) {
   claim follows_touch(old self, self, touch)
 
+  claim if touch is :braid(headings, ribbon) and not old @is_too_thin(touch) {
+    // A braid takes just those of the gathered locks that can be braided.
+    every spot in 0..lock_count {
+      if headings.has(spot) and is_braidable(old @locks[spot]) {
+        @locks[spot].braid == Braid { number: old @braids_tied, ribbon }
+      } else {
+        @locks[spot] == old @locks[spot]
+      }
+    }
+  }
+
   // Nothing is done to a coat without pulling on it.
   claim every spot in 0..lock_count { @locks[spot] == old @locks[spot] or old @pull_of(touch) > 0 }
 
@@ -112,6 +123,8 @@ spec fn joins_only_a_new_braid(was: Lock, now: Lock, before: Coat) -> Bool {
     every older in before.locks { older.braid?.number != braid.number }
   }
 }
+
+spec fn is_braidable(it: Lock) -> Bool { it.braid is none and it.tangle < 50 and it.length >= 35 }
 
 // A tool changes only the locks that it's used on.
 spec fn reaches(touch: Touch, spot: Spot, was: Lock) -> Bool {

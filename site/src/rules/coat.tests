@@ -72,6 +72,17 @@ test "a braid needs three long, loose locks, and trying with fewer pulls nothing
   }
 }
 
+test "a touch's pull is that of all the locks that it works on" {
+  var coat = coat_after(3, smooth)
+  (one, other) = (coat.locks[back[0]], coat.locks[back[1]])
+  expect coat.pull_of(comb(back[..2], 180)) == one.comb_pull(180) + other.comb_pull(180)
+  expect coat.pull_of(:trim(Set.of(back[..2]), 5)) == one.trim_pull(5) + other.trim_pull(5)
+  braid = braid_of(back[..4], :red)
+  expect coat.pull_of(braid) == back[..4].sum(spot => coat.locks[spot].braid_pull())
+  coat.apply(braid)
+  expect coat.pull_of(:untie(0)) == 60 and coat.pull_of(comb(back[..4], 180)) == 0
+}
+
 test "braided hair doesn't mat" {
   var coat = coat_after(2, knotty)
   for _ in 0..6 { coat.apply(comb(back, 0)) }

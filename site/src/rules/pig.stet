@@ -57,6 +57,8 @@ pub fn Pig.is_wary_of(self, tool: Tool) -> Bool {
 // A tool that it's wary of feels half as bad again.
 pub fn Pig.felt_pull(self, touch: Touch) -> Int {
   claim result >= @coat.pull_of(touch)
+  spec is_sore = any memory in @memories { memory.tool == touch.tool() and @age <= memory.age + 3 }
+  claim result == @coat.pull_of(touch) * (if is_sore { 3 } else { 2 }) / 2
 
   pull = @coat.pull_of(touch)
   if @is_wary_of(touch.tool()) { pull + pull / 2 } else { pull }

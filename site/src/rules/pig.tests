@@ -63,6 +63,15 @@ test "the tool that drove it off pulls half as hard again for three visits, and 
   expect not pig.is_wary_of(:comb) and pig.memories.map(it => it.tool) == [:comb]
 }
 
+test "a second tool that drives it off doesn't make it forgive the first" {
+  var pig = driven_off_by_comb()
+  pig.rest()
+  pig = Pig { ..pig, patience: 0 }
+  pig.groom(:trim(everywhere, 5))
+  pig.rest()
+  expect Tool.all.filter(it => pig.is_wary_of(it)) == [:comb, :scissors]
+}
+
 test "parsley works once between visits, and isn't wasted on a calm animal" {
   var pig = pig_after(4, smooth)
   pig.give_treat()
