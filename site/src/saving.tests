@@ -1,5 +1,5 @@
-import test_tabs { BrowserTab, css, open_tab, wait }
-import ./hands { let_visits_pass, open_from_above, saved_pig, stroke }
+import test_tabs { BrowserTab, css, open_tab, role, wait }
+import ./hands { let_visits_pass, open_from_above, point_at_skin, saved_pig, stroke }
 import ./rules/body
 
 with test_tabs
@@ -86,4 +86,33 @@ test "a visit and a portrait are saved once there's room too, and just once" {
   expect tab.has_text(css(".wish"), "Visit 2 ·") and saved_pig(tab, "Biscuit").age == 4
   tab.click("Studio")
   expect tab.texts(css("#album-size")) == ["1 of 48 portraits"]
+}
+
+// The button is pressed as by a second finger, so the table keeps the focus and the stroke goes on.
+fn press_during_cut(label: Str) -> BrowserTab {
+  tab = open_from_above("Biscuit")
+  tab.click("Trim")
+  point_at_skin(tab, 0.5, 0.0)
+  tab.pointer_down()
+  point_at_skin(tab, 0.75, 0.0)
+  expect not is_cut_saved(tab, "Biscuit")
+  tab.fire_event(role(:button, label), "click")
+  tab
+}
+
+test "a cut isn't undone by parsley, or by choosing another animal, in the middle of it" {
+  set_time_limit(120s)
+  for label in ["Offer parsley", "Pepper"] {
+    tab = press_during_cut(label)
+    expect is_cut_saved(tab, "Biscuit") and not is_cut_saved(tab, "Pepper")
+    tab.pointer_up()
+    tab.store(:local, "herd", none)
+    tab.close()
+  }
+}
+
+test "a visit in the middle of a cut comes after it, and adds one week's growth" {
+  set_time_limit(120s)
+  coat = saved_pig(press_during_cut("Next visit"), "Biscuit").coat
+  expect mid_back.all(spot => coat.locks[spot].length == 29)
 }

@@ -70,3 +70,18 @@ test "nothing else that the page can do brings back cut hair" {
 
   expect tab.texts(css(".roster span")) == ["Biscuit", "Marzipan"]
 }
+
+test "two tabs draw on one animal's patience, and a cut that comes too late isn't made" {
+  set_time_limit(120s)
+  slow = open_from_above("Biscuit")
+  slow.click("Trim")
+  point_at_skin(slow, 0.5, 0.0)
+  slow.pointer_down()
+  point_at_skin(slow, 0.75, 0.0)
+
+  quick = open_from_above("Biscuit")
+  hands.scrub_until_gone(quick)
+  slow.pointer_up()
+  expect slow.is_visible("Gone to hide") and lengths(slow, mid_back) == [56]
+  expect saved_pig(slow, "Biscuit").memories.map(it => it.tool) == [:comb]
+}
