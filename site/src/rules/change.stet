@@ -1,8 +1,9 @@
 // Everything that the page can do to the herd, as a value. The page saves a herd only by making one
 // of these changes to the last, so the claims here cover a whole game, and any case that's added.
-import ./body { lock_count }
+import ./body { Spot, lock_count }
 import ./genes
 import ./herd { Herd }
+import ./lock { Lock }
 import ./pig { Name, Pig, Sex, follows_treat, follows_week, is_only_renamed }
 import ./touch { Touch }
 
@@ -82,13 +83,22 @@ spec fn follows_touches(was: Pig, now: Pig, touches: [Touch]) -> Bool {
     } else {
       now.memories == was.memories
     })
-    and now.age == was.age
+    and (now.name, now.age, now.has_had_treat) == (was.name, was.age, was.has_had_treat)
     and every spot in 0..lock_count {
       (before, after) = (was.coat.locks[spot], now.coat.locks[spot])
       after.length <= before.length
-        and (after.length == before.length or touches.any(touch => touch is :trim(_, _)))
-        and (before.braid is none or after == before or touches.any(touch => touch is :untie(_)))
+        and (after.length == before.length
+          or touches.any(touch => cuts_to(touch, spot, after.length)))
+        and (before.braid is none or after == before or touches.any(touch => unties(touch, before)))
     }
+}
+
+spec fn cuts_to(touch: Touch, spot: Spot, length: Int) -> Bool {
+  touch is :trim(spots, chosen) and spots.has(spot) and chosen == length
+}
+
+spec fn unties(touch: Touch, tied: Lock) -> Bool {
+  touch is :untie(number) and tied.braid?.number == number
 }
 
 fn groom(edit animals: Herd, id: Int, touches: [Touch]) {
