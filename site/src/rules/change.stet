@@ -101,6 +101,20 @@ spec fn unties(touch: Touch, tied: Lock) -> Bool {
   touch is :untie(number) and tied.braid?.number == number
 }
 
+spec fn follows_stroke(id: Int, before: Herd, after: Herd, touches: [Touch]) -> Bool {
+  if before.pigs.get(id) is some(was) {
+    after.pigs.get(id) is some(now) and follows_touches(was, now, touches)
+  }
+}
+
 fn groom(edit animals: Herd, id: Int, touches: [Touch]) {
-  for touch in touches { animals.groom(id, touch) }
+  claim herd.changes_only(id, old animals, animals)
+  claim follows_stroke(id, old animals, animals, touches)
+
+  for done, touch in touches {
+    invariant herd.changes_only(id, old animals, animals)
+    invariant follows_stroke(id, old animals, animals, touches[..done])
+
+    animals.groom(id, touch)
+  }
 }

@@ -110,7 +110,7 @@ pub fn Herd.rename(edit self, id: Int, name: Name) {
 }
 
 // Nobody has arrived, the litter is the same, and every animal but this one is just as it was.
-spec fn changes_only(id: Int, before: Herd, after: Herd) -> Bool {
+pub spec fn changes_only(id: Int, before: Herd, after: Herd) -> Bool {
   after.litter == before.litter
     and after.next_id == before.next_id
     and every other, _ in after.pigs { before.pigs.has(other) }
