@@ -117,10 +117,10 @@ spec fn keeps_braid(was: Lock, now: Lock, touch: Touch) -> Bool {
   now == if is_untied { Lock { ..was, braid: none } } else { was }
 }
 
-// A new braid shares its number with no older one.
+// A new braid takes only long, unmatted hair, and shares its number with no older one.
 spec fn joins_only_a_new_braid(was: Lock, now: Lock, before: Coat) -> Bool {
   if was.braid is none and now.braid is some(braid) {
-    every older in before.locks { older.braid?.number != braid.number }
+    is_braidable(was) and every older in before.locks { older.braid?.number != braid.number }
   }
 }
 

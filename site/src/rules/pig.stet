@@ -70,10 +70,6 @@ pub fn Pig.groom(edit self, touch: Touch) {
   claim follows_touch(old self, self, touch)
   claim keeps_coat_rules(old self, self)
 
-  // Whatever is done to its coat costs it some patience.
-  claim @patience < old @patience
-    or every spot in 0..lock_count { @coat.locks[spot] == old @coat.locks[spot] }
-
   if @is_away { return }
   pull = @felt_pull(touch)
   if pull > @patience {
@@ -99,9 +95,11 @@ pub spec fn follows_touch(was: Pig, now: Pig, touch: Touch) -> Bool {
       and now == Pig { ..was, is_away: true, patience: 0, memories: now.memories }
   }
 
-  // One that stays pays for the pull, and only its coat changes besides.
+  // One that stays pays for the pull, and only its coat changes besides, never for free.
   now.patience == was.patience - was.felt_pull(touch)
     and coat.follows_touch(was.coat, now.coat, touch)
+    and (now.patience < was.patience
+      or every spot in 0..lock_count { now.coat.locks[spot] == was.coat.locks[spot] })
     and now == Pig { ..was, patience: now.patience, coat: now.coat }
 }
 
