@@ -49,8 +49,8 @@ pub fn scrub_until_gone(tab: BrowserTab) {
   tab.pointer_up()
 }
 
-pub fn open_from_above(name: Str) -> BrowserTab {
-  tab = open_tab("/")
+pub fn open_from_above(name: Str, browser: Str = "tab") -> BrowserTab {
+  tab = open_tab("/", browser: browser)
   tab.click(name)
   tab.click("Top")
   tab

@@ -1,6 +1,7 @@
 // A tool works only where the player has aimed it, with a keyboard and a pointer both at hand.
 import test_tabs { BrowserTab, css }
 import ./hands { open_from_above, point_at_skin, saved_pig, stage }
+import ./rules/pig { Pig }
 
 with test_tabs
 
@@ -35,4 +36,35 @@ test "Space brings out a hand that isn't showing, and cuts only once it can be s
   expect tab.is_visible(css(".ring")) and tab.is_visible("Patience 135 of 135")
   for key in ["space", "space"] { tab.press(key) }
   expect cut_count(tab) > 0
+}
+
+type Holder = keys | mouse
+
+// The same short stroke each time. Whoever isn't making it may meddle after each step.
+fn stroke_by(holder: Holder, tool: Str, is_meddled_with: Bool) -> Pig {
+  tab = open_from_above("Biscuit", browser: if is_meddled_with { "meddled" } else { "alone" })
+  tab.click(tool)
+  tab.focus(stage)
+  point_at_skin(tab, 0.5, 0.0)
+  if holder == :keys { tab.press("space") } else { tab.pointer_down() }
+  for along in [0.55, 0.6] {
+    if holder == :keys { tab.press("left") } else { point_at_skin(tab, along, 0.0) }
+    if not is_meddled_with { continue }
+    match holder {
+      :keys => point_at_skin(tab, along, 70.0)
+      :mouse => for key in ["down", "down", "space"] { tab.press(key) }
+    }
+  }
+
+  if holder == :keys { tab.press("space") } else { tab.pointer_up() }
+  saved_pig(tab, "Biscuit")
+}
+
+test "a stroke is made by whichever began it, the keys or the mouse, whatever the other does" {
+  set_time_limit(240s)
+  (holder, tool) = (each(Holder.keys, Holder.mouse), each("Comb", "Trim", "Braid"))
+  alone = stroke_by(holder, tool, false)
+  expect alone.patience < alone.full_patience()
+  is_same = stroke_by(holder, tool, true) == alone
+  expect is_same
 }
