@@ -68,3 +68,14 @@ test "a stroke is made by whichever began it, the keys or the mouse, whatever th
   is_same = stroke_by(holder, tool, true) == alone
   expect is_same
 }
+
+test "a click takes over from the keys, and keeps what they had cut" {
+  set_time_limit(120s)
+  tab = open_with_scissors()
+  for key in ["left", "space"] { tab.press(key) }
+  point_at_skin(tab, 0.85, 0.0)
+  tab.pointer_down()
+  by_keys = cut_count(tab)
+  tab.pointer_up()
+  expect 0 < by_keys < cut_count(tab)
+}

@@ -15,6 +15,8 @@ import ./hutch
 // A tool works once in every so many pixels, so a stroke does the same however fast it's made.
 const dab_spacing = 14.0
 
+pub type Input = keys | pointer
+
 type Gesture =
   | turning(from: Point, pose: Pose)
   | stroking(last_dab: Point)
@@ -29,6 +31,7 @@ pub var clippings: List<Clipping> = []
 // Where the tool is in the picture.
 pub var hand: Point? = none
 var gesture: Gesture? = none
+var pressed_by = Input.pointer
 
 pub live pig = hutch.chosen
 pub live figure = @pig.map(it => Frozen.of(Figure(it.genes, it.coat)))
@@ -65,7 +68,12 @@ pub fn set_trim_length(length: Millimeters) { @trim_length = length }
 
 pub fn set_ribbon(ribbon: Ribbon) { @ribbon = ribbon }
 
-pub fn press(point: Point) {
+// Until a gesture ends, only the input that began it can move the hand or lift it.
+pub fn can_steer(input: Input) -> Bool { @gesture is none or @pressed_by == input }
+
+pub fn press(input: Input, point: Point) {
+  cancel()
+  @pressed_by = input
   @hand = point
   if not is_on_pig(point) {
     @gesture = :turning(point, @pose)
@@ -84,7 +92,8 @@ pub fn press(point: Point) {
   }
 }
 
-pub fn move_to(point: Point) {
+pub fn move_to(input: Input, point: Point) {
+  if not can_steer(input) { return }
   @hand = point
   match @gesture else return {
     :turning(from, pose) => @pose = pose.dragged(point - from)
@@ -93,7 +102,8 @@ pub fn move_to(point: Point) {
   }
 }
 
-pub fn release() {
+pub fn release(input: Input) {
+  if not can_steer(input) { return }
   if @gesture is some(:gathering(from, tufts)) and @hand is some(to) { tie(tufts, to - from) }
   cancel()
 }

@@ -95,17 +95,17 @@ pub view Stage(pig: Pig) {
   fn press(event: PointerEvent) {
     if @pointer_id is not none or event.button != 0 { return }
     @pointer_id = event.id
-    bench.press(point_of(event))
+    bench.press(:pointer, point_of(event))
   }
 
   fn follow(event: PointerEvent) {
-    if @pointer_id is none or @pointer_id == event.id { bench.move_to(point_of(event)) }
+    if @pointer_id is none or @pointer_id == event.id { bench.move_to(:pointer, point_of(event)) }
   }
 
   fn lift(event: PointerEvent, is_canceled: Bool) {
     if @pointer_id != event.id { return }
     @pointer_id = none
-    if is_canceled { bench.cancel() } else { bench.release() }
+    if is_canceled { bench.cancel() } else { bench.release(:pointer) }
     if event.touch { bench.withdraw() }
   }
 
@@ -116,7 +116,7 @@ pub view Stage(pig: Pig) {
       tabindex="0"
       aria-describedby="hint"
       aria-label="{pig.name} on the grooming table"
-      class.holding={bench.holds_tool}
+      class.holding={bench.holds_tool and bench.can_steer(:pointer)}
       on.mount={begin(element)}
       on.pointerdown={press(event)}
       on.pointermove={follow(event)}
