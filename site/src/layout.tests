@@ -1,0 +1,23 @@
+import json
+import test_tabs { BrowserTab, css, open_blank_tab, open_tab }
+import ./hands { saved_herd, stage }
+
+with test_tabs
+
+// Clementine's temper is 110.
+fn set_patience(tab: BrowserTab, rested: Str, patience: Int) {
+  tab.store(:local, "herd", rested.replace(`"patience":11000`, `"patience":` + "{patience}"))
+}
+
+test "on a phone, the table stays under the finger when the mood changes during a cut" {
+  set_time_limit(120s)
+  tab = open_tab("/")
+  tab.resize(390, 800)
+  set_patience(tab, json.encode(saved_herd(tab)), 8260)
+  tab.click("Trim")
+  box = tab.bounding_box(stage)
+  expect tab.is_visible("Purring")
+  tab.finger_down(stage, box.width * 0.4, box.height * 0.45)
+  expect tab.is_visible("Putting up with it")
+  expect tab.bounding_box(stage) == box
+}
