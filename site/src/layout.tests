@@ -21,3 +21,20 @@ test "on a phone, the table stays under the finger when the mood changes during 
   expect tab.is_visible("Putting up with it")
   expect tab.bounding_box(stage) == box
 }
+
+test "no mood moves the table, at any width" {
+  set_time_limit(240s)
+  tab = open_tab("/")
+  rested = json.encode(saved_herd(tab))
+  widths = [320, 340, 360, 375, 390, 412, 430, 480, 520, 640, 1000, 1280]
+  var first = Map<Int, test_tabs.BoundingBox>()
+  for patience in [11_000, 6000, 2700, 100] {
+    set_patience(tab, rested, patience)
+    for width in widths {
+      tab.resize(width, 800)
+      box = tab.bounding_box(stage)
+      expect (width, box) == (width, first.get_or_insert(width, box))
+      expect not tab.overflows_horizontally(css(".patience p"))
+    }
+  }
+}
