@@ -12,7 +12,13 @@
 [data-mood="fidgeting"] { --tone: #e29422; }
 [data-mood="chattering"] { --tone: #d5432f; }
 
-p { display: flex; flex-wrap: wrap; justify-content: space-between; gap: 0 1rem; margin: 0; }
+/* It's as tall for one mood as for another, so the animal doesn't jump during a stroke. */
+p { display: flex; justify-content: space-between; gap: 0 1rem; margin: 0; white-space: nowrap; }
+
+@media (max-width: 30rem) {
+  p { flex-direction: column; }
+}
+
 span { color: var(--muted-foreground); font-variant-numeric: tabular-nums; }
 button { grid-area: 1 / 2 / 3; }
 .track { height: 0.55rem; overflow: hidden; border-radius: 1rem; background: var(--line); }
