@@ -38,3 +38,18 @@ test "no mood moves the table, at any width" {
     }
   }
 }
+
+fn open_phone_with(sow: Str, boar: Str) -> BrowserTab {
+  tab = open_tab("/")
+  tab.resize(360, 740)
+  renamed = json.encode(saved_herd(tab)).replace("Clementine", sow).replace("Biscuit", boar)
+  tab.store(:local, "herd", renamed)
+  tab
+}
+
+test "the nursery fits a phone when the pair have long names" {
+  set_time_limit(120s)
+  tab = open_phone_with("Lady Marmalade Floof", "Sir Reginald Fluffin")
+  tab.click("Nursery")
+  expect not tab.overflows_horizontally(css("html"))
+}
