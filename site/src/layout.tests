@@ -53,3 +53,18 @@ test "the nursery fits a phone when the pair have long names" {
   tab.click("Nursery")
   expect not tab.overflows_horizontally(css("html"))
 }
+
+test "the widest names that are allowed fit a phone, wherever a name is shown" {
+  set_time_limit(240s)
+  (sow, boar) = ("W".repeat(20), "M".repeat(20))
+  tab = open_phone_with(sow, boar)
+  boxes = css("html, dialog, .panel, .wish, .photo, .tile, .alert")
+  for target in [
+    "Rename", "Cancel", "Find a new home", "Cancel", "Studio", "Take portrait", css(".photo"),
+    "Close", "Nursery", "Pair {sow} and {boar}", "Next visit", "Carry on", "Marzipan", "Salon",
+    "Marzipan",
+  ] {
+    tab.click(target)
+    expect (target, tab.overflows_horizontally(boxes)) == (target, false)
+  }
+}
