@@ -14,6 +14,10 @@
 html, body, .app { background: var(--paper); }
 
 .app :is(h1, h2, h3) { margin: 0; }
+
+/* A name may be one word of 20 letters. */
+.app :is(h2, h3, p, strong, .pair) { overflow-wrap: anywhere; }
+
 .app { max-width: 92rem; margin: 0 auto; padding: 0 1.25rem 1.25rem; }
 
 .masthead { display: flex; flex-wrap: wrap; align-items: center; gap: 0.5rem 2rem; padding: 0.8rem 0; }

@@ -9,6 +9,7 @@ h3 { font-size: 1em; }
 
 .candidates { display: grid; grid-template-columns: repeat(auto-fill, minmax(6.5rem, 1fr)); gap: 0.3rem; }
 .traits { text-align: center; text-wrap: balance; }
+.pair { height: auto; padding-block: 0.35rem; white-space: normal; }
 
 .daydreams {
   display: grid;
