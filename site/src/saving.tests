@@ -116,3 +116,14 @@ test "a visit in the middle of a cut comes after it, and adds one week's growth"
   coat = saved_pig(press_during_cut("Next visit"), "Biscuit").coat
   expect mid_back.all(spot => coat.locks[spot].length == 29)
 }
+
+test "all that's saved is in the one area that outlasts a crash" {
+  set_time_limit(120s)
+  tab = open_from_above("Biscuit")
+  cut(tab)
+  let_visits_pass(tab, 1)
+  tab.click("Studio")
+  tab.click("Take portrait")
+  expect tab.stored_keys(:unsent) == ["album", "guestbook", "herd"]
+  expect tab.stored_keys(:local).is_empty() and tab.stored_keys(:session).is_empty()
+}
