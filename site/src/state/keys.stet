@@ -23,7 +23,10 @@ pub fn press(event: KeyEvent) -> Bool {
 
 fn nudge(by: Point) {
   to = (bench.hand else middle) + by
-  bench.move_to(:keys, Point { x: to.x.clamp(0.0, camera.width), y: to.y.clamp(0.0, camera.height) })
+  bench.move_to(:keys, Point {
+    x: to.x.clamp(0.0, camera.width),
+    y: to.y.clamp(0.0, camera.height),
+  })
 }
 
 // A hand that isn't showing is only brought out, since a cut can't be taken back.

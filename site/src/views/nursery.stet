@@ -95,7 +95,11 @@ view Pairing(sow: Pig, boar: Pig) {
     "Each whorl on these maps has about an even chance of reaching a pup, whatever you’ve done to the coat over it."
   </p>
   <Daydreams mother={sow.genes} father={boar.genes}/>
-  <button class="primary pair" disabled={@obstacle is not none} on.click={hutch.pair(sow.id, boar.id)}>
+  <button
+    class="primary pair"
+    disabled={@obstacle is not none}
+    on.click={hutch.pair(sow.id, boar.id)}
+  >
     <Icon name={icons.heart}/>
     "Pair {sow.name} and {boar.name}"
   </button>
