@@ -11,6 +11,7 @@ import ./state/bench
 import ./state/hutch
 import ./state/portraits { Album }
 import ./state/retries
+import ./state/saves
 import ./state/visits
 import ./views/help { Help }
 import ./views/nursery { Nursery }
@@ -21,7 +22,7 @@ import ./views/toolbar
 import ./views/visit { Signatures, VisitReport }
 
 // Nothing else writes to the browser's storage, and a new herd is only made when none is saved. So
-// the page can't put back an earlier herd, or start one afresh.
+// the page can't put back an earlier herd, or start one afresh. `area_for` only moves a save.
 claim never uses Storage.set except [
   hutch.save,
   visits.see_off,
@@ -29,6 +30,7 @@ claim never uses Storage.set except [
   album.add,
   album.remove,
   album.save_again,
+  saves.area_for,
 ]
 
 claim never uses Herd.new except [hutch.saved]

@@ -1,5 +1,5 @@
 import json
-import test_tabs { css, open_blank_tab, open_tab, wait }
+import test_tabs { css, open_tab, wait }
 import ./hands { stage }
 
 with test_tabs
@@ -65,28 +65,28 @@ test "a saved herd that breaks the rules isn't used, and the page says so" {
   notice = "Your saved herd couldn’t be read, so this is a new one."
   tab = open_tab("/")
   saved = json.encode(hands.saved_herd(tab)).replace("Clementine", "Cheat")
-  tab.store(:local, "herd", saved)
+  tab.store(:unsent, "herd", saved)
   expect tab.is_visible("Cheat") and not tab.is_visible(notice)
-  tab.store(:local, "herd", saved.replace(`"patience":11000`, `"patience":99000`))
+  tab.store(:unsent, "herd", saved.replace(`"patience":11000`, `"patience":99000`))
   tab.reload()
   expect tab.is_visible("Clementine") and tab.is_visible(notice)
 }
 
 test "a saved herd with no animals is replaced, and the page says so" {
   set_time_limit(120s)
-  tab = open_blank_tab()
-  tab.store(:local, "herd", `{"pigs":[],"next_id":9}`)
-  tab.visit("/")
+  tab = open_tab("/")
+  tab.store(:unsent, "herd", `{"pigs":[],"next_id":9}`)
+  tab.reload()
   expect tab.texts(warnings) == ["Your saved herd couldn’t be read, so this is a new one."]
   expect tab.name_of(stage) == "Clementine on the grooming table"
 }
 
 test "an unreadable album or guest book gets a notice, and its text is kept when it's replaced" {
   set_time_limit(120s)
-  tab = open_blank_tab()
-  tab.store(:local, "album", `{"entries":7}`)
-  tab.store(:local, "guestbook", `{"expected":"burglar"}`)
-  tab.visit("/")
+  tab = open_tab("/")
+  tab.store(:unsent, "album", `{"entries":7}`)
+  tab.store(:unsent, "guestbook", `{"expected":"burglar"}`)
+  tab.reload()
   album_notice = "Your saved album couldn’t be read, so this is a new one."
   expect tab.texts(warnings)
     == ["Your saved guest book couldn’t be read, so this is a new one.", album_notice]
@@ -95,8 +95,8 @@ test "an unreadable album or guest book gets a notice, and its text is kept when
   tab.click("Studio")
   tab.click("Take portrait")
   expect tab.texts(warnings).is_empty()
-  expect tab.stored(:local, "album.unread") == `{"entries":7}`
-  expect tab.stored(:local, "guestbook.unread") == `{"expected":"burglar"}`
+  expect tab.stored(:unsent, "album.unread") == `{"entries":7}`
+  expect tab.stored(:unsent, "guestbook.unread") == `{"expected":"burglar"}`
 }
 
 test "a cut stays cut when the browser's storage is full" {

@@ -129,7 +129,7 @@ test "the bar and the mood show how much of its own patience an animal has left"
     (2700, "20%", "Fidgeting"),
     (1350, "10%", "Teeth chattering!"),
   ] {
-    tab.store(:local, "herd", rested.replace(`"patience":13500`, `"patience":` + "{patience}"))
+    tab.store(:unsent, "herd", rested.replace(`"patience":13500`, `"patience":` + "{patience}"))
     expect tab.texts(css(".patience strong")) == [mood]
     expect (tab.attribute(css(".track div"), "style") else "").contains(" {width}")
   }

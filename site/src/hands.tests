@@ -28,7 +28,7 @@ pub fn stroke(tab: BrowserTab, from: (F64, F64), to: (F64, F64)) {
 }
 
 pub fn saved_herd(tab: BrowserTab) -> Herd {
-  text = tab.stored(:local, "herd") else return Herd()
+  text = tab.stored(:unsent, "herd") else return Herd()
   json.try_decode<Herd>(text) else panic("the saved herd can't be read")
 }
 

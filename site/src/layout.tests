@@ -6,7 +6,7 @@ with test_tabs
 
 // Clementine's temper is 110.
 fn set_patience(tab: BrowserTab, rested: Str, patience: Int) {
-  tab.store(:local, "herd", rested.replace(`"patience":11000`, `"patience":` + "{patience}"))
+  tab.store(:unsent, "herd", rested.replace(`"patience":11000`, `"patience":` + "{patience}"))
 }
 
 test "on a phone, the table stays under the finger when the mood changes during a cut" {
@@ -43,7 +43,7 @@ fn open_phone_with(sow: Str, boar: Str) -> BrowserTab {
   tab = open_tab("/")
   tab.resize(360, 740)
   renamed = json.encode(saved_herd(tab)).replace("Clementine", sow).replace("Biscuit", boar)
-  tab.store(:local, "herd", renamed)
+  tab.store(:unsent, "herd", renamed)
   tab
 }
 

@@ -112,7 +112,7 @@ test "a full album takes no more until one is removed" {
   tab = open_tab("/")
   old_one = json.encode(Portrait(hands.saved_pig(tab, "Pepper"), Pose {}, :meadow))
   entries = List.filled_by(48, id => `{"portrait":` + old_one + `,"id":` + "{id}" + "}")
-  tab.store(:local, "album", `{"next_id":48,"entries":[` + entries.join(",") + "]}")
+  tab.store(:unsent, "album", `{"next_id":48,"entries":[` + entries.join(",") + "]}")
   tab.click("Studio")
   expect tab.is_disabled("The album is full")
   tab.click(first_print)

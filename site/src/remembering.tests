@@ -7,7 +7,7 @@ with test_tabs
 fn use_up_patience(tab: BrowserTab, name: Str) {
   field = `"patience":`
   left = saved_pig(tab, name).patience
-  tab.store(:local, "herd", json.encode(saved_herd(tab)).replace("{field}{left},", "{field}0,"))
+  tab.store(:unsent, "herd", json.encode(saved_herd(tab)).replace("{field}{left},", "{field}0,"))
 }
 
 // Biscuit has a braid halfway along, and no patience left. The pull that's too much isn't made.

@@ -78,10 +78,10 @@ test "a visit and a portrait are saved once there's room too, and just once" {
   tab.click("Studio")
   tab.click("Take portrait")
   wait(12s)
-  expect tab.stored_keys(:local).is_empty()
+  expect tab.stored_keys(:unsent).is_empty()
   tab.set_storage_full(false)
   wait(5s)
-  expect tab.stored_keys(:local) == ["album", "guestbook", "herd"]
+  expect tab.stored_keys(:unsent) == ["album", "guestbook", "herd"]
   tab.reload()
   expect tab.has_text(css(".wish"), "Visit 2 ·") and saved_pig(tab, "Biscuit").age == 4
   tab.click("Studio")
@@ -106,7 +106,7 @@ test "a cut isn't undone by parsley, or by choosing another animal, in the middl
     tab = press_during_cut(label)
     expect is_cut_saved(tab, "Biscuit") and not is_cut_saved(tab, "Pepper")
     tab.pointer_up()
-    tab.store(:local, "herd", none)
+    tab.store(:unsent, "herd", none)
     tab.close()
   }
 }

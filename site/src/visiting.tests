@@ -43,7 +43,7 @@ test "the last signature is celebrated, once" {
   set_time_limit(120s)
   tab = open_tab("/")
   others = Visitor.all.filter(it => it != :mayor).map(it => "\"{it.name}\"").join(",")
-  tab.store(:local, "guestbook", `{"visit":30,"expected":"mayor","signed":[` + others + "]}")
+  tab.store(:unsent, "guestbook", `{"visit":30,"expected":"mayor","signed":[` + others + "]}")
   tab.click("Next visit")
   expect tab.is_visible("The guest book is full. Yours is the finest salon in town!")
   tab.click("Carry on")

@@ -3,8 +3,10 @@ import storage
 import ../drawing/portrait { Portrait }
 import ../rules/styles { Style }
 import ./portraits { Album }
+import ./saves
 
-live saved = storage.slot("album", Album())
+var area = saves.area_for("album")
+live saved = storage.slot("album", Album(), area: @area)
 
 pub live entries = @saved.value.entries
 pub live is_unreadable = @saved.is_unreadable

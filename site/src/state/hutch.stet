@@ -4,12 +4,14 @@ import ../rules/change { Change }
 import ../rules/herd { Herd }
 import ../rules/pig { Name, Pig, Sex }
 import ../rules/touch { Touch }
+import ./saves
 
 // Saving at every move of a tool would be slow, so touches wait here, with the animal as they've
 // left it. They're then done again to the newest saved herd, which another tab may have changed.
 data Unsaved { pig: Pig, touches: List<Touch> = [] }
 
-live saved = storage.slot("herd", Herd())
+var area = saves.area_for("herd")
+live saved = storage.slot("herd", Herd(), area: @area)
 var chosen_id = 0
 var unsaved: Unsaved? = none
 

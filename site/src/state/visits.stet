@@ -4,11 +4,13 @@ import ../rules/guestbook { Guestbook, Visitor }
 import ../rules/pig { Pig }
 import ./bench
 import ./hutch
+import ./saves
 
 // What happened at the last visit. The star is as the visitor saw it, before its hair grew.
 pub data Report { visitor: Visitor, star: Pig?, pups: List<Pig>, has_filled_book: Bool }
 
-live saved = storage.slot("guestbook", Guestbook())
+var area = saves.area_for("guestbook")
+live saved = storage.slot("guestbook", Guestbook(), area: @area)
 
 pub live book = @saved.value
 pub live is_unreadable = @saved.is_unreadable
