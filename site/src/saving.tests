@@ -127,3 +127,30 @@ test "all that's saved is in the one area that outlasts a crash" {
   expect tab.stored_keys(:unsent) == ["album", "guestbook", "herd"]
   expect tab.stored_keys(:local).is_empty() and tab.stored_keys(:session).is_empty()
 }
+
+const reminder = css("#unsaved")
+
+test "a tab that can never save again says so, though its notice was dismissed" {
+  set_time_limit(120s)
+  stale = cut_while_full()
+  stale.click("Dismiss")
+  stale.set_storage_full(false)
+  other = open_from_above("Truffle")
+  other.set_frame_rate(1)
+  cut(other)
+  let_visits_pass(stale, 1)
+  expect saved_pig(stale, "Biscuit").age == 3
+  expect stale.is_visible(reminder) and not other.is_visible(reminder)
+}
+
+test "the browser asks before a stroke that's still going on is lost to full storage" {
+  set_time_limit(120s)
+  tab = open_from_above("Biscuit")
+  tab.set_storage_full(true)
+  tab.click("Trim")
+  point_at_skin(tab, 0.5, 0.0)
+  tab.pointer_down()
+  point_at_skin(tab, 0.75, 0.0)
+  tab.reload()
+  expect tab.browser_messages() == ["Leave site?"]
+}
