@@ -154,3 +154,31 @@ test "the browser asks before a stroke that's still going on is lost to full sto
   tab.reload()
   expect tab.browser_messages() == ["Leave site?"]
 }
+
+type Deed = cut | visit | portrait | adoption
+
+test "whatever couldn't be saved, the page says so for just as long as that's true" {
+  set_time_limit(240s)
+  tab = open_from_above("Biscuit")
+  tab.set_frame_rate(1)
+  tab.set_storage_full(true)
+  expect not tab.is_visible(reminder)
+  match each(Deed.cut, :visit, :portrait, :adoption) {
+    :cut => cut(tab)
+    :visit => let_visits_pass(tab, 1)
+    :portrait => for label in ["Studio", "Take portrait"] { tab.click(label) }
+    :adoption => for label in ["Nursery", "Adopt a sow"] { tab.click(label) }
+  }
+
+  wait(12s)
+  tab.click("Dismiss")
+  tab.click("Salon")
+  table_place = tab.bounding_box(hands.stage)
+  expect tab.is_visible(reminder) and tab.stored_keys(:unsent).is_empty()
+  tab.set_storage_full(false)
+  wait(5s)
+  expect not tab.is_visible(reminder) and not tab.stored_keys(:unsent).is_empty()
+
+  // It may go in the middle of a stroke, so the table mustn't move when it does.
+  expect tab.bounding_box(hands.stage) == table_place
+}
