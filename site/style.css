@@ -61,6 +61,20 @@ html, body, .app { background: var(--paper); }
 .panel h2 { font: 600 1.5rem / 1.2 var(--font-heading); }
 .panel p { margin: 0; }
 
+/* This floats, so that the table doesn't move under a stroke when it comes or goes. */
+.unsaved {
+  position: fixed;
+  bottom: 0;
+  left: 0;
+  margin: 0;
+  padding: 0.15rem 0.75rem;
+  border-top-right-radius: 0.6rem;
+  background: #b8341f;
+  color: #fff;
+  font-size: 0.85em;
+  pointer-events: none;
+}
+
 .poses { position: absolute; top: 0.75rem; right: 0.75rem; }
 /* A picture of an animal that can be chosen. */
 .tile {

@@ -116,6 +116,11 @@ view Page() {
         }
       </tabs.Panel>
     </main>
+    if retries.has_unsaved_work {
+      <p class="unsaved" id="unsaved">
+        "Not saved: storage is full, or another tab has saved since."
+      </p>
+    }
     if visits.report is some(report) { <VisitReport report={report}/> }
     if @shows_help { <Help on.close={@shows_help = false}/> }
     <dialog.ConfirmDialog/>

@@ -18,6 +18,7 @@ var unsaved: Unsaved? = none
 pub live herd = @saved.value
 pub live is_unreadable = @saved.is_unreadable
 pub live has_failed = @saved.has_failed
+pub live has_waiting_touches = @unsaved is not none
 
 // If the chosen animal has gone to a new home, another comes out.
 pub live chosen: Pig? =

@@ -7,7 +7,7 @@ import ./visits
 
 const time_between_tries = 5s
 
-live has_unsaved_work = hutch.has_failed or visits.has_failed or album.has_failed
+pub live has_unsaved_work = hutch.has_failed or visits.has_failed or album.has_failed
 
 task try_now_and_then {
   run while @has_unsaved_work
@@ -27,8 +27,9 @@ task try_on_leaving {
   }
 }
 
+// A stroke is saved as the page goes, but that's too late to ask if there turns out to be no room.
 task ask_before_leaving {
-  run while @has_unsaved_work
+  run while @has_unsaved_work or hutch.has_waiting_touches
 
   await router.ask_before_leaving("Your latest changes haven’t been saved. Leave anyway?")
 }
