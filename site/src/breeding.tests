@@ -72,3 +72,20 @@ test "adopting stops when the hutch is full" {
   expect tab.is_disabled("Adopt a sow") and tab.is_disabled("Adopt a boar")
   expect saved_herd(tab).pigs.count((_, pig) => pig.sex == :sow) == 6
 }
+
+fn rename(tab: BrowserTab, name: Str, new_name: Str) {
+  for target in ["Salon", name, "Rename"] { tab.click(target) }
+  tab.type(css("input"), new_name)
+  tab.click("Save")
+}
+
+test "an expecting mother is called by her new name" {
+  set_time_limit(120s)
+  tab = open_tab("/")
+  tab.click("Nursery")
+  tab.click("Pair Clementine and Biscuit")
+  rename(tab, "Clementine", "Tangerine")
+  tab.click("Nursery")
+  expect tab.texts(css(".alert"))
+    == ["Tangerine and Biscuit are expecting three pups at the next visit."]
+}
