@@ -89,3 +89,23 @@ test "an expecting mother is called by her new name" {
   expect tab.texts(css(".alert"))
     == ["Tangerine and Biscuit are expecting three pups at the next visit."]
 }
+
+test "no room shows the old name of either parent, before the birth or after it" {
+  set_time_limit(240s)
+  tab = open_tab("/")
+  tab.click("Nursery")
+  tab.click("Pair Clementine and Biscuit")
+  parent = each("Clementine", "Biscuit")
+  rename(tab, parent, "Interim")
+  tab.click("Nursery")
+  expect tab.has_text(css(".alert"), "Interim") and not tab.screen().contains(parent)
+
+  let_visits_pass(tab, 1)
+  rename(tab, "Interim", "Final")
+  for room in ["Salon", "Nursery", "Studio"] {
+    tab.click(room)
+    tab.click("Marzipan")
+    shown = tab.screen()
+    expect shown.contains("Final") and not shown.contains("Interim") and not shown.contains(parent)
+  }
+}
