@@ -52,6 +52,9 @@ pub fn Herd.room(self) -> Int {
   capacity - @pigs.size - (if @litter is none { 0 } else { litter_size })
 }
 
+// A parent that has left the herd goes by the name that it had when it was paired.
+pub fn Herd.name_of(self, parent: Parent) -> Name { @pigs.get(parent.id)?.name else parent.name }
+
 pub fn Herd.groom(edit self, id: Int, touch: Touch) {
   claim changes_only(id, old self, self)
   claim if old @pigs.get(id) is some(was) {

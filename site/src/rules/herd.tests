@@ -111,3 +111,12 @@ test "a pair is a sow and a boar who are both two visits old, with just three pl
   _ = herd.adopt(:sow, 5)
   expect herd.obstacle_to_pairing(clementine, young_boar) == :no_room
 }
+
+test "a parent goes by its new name, and still has a name once it has left" {
+  var herd = Herd()
+  herd.pair(pepper, truffle, 1)
+  herd.rename(pepper, "Salt")
+  herd.rehome(truffle)
+  pup = herd.rest()[0]
+  expect herd.pig(pup).parents.map(it => herd.name_of(it)) == ["Salt", "Truffle"]
+}

@@ -80,7 +80,7 @@ view Parent(sex: Sex, chosen: Pig?, on.choose: Int) {
         <Legend/>
       </div>
       <p class="traits">
-        "{words.introduction(pig)}. Its coat grows to {pig.genes.full_length} mm, and its patience is {pig.genes.temper}."
+        "{words.introduction(pig, hutch.herd)}. Its coat grows to {pig.genes.full_length} mm, and its patience is {pig.genes.temper}."
       </p>
     } else {
       <p class="muted">"There’s no {sex.name} in the herd."</p>
@@ -125,6 +125,6 @@ view Daydreams(mother: Genes, father: Genes) {
 
 view Expecting(litter: Litter) {
   <p class="alert success" role="status">
-    "{litter.mother.name} and {litter.father.name} are expecting three pups at the next visit."
+    "{hutch.herd.name_of(litter.mother)} and {hutch.herd.name_of(litter.father)} are expecting three pups at the next visit."
   </p>
 }

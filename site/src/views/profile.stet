@@ -1,6 +1,7 @@
 import ../drawing/chart
 import ../rules/pig { Pig }
 import ../rules/touch { Tool }
+import ../state/hutch
 import ./coat_map { CoatMap, Legend }
 import ./papers { Papers }
 import ./words
@@ -11,7 +12,7 @@ pub view Profile(pig: Pig) {
   <aside class="panel" aria-label="About {pig.name}">
     <hgroup>
       <h2>{pig.name}</h2>
-      <p>{words.introduction(pig)}</p>
+      <p>{words.introduction(pig, hutch.herd)}</p>
     </hgroup>
     <div>
       <CoatMap shown={chart.of_coat(pig.genes.whorls, pig.coat)} label="Map of the coat"/>

@@ -1,4 +1,5 @@
 // How the page speaks of animals and tools.
+import ../rules/herd { Herd }
 import ../rules/pig { Pig }
 import ../rules/styles { Style }
 import ../rules/touch { Tool }
@@ -46,10 +47,10 @@ pub fn mood_of(pig: Pig) -> Mood {
   }
 }
 
-pub fn introduction(pig: Pig) -> Text {
+pub fn introduction(pig: Pig, herd: Herd) -> Text {
   kind = if pig.is_adult() { pig.sex.name } else { "{pig.sex.name} pup" }
   born = match pig.parents {
-    [mother, father] => ", born to {mother.name} and {father.name}"
+    [mother, father] => ", born to {herd.name_of(mother)} and {herd.name_of(father)}"
     else => ""
   }
 
