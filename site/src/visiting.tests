@@ -1,4 +1,4 @@
-import test_tabs { css, open_tab }
+import test_tabs { BrowserTab, css, open_tab }
 import ./hands { open_from_above, stroke }
 import ./rules/guestbook { Visitor }
 
@@ -39,14 +39,27 @@ test "pressing Next visit twice lets just one week pass" {
   expect tab.texts(wish)[0] == "Visit 2 · The twins next door would love to see"
 }
 
-test "the last signature is celebrated, once" {
-  set_time_limit(120s)
+fn open_with_only_the_mayor_to_sign() -> BrowserTab {
   tab = open_tab("/")
   others = Visitor.all.filter(it => it != :mayor).map(it => "\"{it.name}\"").join(",")
   tab.store(:unsent, "guestbook", `{"visit":30,"expected":"mayor","signed":[` + others + "]}")
+  tab
+}
+
+test "the last signature is celebrated, once" {
+  set_time_limit(120s)
+  tab = open_with_only_the_mayor_to_sign()
   tab.click("Next visit")
   expect tab.is_visible("The guest book is full. Yours is the finest salon in town!")
   tab.click("Carry on")
   tab.click("Next visit")
   expect not tab.is_visible("The guest book is full. Yours is the finest salon in town!")
+}
+
+test "the card names the wish that really follows the last signature" {
+  set_time_limit(120s)
+  tab = open_with_only_the_mayor_to_sign()
+  expect tab.texts(wish)[2..] == ["Pepper is ready to be seen.", "Then: Mullet"]
+  hands.let_visits_pass(tab, 1)
+  expect tab.texts(wish)[1] == "Mullet"
 }
