@@ -25,3 +25,14 @@ test "an animal that's hiding delights nobody" {
   expect herd.pigs.get(2)?.is_away == true
   expect star_for(:mayor, herd)?.name == "Truffle"
 }
+
+type Few = List<Visitor> where it.size <= 3
+
+test "whoever is announced comes next" (expected: Visitor, others: Few, is_delighted: Bool) {
+  signed = Set.of(Visitor.all.filter(it => it != expected and not others.has(it)))
+  var book = Guestbook { expected, signed }
+  announced = book.after_that()
+  book.see_off(is_delighted)
+  expect book.expected == announced
+  expect book.is_full() or not book.signed.has(announced)
+}
