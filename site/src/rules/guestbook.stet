@@ -36,15 +36,16 @@ pub fn Guestbook.new() -> Guestbook { Guestbook {} }
 pub fn Guestbook.is_full(self) -> Bool { @signed.size == Visitor.all.size }
 
 // Whoever hasn't signed yet comes round again. Once they all have, they take turns.
-pub fn Guestbook.after_that(self) -> Visitor {
+pub fn Guestbook.after_that(self, is_delighted: Bool) -> Visitor {
   next = Int(@expected) + 1
   in_turn = Visitor.all[next..] + Visitor.all[..next]
-  in_turn.first_where(visitor => not @signed.has(visitor)) else in_turn[0]
+  waiting = in_turn.filter(it => not @signed.has(it) and not (is_delighted and it == @expected))
+  waiting.first() else in_turn[0]
 }
 
 pub fn Guestbook.see_off(edit self, is_delighted: Bool) {
   if is_delighted { @signed.add(@expected) }
-  @expected = @after_that()
+  @expected = @after_that(is_delighted)
   @visit += 1
 }
 

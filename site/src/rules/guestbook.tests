@@ -9,7 +9,7 @@ test "only those who haven't signed come round again, until the book is full" {
     book.see_off(visitor is not (:mayor | :critic))
   }
 
-  expect (book.visit, book.expected, book.after_that()) == (15, :mayor, :critic)
+  expect (book.visit, book.expected, book.after_that(false)) == (15, :mayor, :critic)
   book.see_off(false)
   book.see_off(true)
   expect book.expected == :mayor and not book.is_full()
@@ -31,7 +31,7 @@ type Few = List<Visitor> where it.size <= 3
 test "whoever is announced comes next" (expected: Visitor, others: Few, is_delighted: Bool) {
   signed = Set.of(Visitor.all.filter(it => it != expected and not others.has(it)))
   var book = Guestbook { expected, signed }
-  announced = book.after_that()
+  announced = book.after_that(is_delighted)
   book.see_off(is_delighted)
   expect book.expected == announced
   expect book.is_full() or not book.signed.has(announced)
