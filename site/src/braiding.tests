@@ -68,3 +68,12 @@ test "a braid isn't tied if the touch is canceled, or a second finger changes th
   tab.finger_up()
   expect braids(tab).size == 1
 }
+
+test "two braids down the spine aren't pigtails" {
+  set_time_limit(120s)
+  tab = open_from_above("Biscuit")
+  tab.click("Braid")
+  stroke(tab, (0.45, 0.0), (0.55, 0.0))
+  stroke(tab, (0.7, 0.0), (0.85, 0.0))
+  expect braids(tab).size == 2 and tab.texts(test_tabs.css("#hairstyle")) == ["Au naturel"]
+}
