@@ -105,3 +105,18 @@ test "some of Clementine's pups grow a rosette garden" {
   whorled = pups("Clementine", "Truffle").first_where(it => it.whorls.size >= 5) else panic("none")
   expect samples.pig_after(1, whorled).styles().has(:rosettes)
 }
+
+test "two braids are pigtails just when one is on each flank, wherever they're tied" {
+  biscuit = founder("Biscuit")
+  places = [-80.0, -50.0, -25.0, -5.0, 0.0, 5.0, 25.0, 50.0, 80.0]
+  for front in places {
+    for behind in places {
+      var braided = copy biscuit
+      braided.braid(0.45, front)
+      braided.braid(0.72, behind)
+      expect braided.coat.braids().size == 2
+      is_one_each_side = min(front, behind) <= -25.0 and max(front, behind) >= 25.0
+      expect (front, behind, braided.styles().has(:pigtails)) == (front, behind, is_one_each_side)
+    }
+  }
+}
