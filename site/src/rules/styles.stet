@@ -28,11 +28,14 @@ data Stretch { left: List<Spot>, right: List<Spot> }
 // How the two sides of a stretch lean.
 type Lie = together | apart | leftward | rightward | plain
 
+// The degrees to each side that count as the spine.
+const spine_edge = 15.0
+
 const stretches = List.filled_by(8, index => stretch_from(0.38 + 0.055 * F64(index)))
 
 const trunk = body.spots_where(root => root.along > 0.4)
 const back = body.spots_where(root => 0.38 < root.along < 0.82 and root.around.abs() < 35.0)
-const spine = back.filter(spot => roots[spot].around.abs() < 15.0)
+const spine = back.filter(spot => roots[spot].around.abs() < spine_edge)
 const flanks = trunk.filter(spot => 55.0 < roots[spot].around.abs() < 110.0)
 const shoulders = body.spots_where(root => 0.33 < root.along < 0.47)
 const hindquarters = body.spots_where(root => root.along > 0.65)
@@ -75,7 +78,7 @@ fn Survey.shows(self, style: Style) -> Bool {
     :permanent_mohawk => @shows(:mohawk) and @has_born_ridge
     :mohawk => is_ridge(@lies) and @length(spine) >= 25
     :maypole => @coat.braids().size >= 5
-    :pigtails => @coat.braids().values() is [one, other] and side_of(one) * side_of(other) < 0.0
+    :pigtails => @coat.braids().values() is [one, other] and side_of(one) * side_of(other) < 0
     :parting => {
       @count(:apart) >= 6
         and @length(back) >= 25
@@ -98,7 +101,11 @@ fn Survey.length(self, spots: [Spot]) -> Int {
   spots.sum(spot => Int(@coat.locks[spot].length)) / spots.size
 }
 
-fn side_of(spots: [Spot]) -> F64 { spots.sum(spot => roots[spot].around) }
+// 1 for a braid on the animal's right, -1 for one on its left, and 0 for one on its spine.
+fn side_of(spots: [Spot]) -> Int {
+  middle = spots.sum(spot => roots[spot].around) / F64(spots.size)
+  if middle >= spine_edge { 1 } else if middle <= -spine_edge { -1 } else { 0 }
+}
 
 fn lies_of(headings: [Heading]) -> List<Lie> {
   stretches.map(stretch => lie_of(lean(stretch.left, headings), lean(stretch.right, headings)))
