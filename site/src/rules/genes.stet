@@ -63,7 +63,8 @@ pub spec fn has_whorls_from(pup: Genes, mother: Genes, father: Genes) -> Bool {
   }
 }
 
-// One pup's genes. Each of its parents' whorls has an even chance of being passed on.
+// One pup's genes. Each of its parents' whorls has an even chance of being passed on, if there's
+// room for it, and the mother's get the first claim to that.
 pub fn inherit(mother: Genes, father: Genes, luck: Int) -> Genes {
   claim has_whorls_from(result, mother, father)
 

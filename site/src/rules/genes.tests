@@ -44,3 +44,10 @@ test "a foundling has a few whorls and two colors" (luck: Int) {
   genes = foundling(luck)
   expect 1 <= genes.whorls.size <= 4 and genes.fur != genes.second_fur
 }
+
+test "where the parents' whorls share a patch, the mother's is kept, as the nursery says" {
+  rival = Genes { ..father, whorls: [Whorl { ..mother.whorls[0], reach: 43 }] + father.whorls }
+  pups = List.filled_by(400, luck => inherit(mother, rival, luck))
+  expect 170 <= pups.count(pup => pup.whorls.any(it => it.reach == 40)) <= 240
+  expect 70 <= pups.count(pup => pup.whorls.any(it => it.reach == 43)) <= 130
+}

@@ -92,7 +92,7 @@ view Pairing(sow: Pig, boar: Pig) {
   live obstacle = hutch.herd.obstacle_to_pairing(sow.id, boar.id)
 
   <p>
-    "Each whorl on these maps has about an even chance of reaching a pup, whatever you’ve done to the coat over it."
+    "Each whorl on these maps has about an even chance of reaching a pup, whatever you’ve done to the coat over it. If two would share a patch of skin, or there’d be more than six, the mother’s come first."
   </p>
   <Daydreams mother={sow.genes} father={boar.genes}/>
   <button
