@@ -20,7 +20,9 @@ pub view Wish() {
         {@visitor.wish.recipe}
       }
     </p>
-    <small class="later">"Then: {visits.book.after_that(visits.star is not none).wish.title}"</small>
+    <small class="later">
+      "Then: {visits.book.after_that(visits.star is not none).wish.title}"
+    </small>
   </section>
 }
 
