@@ -90,11 +90,22 @@ spec fn follows_touches(was: Pig, now: Pig, touches: [Touch]) -> Bool {
         and (after.length == before.length
           or touches.any(touch => cuts_to(touch, spot, after.length)))
         and (before.braid is none or after == before or touches.any(touch => unties(touch, before)))
+        and (after == before or now.patience < was.patience)
+        and (now.is_away or before.braid is not none or keeps_every_cut(touches, spot, after))
     }
 }
 
 spec fn cuts_to(touch: Touch, spot: Spot, length: Int) -> Bool {
   touch is :trim(spots, chosen) and spots.has(spot) and chosen == length
+}
+
+// A cut that was made on the table is in the saved coat too, unless the lock was gathered for a
+// braid.
+spec fn keeps_every_cut(touches: [Touch], spot: Spot, after: Lock) -> Bool {
+  touches.any(touch => touch is :braid(headings, _) and headings.has(spot))
+    or (after.braid is none and every touch in touches {
+      if touch is :trim(spots, chosen) and spots.has(spot) { after.length <= chosen }
+    })
 }
 
 spec fn unties(touch: Touch, tied: Lock) -> Bool {
