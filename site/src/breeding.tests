@@ -109,3 +109,16 @@ test "no room shows the old name of either parent, before the birth or after it"
     expect shown.contains("Final") and not shown.contains("Interim") and not shown.contains(parent)
   }
 }
+
+test "each adoption and each litter has its own luck" {
+  set_time_limit(240s)
+  tab = open_tab("/")
+  tab.click("Nursery")
+  for _ in 0..2 {
+    tab.click("Pair Clementine and Biscuit")
+    let_visits_pass(tab, 1)
+  }
+
+  for _ in 0..2 { tab.click("Adopt a sow") }
+  expect Set.of(saved_herd(tab).pigs.values().map(it => it.genes)).size == 12
+}
