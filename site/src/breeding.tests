@@ -122,3 +122,11 @@ test "each adoption and each litter has its own luck" {
   for _ in 0..2 { tab.click("Adopt a sow") }
   expect Set.of(saved_herd(tab).pigs.values().map(it => it.genes)).size == 12
 }
+
+test "the key says Mat beside a coat, and Will mat beside whorls alone" {
+  set_time_limit(120s)
+  tab = open_tab("/")
+  expect tab.texts(css(".legend li")) == ["Whorl", "Ridge", "Parting", "Mat"]
+  tab.click("Nursery")
+  expect tab.texts(css(".legend li:last-child")) == ["Will mat", "Will mat"]
+}

@@ -68,7 +68,7 @@ test "an animal that's pulled too much leaves the table, and comes back wary of 
   let_visits_pass(tab, 1)
   expect tab.texts(css("#patience")) == ["Patience 75 of 75"] and not tab.is_visible(role(:alert))
   expect tab.texts(css(".memory"))
-    == ["Walked away from the comb once. It uses up half as much patience again for now."]
+    == ["Walked away from the comb once. That tool costs 50% more patience for now."]
   let_visits_pass(tab, 3)
   expect tab.texts(css(".memory"))
     == ["Walked away from the comb once. Forgiven, but not forgotten."]

@@ -68,3 +68,19 @@ test "the widest names that are allowed fit a phone, wherever a name is shown" {
     expect (target, tab.overflows_horizontally(boxes)) == (target, false)
   }
 }
+
+test "the ribbons stand clear of the hint, and don't move the table" {
+  set_time_limit(120s)
+  tab = open_tab("/")
+  ring = 4.0
+  for width in [320, 390, 700, 1000, 1280] {
+    tab.resize(width, 800)
+    tab.click("Comb")
+    height = tab.bounding_box(stage).height
+    tab.click("Braid")
+    (swatch, hint) = (tab.bounding_box("red ribbon"), tab.bounding_box(css("#hint")))
+    bar = tab.bounding_box(css(".toolbar"))
+    expect hint.y - (swatch.y + swatch.height + ring) >= 4.0
+    expect hint.y + hint.height <= bar.y + bar.height and tab.bounding_box(stage).height == height
+  }
+}

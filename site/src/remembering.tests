@@ -27,7 +27,7 @@ fn expect_blame(label: Str, noun: Str, along: F64) {
 
   let_visits_pass(tab, 1)
   expect tab.texts(css(".memory"))
-    == ["Walked away from {noun} once. It uses up half as much patience again for now."]
+    == ["Walked away from {noun} once. That tool costs 50% more patience for now."]
   expect tab.attribute(css(".tools button:has(.wary)"), "aria-label") == label
 }
 

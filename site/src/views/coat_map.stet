@@ -16,11 +16,15 @@ pub view CoatMap(shown: Chart, label: Str) {
   <canvas class="map" role="img" aria-label={label} on.mount={@surface = element}></canvas>
 }
 
-pub view Legend() {
+// A map of whorls alone has no mats yet, and shows where they'll come.
+pub view Legend(is_of_whorls: Bool = false) {
   <ul class="legend" aria-label="Key to the map">
     <li><span class="whorl"></span>"Whorl"</li>
     for terrain in Terrain.all {
-      <li><span style.background-color={terrain.color}></span>{terrain.label}</li>
+      <li>
+        <span style.background-color={terrain.color}></span>
+        if is_of_whorls and terrain == :mat { "Will mat" } else { {terrain.label} }
+      </li>
     }
   </ul>
 }

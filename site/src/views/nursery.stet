@@ -77,7 +77,7 @@ view Parent(sex: Sex, chosen: Pig?, on.choose: Int) {
     if chosen is some(pig) {
       <div>
         <CoatMap shown={chart.of_whorls(pig.genes.whorls)} label="Map of {pig.name}’s whorls"/>
-        <Legend/>
+        <Legend is_of_whorls/>
       </div>
       <p class="traits">
         "{words.introduction(pig, hutch.herd)}. Its coat grows to {pig.genes.full_length} mm, and its patience is {pig.genes.temper}."

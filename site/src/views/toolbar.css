@@ -38,7 +38,7 @@
 }
 
 /* It's as tall for one tool as for another, so the animal doesn't jump when the tool changes. */
-.settings { display: grid; flex: 1 1 16rem; align-content: center; gap: 0.15rem; height: 4.3rem; }
+.settings { display: grid; flex: 1 1 16rem; align-content: center; gap: 0.6rem; height: 4.7rem; }
 .settings p { margin: 0; color: var(--muted-foreground); line-height: 1.3; }
 .setting { display: flex; align-items: center; gap: 0.6rem; font-weight: 600; }
 .setting input[type="range"] { width: 10rem; }

@@ -63,7 +63,7 @@ pub fn grudge(pig: Pig, tool: Tool) -> Text? {
   if times == 0 { return none }
   how_often = if times == 1 { "once" } else { "{times} times" }
   feeling = if pig.is_wary_of(tool) {
-    "It uses up half as much patience again for now."
+    "That tool costs 50% more patience for now."
   } else {
     "Forgiven, but not forgotten."
   }
