@@ -84,3 +84,19 @@ test "the ribbons stand clear of the hint, and don't move the table" {
     expect hint.y + hint.height <= bar.y + bar.height and tab.bounding_box(stage).height == height
   }
 }
+
+test "a phone shows the wished style's name and the tools without scrolling" {
+  set_time_limit(120s)
+  brief = css("#wish-in-brief")
+  tab = open_tab("/")
+  expect not tab.is_visible(brief)
+  tab.resize(390, 780)
+  for wish in ["Tidy center parting", "Pigtails"] {
+    expect tab.is_visible(brief) and tab.texts(brief) == ["Wished for: {wish}"]
+    for box in [tab.bounding_box(brief), tab.bounding_box(css(".toolbar"))] {
+      expect 0.0 < box.y and box.y + box.height <= 780.0
+    }
+
+    hands.let_visits_pass(tab, 1)
+  }
+}

@@ -5,9 +5,10 @@ import ./profile { Profile }
 import ./roster { Roster }
 import ./stage { Stage }
 import ./toolbar { Toolbar }
-import ./visit { Wish }
+import ./visit { Wish, WishInBrief }
 
 pub view Salon() {
+  <WishInBrief/>
   <div class="workspace">
     <Roster/>
     if bench.pig is some(pig) {

@@ -14,6 +14,12 @@
 .wish small { color: #66562f; }
 .later { margin-top: 0.25rem; }
 
+#wish-in-brief { display: none; margin: 0 0 0.4rem; color: #66562f; }
+
+@media (max-width: 62rem) {
+  #wish-in-brief { display: block; }
+}
+
 .signatures { display: flex; align-items: center; gap: 0.4rem; color: var(--muted-foreground); }
 
 .report { display: grid; justify-items: center; gap: 0.7rem; text-align: center; }

@@ -26,6 +26,11 @@ pub view Wish() {
   </section>
 }
 
+// On a narrow screen the wish is below the table, so this names it above.
+pub view WishInBrief() {
+  <p id="wish-in-brief">"Wished for: " <strong>{visits.book.expected.wish.title}</strong></p>
+}
+
 pub view Signatures() {
   <span class="signatures" id="signatures">
     <Icon name={icons.book_heart}/>
