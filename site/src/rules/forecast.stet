@@ -9,12 +9,14 @@ pub data Daydream { genes: Genes, coat: Coat }
 
 // A pup that this pair could have, grown up and never groomed.
 pub fn daydream(mother: Genes, father: Genes, luck: Int) -> Daydream {
-  pup = genes.inherit(mother, father, luck)
+  pup = genes.inherit(mother, father, luck).genes
   var grown = Coat.newborn(pup)
   for _ in 0..visits_to_grow { grown.grow(pup) }
   Daydream { genes: pup, coat: grown }
 }
 
 pub fn mohawks_in_100(mother: Genes, father: Genes) -> Int {
-  List.filled_by(100, luck => genes.inherit(mother, father, luck)).count(styles.has_born_ridge)
+  List
+    .filled_by(100, luck => genes.inherit(mother, father, luck).genes)
+    .count(styles.has_born_ridge)
 }

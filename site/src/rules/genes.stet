@@ -49,6 +49,14 @@ pub data Genes {
 
 pub Genes is Json
 
+pub type Side = mother | father
+
+// The whorl that a pup's came from, by its position among that parent's.
+pub data Source { side: Side, index: Size }
+
+// There's a source for each whorl, which is none if it wasn't recorded.
+pub data Pup { genes: Genes, sources: List<Source?> } where sources.size == genes.whorls.size
+
 // Claims judge a pup by this, so it has its own number and doesn't follow `most_drift`.
 pub fn Whorl.takes_after(self, parent: Whorl) -> Bool {
   @spin == parent.spin
@@ -63,18 +71,41 @@ pub spec fn has_whorls_from(pup: Genes, mother: Genes, father: Genes) -> Bool {
   }
 }
 
-// One pup's genes. Each of its parents' whorls has an even chance of being passed on, if there's
-// room for it, and the mother's get the first claim to that.
-pub fn inherit(mother: Genes, father: Genes, luck: Int) -> Genes {
-  claim has_whorls_from(result, mother, father)
+// Whether each whorl takes after the one that's given as its source.
+pub fn fits_sources(
+  whorls: [Whorl],
+  sources: [Source?],
+  mothers: [Whorl],
+  fathers: [Whorl],
+) -> Bool {
+  sources.size == whorls.size and every index in 0..whorls.size {
+    fits_source(whorls[index], sources[index], mothers, fathers)
+  }
+}
+
+fn fits_source(whorl: Whorl, recorded: Source?, mothers: [Whorl], fathers: [Whorl]) -> Bool {
+  source = recorded else return true
+  parents = if source.side == :mother { mothers } else { fathers }
+  source.index < parents.size and whorl.takes_after(parents[source.index])
+}
+
+// One pup. Each of its parents' whorls has an even chance of being passed on, if there's room for
+// it, and the mother's get the first claim to that.
+pub fn inherit(mother: Genes, father: Genes, luck: Int) -> Pup {
+  claim has_whorls_from(result.genes, mother, father)
+  claim every source in result.sources { source is not none }
+  claim fits_sources(result.genes.whorls, result.sources, mother.whorls, father.whorls)
 
   var rng = random.new(luck)
-  var whorls = List<Whorl>()
-  pass_on(mother.whorls, edit whorls, edit rng)
-  pass_on(father.whorls, edit whorls, edit rng)
+  var whorls = List<Whorl>(), sources = List<Source?>()
+  pass_on(:mother, mother.whorls, edit whorls, edit sources, edit rng)
+  pass_on(:father, father.whorls, edit whorls, edit sources, edit rng)
   if whorls.is_empty() {
-    parent = either(mother, father, edit rng)
-    whorls.push(drifted(parent.whorls[rng.below(parent.whorls.size)], edit rng))
+    side = either(Side.mother, Side.father, edit rng)
+    parent = if side == :mother { mother } else { father }
+    index = rng.below(parent.whorls.size)
+    whorls.push(drifted(parent.whorls[index], edit rng))
+    sources.push(Source { side, index })
   }
 
   // The colors come one from each parent, in either order.
@@ -83,7 +114,7 @@ pub fn inherit(mother: Genes, father: Genes, luck: Int) -> Genes {
     either(father.fur, father.second_fur, edit rng),
   )
   is_swapped = rng.chance(0.5)
-  Genes {
+  genes = Genes {
     whorls,
     full_length: (blend(mother.full_length, father.full_length, edit rng)).clamp(30, 100),
     temper: (blend(mother.temper, father.temper, edit rng)).clamp(70, 140),
@@ -92,6 +123,8 @@ pub fn inherit(mother: Genes, father: Genes, luck: Int) -> Genes {
     pattern: either(mother.pattern, father.pattern, edit rng),
     patch_seed: u16.wrap(rng.next()),
   }
+
+  Pup { genes, sources }
 }
 
 // The genes of an animal whose parents nobody knows.
@@ -115,10 +148,19 @@ pub fn foundling(luck: Int) -> Genes {
   }
 }
 
-fn pass_on(parents: [Whorl], edit whorls: List<Whorl>, edit rng: Rng) {
-  for parent in parents {
+fn pass_on(
+  side: Side,
+  parents: [Whorl],
+  edit whorls: List<Whorl>,
+  edit sources: List<Source?>,
+  edit rng: Rng,
+) {
+  for index, parent in parents {
     whorl = drifted(parent, edit rng)
-    if rng.chance(0.5) and has_room_for(whorls, whorl) { whorls.push(whorl) }
+    if rng.chance(0.5) and has_room_for(whorls, whorl) {
+      whorls.push(whorl)
+      sources.push(Source { side, index })
+    }
   }
 }
 

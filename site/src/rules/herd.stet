@@ -178,7 +178,7 @@ pub fn pups_of(mother: Genes, father: Genes, luck: u32) -> List<Genes> {
 
   List.filled_by(
     litter_size,
-    index => genes.inherit(mother, father, Int(luck) * litter_size + index),
+    index => genes.inherit(mother, father, Int(luck) * litter_size + index).genes,
   )
 }
 

@@ -36,7 +36,7 @@ fn Pig.comb_out_mats(edit self) {
 
 fn pups(mother: Str, father: Str) -> List<Genes> {
   (mothers, fathers) = (founder(mother).genes, founder(father).genes)
-  List.filled_by(200, luck => genes.inherit(mothers, fathers, luck))
+  List.filled_by(200, luck => genes.inherit(mothers, fathers, luck).genes)
 }
 
 test "the founders start with next to no style" {
