@@ -1,0 +1,105 @@
+// Every animal that has ever lived in the herd, and where each of its whorls came from.
+import json { Json }
+import ./genes { Source, Whorl, fits_sources }
+import ./pig { Name, Sex }
+
+pub data Parents { mother: Int, father: Int }
+
+// Only a parent that left before there was a stud book is `unrecorded`, and it has no whorls.
+pub type Arrival = founder | adopted | born(Parents) | unrecorded
+
+// There's a source for each whorl. It's none if the animal brought the whorl with it, or if that
+// wasn't recorded.
+pub data Entry {
+  name: Name,
+  sex: Sex,
+  arrival: Arrival,
+  whorls: List<Whorl>,
+  sources: List<Source?>,
+} where sources.size == whorls.size
+
+// One whorl of one animal.
+pub data Link { id: Int, index: Size }
+
+// Ids are given out in order of arrival.
+pub type Studbook { pub readonly entries: Map<Int, Entry> = Map() }
+  claim every id, entry in @entries { fits_parents(id, entry, @entries) }
+  claim every method { keeps_entries(old self, self) }
+
+pub Studbook is Json
+
+// An animal's parents are in the book, came before it, and have the whorls that it got from them.
+pub fn fits_parents(id: Int, entry: Entry, entries: Map<Int, Entry>) -> Bool {
+  :born(parents) = entry.arrival else return true
+  max(parents.mother, parents.father) < id
+    and entries.get(parents.mother) is some(mother)
+    and entries.get(parents.father) is some(father)
+    and fits_sources(entry.whorls, entry.sources, mother.whorls, father.whorls)
+}
+
+// Nobody has dropped out, and nothing has changed but names.
+pub spec fn keeps_entries(before: Studbook, after: Studbook) -> Bool {
+  every id, was in before.entries {
+    after.entries.get(id) is some(now) and now == Entry { ..was, name: now.name }
+  }
+}
+
+pub fn Studbook.new() -> Studbook { Studbook {} }
+
+pub fn Studbook.enter(edit self, id: Int, entry: Entry) {
+  proved require not @entries.has(id) and fits_parents(id, entry, @entries)
+
+  @entries[id] = entry
+}
+
+pub fn Studbook.rename(edit self, id: Int, name: Name) {
+  if edit @entries.get(id) is some(entry) { entry.name = name }
+}
+
+pub fn Studbook.entry(self, id: Int) -> read Entry {
+  @entries.get(id) else panic("that animal isn't in the stud book")
+}
+
+// In order of arrival.
+pub fn Studbook.ids(self) -> List<Int> {
+  claim is_permutation(result, @entries.keys())
+  claim every later in 1..result.size { result[later - 1] <= result[later] }
+
+  @entries.keys().sorted()
+}
+
+pub fn Studbook.parents_of(self, id: Int) -> Parents? {
+  :born(parents) = (try @entries.get(id)).arrival else return none
+  parents
+}
+
+pub fn Studbook.pups_of(self, id: Int) -> List<Int> {
+  @ids().filter(pup => @parents_of(pup) is some(it) and (it.mother == id or it.father == id))
+}
+
+// The parent's whorl that this one came from.
+fn Studbook.source_of(self, whorl: Link) -> Link? {
+  parents = try @parents_of(whorl.id)
+  source = try try (try @entries.get(whorl.id)).sources.get(whorl.index)
+  Link {
+    id: if source.side == :mother { parents.mother } else { parents.father },
+    index: source.index,
+  }
+}
+
+// The whorl as each animal that passed it down had it, nearest first.
+pub fn Studbook.line_of(self, whorl: Link) -> List<Link> {
+  var line = List<Link>(), earliest = whorl
+  while @source_of(earliest) is some(source) {
+    line.push(source)
+    earliest = source
+  }
+
+  line
+}
+
+// The founder or adopted animal that brought a whorl, or none if its origin wasn't recorded.
+pub fn Studbook.bringer_of(self, whorl: Link) -> Int? {
+  earliest = @line_of(whorl).last() else whorl
+  if (try @entries.get(earliest.id)).arrival is (:founder | :adopted) { earliest.id } else { none }
+}
