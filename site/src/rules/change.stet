@@ -38,12 +38,12 @@ pub fn Change.make(self, edit animals: Herd) -> List<Int> {
     animals.litter is some(litter)
       and animals.pigs.get(mother_id) is some(mother)
       and animals.pigs.get(father_id) is some(father)
-      and every pup in litter.pups { genes.has_whorls_from(pup, mother.genes, father.genes) }
+      and every pup in litter.pups { genes.has_whorls_from(pup.genes, mother.genes, father.genes) }
   }
 
   claim if self is :rest and old animals.litter is some(litter) {
     result.size == litter.pups.size and every index, id in result {
-      animals.pigs.get(id) is some(pup) and pup.genes == litter.pups[index]
+      animals.pigs.get(id) is some(pup) and pup.genes == litter.pups[index].genes
     }
   }
 

@@ -60,6 +60,8 @@ const truffle = Genes {
 }
 
 pub fn founders() -> List<Pig> {
+  claim result.size == 4 and every id, founder in result { founder.id == id }
+
   var pigs: List<Pig> = [
     Pig(0, "Clementine", :sow, clementine),
     Pig(1, "Biscuit", :boar, biscuit),

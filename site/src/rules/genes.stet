@@ -57,6 +57,8 @@ pub data Source { side: Side, index: Size }
 // There's a source for each whorl, which is none if it wasn't recorded.
 pub data Pup { genes: Genes, sources: List<Source?> } where sources.size == genes.whorls.size
 
+pub fn without_sources(genes: Genes) -> Pup { Pup { genes, sources: genes.whorls.map(_ => none) } }
+
 // Claims judge a pup by this, so it has its own number and doesn't follow `most_drift`.
 pub fn Whorl.takes_after(self, parent: Whorl) -> Bool {
   @spin == parent.spin

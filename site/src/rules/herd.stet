@@ -1,19 +1,20 @@
-// All the animals, and the litter that's on its way. Every change to an animal goes through here,
-// and there's no way to put back an earlier copy of one.
+// All the animals, their stud book, and the litter that's on its way. Every change to an animal
+// goes through here, and there's no way to put back an earlier copy of one.
 import json { Json }
 import ./founders
-import ./genes { Genes }
+import ./genes { Genes, Pup, fits_sources }
 import ./names
+import ./older { HerdV1 }
 import ./pig {
-  Name, Parent, Pig, Sex, follows_touch, follows_treat, follows_week, is_only_renamed,
-  keeps_coat_rules,
+  Name, Pig, Sex, follows_touch, follows_treat, follows_week, is_only_renamed, keeps_coat_rules,
 }
+import ./studbook { Arrival, Entry, Parents, Studbook, keeps_entries }
 import ./touch { Touch }
 
 pub const capacity = 12
 pub const litter_size = 3
 
-pub data Litter { mother: Parent, father: Parent, pups: List<Genes> } where pups.size == litter_size
+pub data Litter { parents: Parents, pups: List<Pup> } where pups.size == litter_size
 
 pub table Obstacle | reason: Str {
   no_pair          | "Choose a sow and a boar."
@@ -26,6 +27,7 @@ pub table Obstacle | reason: Str {
 pub type Herd {
   pub readonly pigs: Map<Int, Pig> = Map(),
   pub readonly litter: Litter? = none,
+  pub readonly book: Studbook,
   next_id: Int = 0,
 }
   // An id is never used twice, so a newcomer can't take an older animal's place.
@@ -33,14 +35,55 @@ pub type Herd {
   // There's always an animal to put on the table, and a place for each one and each expected pup.
   claim not @pigs.is_empty()
   claim @pigs.size + (if @litter is none { 0 } else { litter_size }) <= capacity
-  claim if @litter is some(litter) { @pigs.has(litter.mother.id) }
+  claim if @litter is some(litter) { @pigs.has(litter.parents.mother) }
+  // The book has every animal, by its name now, and nobody who is yet to arrive.
+  claim every _, pig in @pigs { is_entered(pig, @book) }
+  claim every id, _ in @book.entries { id < @next_id }
+  claim if @litter is some(litter) {
+    every pup in litter.pups { could_be_born(pup, litter.parents, @book) }
+  }
 
-pub Herd is Json
+fn is_entered(pig: Pig, book: Studbook) -> Bool {
+  book.entries.get(pig.id) is some(entry)
+    and entry.name == pig.name
+    and entry.sex == pig.sex
+    and entry.whorls == pig.genes.whorls
+}
+
+fn could_be_born(pup: Pup, parents: Parents, book: Studbook) -> Bool {
+  book.entries.get(parents.mother) is some(mother)
+    and book.entries.get(parents.father) is some(father)
+    and fits_sources(pup.genes.whorls, pup.sources, mother.whorls, father.whorls)
+}
+
+pub Herd is Json {
+  is_saved = true
+  version = 2
+  fn upgrade(take old: HerdV1) -> Herd {
+    Herd {
+      pigs: old.upgraded_pigs(),
+      litter: old.traced_litter(),
+      book: old.studbook(),
+      next_id: old.next_id,
+    }
+  }
+}
 
 pub fn Herd.new() -> Herd {
-  var herd = Herd {}
-  for founder in founders.founders() {
-    herd.next_id = max(herd.next_id, founder.id + 1)
+  var herd = Herd { book: Studbook() }
+  for id, founder in founders.founders() {
+    invariant herd.next_id == id and herd.pigs.size == id and herd.litter is none
+    invariant every known, pig in herd.pigs {
+      pig.id == known and known < id and is_entered(pig, herd.book)
+    }
+
+    invariant every known, _ in herd.book.entries { known < id }
+
+    herd.next_id = id + 1
+    herd.book.enter(
+      founder.id,
+      Entry(founder.name, founder.sex, genes.without_sources(founder.genes), :founder),
+    )
     herd.pigs[founder.id] = founder
   }
 
@@ -52,8 +95,8 @@ pub fn Herd.room(self) -> Int {
   capacity - @pigs.size - (if @litter is none { 0 } else { litter_size })
 }
 
-// A parent that has left the herd goes by the name that it had when it was paired.
-pub fn Herd.name_of(self, parent: Parent) -> Name { @pigs.get(parent.id)?.name else parent.name }
+// An animal that has left the herd goes by the name that it had then.
+pub fn Herd.name_of(self, id: Int) -> Name { @book.entry(id).name }
 
 pub fn Herd.groom(edit self, id: Int, touch: Touch) {
   claim changes_only(id, old self, self)
@@ -109,7 +152,10 @@ pub fn Herd.rename(edit self, id: Int, name: Name) {
     @pigs.get(id) is some(now) and is_only_renamed(was, now, name)
   }
 
-  if edit @pigs.get(id) is some(pig) { pig.rename(name) }
+  if edit @pigs.get(id) is some(pig) {
+    pig.rename(name)
+    @book.rename(id, name)
+  }
 }
 
 // Nobody has arrived, the litter is the same, and every animal but this one is just as it was.
@@ -126,26 +172,27 @@ pub fn Herd.obstacle_to_pairing(self, mother_id: Int, father_id: Int) -> Obstacl
       and @pigs.size + 3 <= 12
       and @pigs.get(mother_id) is some(sow)
       and @pigs.get(father_id) is some(boar)
-      and may_breed(sow, boar))
+      and may_breed(sow, boar, @book))
 
   if @litter is not none { return :expecting }
   mother = @pigs.get(mother_id) else return :no_pair
   father = @pigs.get(father_id) else return :no_pair
   if mother.sex != :sow or father.sex != :boar { return :no_pair }
   if not mother.is_adult() or not father.is_adult() { return :too_young }
-  if mother.is_close_kin_of(father) { return :close_kin }
+  if @book.are_close_kin(mother_id, father_id) { return :close_kin }
   if @room() < litter_size { return :no_room }
   none
 }
 
 // A grown sow and a grown boar, who aren't parent and child, and have no parent in common.
-spec fn may_breed(mother: Pig, father: Pig) -> Bool {
+spec fn may_breed(mother: Pig, father: Pig, book: Studbook) -> Bool {
   mother.sex == :sow
     and father.sex == :boar
     and min(mother.age, father.age) >= 2
-    and every his in father.parents { his.id != mother.id }
-    and every hers in mother.parents {
-      hers.id != father.id and every his in father.parents { his.id != hers.id }
+    and not book.is_parent(mother.id, father.id)
+    and not book.is_parent(father.id, mother.id)
+    and every elder: Int {
+      not (book.is_parent(elder, mother.id) and book.is_parent(elder, father.id))
     }
 }
 
@@ -167,18 +214,17 @@ pub fn Herd.pair(edit self, mother_id: Int, father_id: Int, luck: u32) {
   mother = @pigs.get(mother_id) else return
   father = @pigs.get(father_id) else return
   @litter = Litter {
-    mother: Parent { id: mother.id, name: mother.name },
-    father: Parent { id: father.id, name: father.name },
+    parents: Parents { mother: mother_id, father: father_id },
     pups: pups_of(mother.genes, father.genes, luck),
   }
 }
 
-pub fn pups_of(mother: Genes, father: Genes, luck: u32) -> List<Genes> {
-  claim every pup in result { genes.has_whorls_from(pup, mother, father) }
+pub fn pups_of(mother: Genes, father: Genes, luck: u32) -> List<Pup> {
+  claim every pup in result { genes.has_whorls_from(pup.genes, mother, father) }
 
   List.filled_by(
     litter_size,
-    index => genes.inherit(mother, father, Int(luck) * litter_size + index).genes,
+    index => genes.inherit(mother, father, Int(luck) * litter_size + index),
   )
 }
 
@@ -188,19 +234,19 @@ pub fn Herd.rest(edit self) -> List<Int> {
   claim @litter is none
   claim if old @litter is some(litter) {
     result.size == litter_size and every index, id in result {
-      @pigs.get(id) is some(pup) and pup.genes == litter.pups[index]
+      @pigs.get(id) is some(pup) and pup.genes == litter.pups[index].genes
     }
   }
 
   for _, edit pig in @pigs { pig.rest() }
   litter = @litter.take() else return []
-  parents: List<Parent> = [litter.mother, litter.father]
+  birth = Arrival.born(litter.parents)
 
   // Every litter has both sexes, so that a herd can always go on.
   [
-    @welcome(:sow, litter.pups[0], parents),
-    @welcome(:boar, litter.pups[1], parents),
-    @welcome(if @next_id % 2 == 0 { :sow } else { :boar }, litter.pups[2], parents),
+    @welcome(:sow, litter.pups[0], birth),
+    @welcome(:boar, litter.pups[1], birth),
+    @welcome(if @next_id % 2 == 0 { :sow } else { :boar }, litter.pups[2], birth),
   ]
 }
 
@@ -211,7 +257,7 @@ pub fn Herd.adopt(edit self, sex: Sex, luck: u32) -> Int? {
   claim (result is none) == (old @room() < 1)
 
   if @room() < 1 { return none }
-  id = @welcome(sex, genes.foundling(luck), [])
+  id = @welcome(sex, genes.without_sources(genes.foundling(luck)), :adopted)
   if edit @pigs.get(id) is some(foundling) {
     for _ in 0..pig.adult_age { foundling.rest() }
   }
@@ -219,19 +265,21 @@ pub fn Herd.adopt(edit self, sex: Sex, luck: u32) -> Int? {
   id
 }
 
-fn Herd.welcome(edit self, sex: Sex, genes: Genes, parents: List<Parent>) -> Int {
+fn Herd.welcome(edit self, sex: Sex, pup: Pup, arrival: Arrival) -> Int {
   proved require @room() >= 1
+  proved require if arrival is :born(parents) { could_be_born(pup, parents, @book) }
 
   id = @next_id
   name = names.name_for(id, @pigs.map((_, other) => other.name))
   @next_id += 1
-  @pigs[id] = Pig(id, name, sex, genes, parents: parents)
+  @pigs[id] = Pig(id, name, sex, pup.genes)
+  @book.enter(id, Entry(name, sex, pup, arrival))
   id
 }
 
 // An expecting mother stays, and so does the last animal.
 pub fn Herd.can_rehome(self, id: Int) -> Bool {
-  @pigs.has(id) and @pigs.size > 1 and not (@litter is some(litter) and litter.mother.id == id)
+  @pigs.has(id) and @pigs.size > 1 and not (@litter is some(litter) and litter.parents.mother == id)
 }
 
 pub fn Herd.rehome(edit self, id: Int) {

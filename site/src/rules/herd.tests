@@ -13,7 +13,7 @@ test "a pair's three pups arrive at the next visit, and are too young and too cl
   herd.pair(pepper, truffle, 7)
   expect herd.obstacle_to_pairing(clementine, biscuit) == :expecting
   expect herd.rest() == [4, 5, 6]
-  expect herd.pig(4).parents.map(it => it.name) == ["Pepper", "Truffle"]
+  expect herd.book.parents_of(4) == Parents { mother: pepper, father: truffle }
   expect herd.obstacle_to_pairing(4, biscuit) == :too_young
   expect herd.rest().is_empty() and herd.rest().is_empty()
   expect herd.obstacle_to_pairing(4, biscuit) is none
@@ -90,8 +90,8 @@ test "a saved herd is refused if it has no animals, or its litter has no mother"
   var herd = Herd()
   herd.pair(pepper, truffle, 1)
   saved = json.encode(herd)
-  expect json.try_decode<Herd>(saved.replace(`"mother":{"id":2`, `"mother":{"id":0`)) is not none
-  expect json.try_decode<Herd>(saved.replace(`"mother":{"id":2`, `"mother":{"id":9`)) is none
+  expect json.try_decode<Herd>(saved) is not none
+  expect json.try_decode<Herd>(saved.replace(`"mother":2`, `"mother":9`)) is none
   expect json.try_decode<Herd>(`{}`) is none
 }
 
@@ -116,7 +116,60 @@ test "a parent goes by its new name, and still has a name once it has left" {
   var herd = Herd()
   herd.pair(pepper, truffle, 1)
   herd.rename(pepper, "Salt")
+  herd.rename(truffle, "Duke")
   herd.rehome(truffle)
+  herd.rename(truffle, "Too late")
   pup = herd.rest()[0]
-  expect herd.pig(pup).parents.map(it => herd.name_of(it)) == ["Salt", "Truffle"]
+  expect herd.book.parents_of(pup) == Parents { mother: pepper, father: truffle }
+  expect (herd.name_of(pepper), herd.name_of(truffle)) == ("Salt", "Duke")
+}
+
+fn Herd.lines(self, id: Int) -> List<List<Int>> {
+  List.filled_by(
+    @book.entry(id).whorls.size,
+    index => @book.line_of(studbook.Link { id, index }).map(it => it.id),
+  )
+}
+
+test "the book begins with the founders, and gets pups only once they're born" {
+  var herd = Herd()
+  expect herd.book.ids().map(id => herd.name_of(id))
+    == ["Clementine", "Biscuit", "Pepper", "Truffle"]
+  expect herd.book.entries.all(
+    (id, it) => it.arrival == :founder and herd.book.pups_of(id).is_empty()
+  )
+  herd.pair(pepper, truffle, each(1, 2, 3, 4))
+  expect herd.book.entries.size == 4
+  pups = herd.rest()
+  expect herd.book.entries.size == 7
+  expect herd.book.pups_of(pepper) == pups and herd.book.pups_of(truffle) == pups
+  for pup in pups {
+    for index, whorl in herd.pig(pup).genes.whorls {
+      expect herd.lines(pup)[index] == [if whorl.around < 0 { pepper } else { truffle }]
+    }
+  }
+}
+
+test "an adopted animal stays in the book once it has left" {
+  var herd = Herd()
+  expect herd.adopt(:sow, 5) == 4
+  before = herd.book
+  herd.rehome(4)
+  expect not herd.pigs.has(4) and herd.book == before and before.entry(4).arrival == :adopted
+}
+
+test "cousins' look-alike whorl comes from the mother five times in eight" {
+  set_time_limit(120s)
+  cousins = samples.herd_with_cousins()
+  var from_mother = 0
+  for luck in 0..160 {
+    var herd = copy cousins
+    herd.pair(7, 11, u32(luck))
+    for pup in herd.rest() {
+      expect herd.lines(pup) is ([[7, 4, 2]] | [[11, 5, 2]])
+      if herd.lines(pup)[0][0] == 7 { from_mother += 1 }
+    }
+  }
+
+  expect 275 <= from_mother <= 325
 }

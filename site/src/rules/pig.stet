@@ -14,7 +14,6 @@ pub const treat_patience = 3000
 
 pub type Sex = sow | boar
 pub type Name = Text where 1 <= it.char_count() <= 20, "A name has 1 to 20 letters."
-pub data Parent { id: Int, name: Name }
 
 // A time that it walked away, with the tool that drove it off and how old it was.
 pub data Memory { tool: Tool, age: Size }
@@ -23,7 +22,6 @@ pub type Pig {
   pub readonly key id: Int,
   pub readonly name: Name,
   pub readonly sex: Sex,
-  pub readonly parents: List<Parent>,
   pub readonly genes: Genes,
   pub readonly coat: Coat,
   pub readonly age: Size = 0,
@@ -40,10 +38,10 @@ pub type Pig {
 
 pub Pig is Json
 
-pub fn Pig.new(id: Int, name: Name, sex: Sex, genes: Genes, parents: List<Parent> = []) -> Pig {
+pub fn Pig.new(id: Int, name: Name, sex: Sex, genes: Genes) -> Pig {
   claim result.id == id and result.genes == genes
 
-  Pig { id, name, sex, parents, genes, coat: Coat.newborn(genes), patience: genes.temper * 100 }
+  Pig { id, name, sex, genes, coat: Coat.newborn(genes), patience: genes.temper * 100 }
 }
 
 pub fn Pig.full_patience(self) -> Int { @genes.temper * 100 }
@@ -169,7 +167,29 @@ pub spec fn follows_week(was: Pig, now: Pig) -> Bool {
     }
 }
 
-pub fn Pig.is_close_kin_of(self, other: Pig) -> Bool {
-  other.parents.any(it => it.id == @id)
-    or @parents.any(mine => mine.id == other.id or other.parents.any(it => it.id == mine.id))
+// Before there was a stud book, an animal was saved with its parents.
+pub type PigV1 {
+  pub readonly id: Int,
+  pub readonly name: Name,
+  pub readonly sex: Sex,
+  pub readonly parents: List<Parent>,
+  pub readonly genes: Genes,
+  coat: Coat,
+  age: Size = 0,
+  patience: Int,
+  is_away: Bool = false,
+  has_had_treat: Bool = false,
+  memories: List<Memory> = [],
+}
+  claim 0 <= @patience <= @genes.temper * 100
+  claim if @is_away { not @memories.is_empty() }
+
+pub PigV1 is Json
+
+pub data Parent { id: Int, name: Name }
+pub Parent is Json
+
+pub fn PigV1.upgraded(self) -> Pig {
+  PigV1 { id, name, sex, genes, coat, age, patience, is_away, has_had_treat, memories, .. } = self
+  Pig { id, name, sex, genes, coat, age, patience, is_away, has_had_treat, memories }
 }

@@ -81,14 +81,3 @@ test "parsley works once between visits, and isn't wasted on a calm animal" {
   pig.give_treat()
   expect pig.patience == 4000
 }
-
-fn child(id: Int, parents: [Int]) -> Pig {
-  Pig(id, "Pup", :sow, smooth, parents: parents.map(it => Parent { id: it, name: "Parent" }))
-}
-
-test "parents, children and half siblings are close kin" {
-  (mother, pup) = (child(1, []), child(4, [1, 2]))
-  expect mother.is_close_kin_of(pup) and pup.is_close_kin_of(mother)
-  expect pup.is_close_kin_of(child(5, [3, 2]))
-  expect not pup.is_close_kin_of(child(6, [3, 7])) and not mother.is_close_kin_of(child(2, []))
-}

@@ -1,10 +1,13 @@
-// Animals and coats for other tests to work on.
+// Animals, coats and herds for other tests to work on.
+import json
 import ./body { Spot }
 import ./coat { Coat }
 import ./genes { Genes, Whorl }
+import ./herd { Herd }
 import ./lock { Ribbon }
-import ./pig { Pig }
+import ./pig { Parent, Pig }
 import ./touch { Touch }
+import ./older
 
 pub fn genes_with(whorls: List<Whorl>, full_length: genes.FullLength = 70) -> Genes {
   require 1 <= whorls.size <= genes.most_whorls
@@ -43,4 +46,70 @@ pub fn pig_after(visits: Int, genes: Genes) -> Pig {
 
 pub fn braid_of(spots: [Spot], ribbon: Ribbon) -> Touch {
   :braid(Map.of(spots, spot => (spot, 0)), ribbon)
+}
+
+// Pairs two animals and lets three visits pass. Returns their grown daughter and son, and a third.
+pub fn raise_litter(edit animals: Herd, mother: Int, father: Int, luck: u32) -> List<Int> {
+  expect animals.obstacle_to_pairing(mother, father) is none
+  animals.pair(mother, father, luck)
+  pups = animals.rest()
+  for _ in 0..2 { _ = animals.rest() }
+  pups
+}
+
+// The text that the version before the stud book saved for this herd, if nobody was renamed.
+pub fn older_save(animals: Herd) -> Text {
+  pigs = animals.pigs.map((id, pig) => {
+    parents: List<Parent> = match animals.book.parents_of(id) {
+      some(it) => [as_parent(animals, it.mother), as_parent(animals, it.father)]
+      none => []
+    }
+
+    "[{id},\{\"parents\":{json.encode(parents)},{json.encode(pig)[1..]}]"
+  })
+
+  litter = animals.litter.map(it => {
+    json.encode_raw(older.LitterV1 {
+      mother: as_parent(animals, it.parents.mother),
+      father: as_parent(animals, it.parents.father),
+      pups: it.pups.map(pup => pup.genes),
+    })
+  })
+
+  "\{\"pigs\":[{pigs.join(",")}],\"litter\":{litter?.json() else "null"},\"next_id\":{animals.book.entries.size}\}"
+}
+
+fn as_parent(animals: Herd, id: Int) -> Parent { Parent { id, name: animals.name_of(id) } }
+
+// Raises the first litter that's wanted, and keeps only its daughter and son.
+fn raise_heirs(
+  edit animals: Herd,
+  mother: Int,
+  father: Int,
+  is_wanted: fn(List<genes.Pup>) -> Bool,
+) -> (Int, Int) {
+  (some(sow), some(boar)) =
+    (animals.pigs.get(mother), animals.pigs.get(father)) else panic("a parent is missing")
+  var luck: u32 = 0
+  while not is_wanted(herd.pups_of(sow.genes, boar.genes, luck)) { luck += 1 }
+  pups = raise_litter(edit animals, mother, father, luck)
+  animals.rehome(pups[2])
+  (pups[0], pups[1])
+}
+
+// Pepper's daughter 4 and son 5 have the cousins 7, a sow, and 11, a boar. Each of the four has
+// just Pepper's first burst, and the cousins have it at the same place.
+pub fn herd_with_cousins() -> Herd {
+  var animals = Herd()
+  burst = animals.book.entry(2).whorls[0]
+  (daughter, son) = raise_heirs(edit animals, 2, 3, pups => {
+    pups[..2].all(pup => pup.genes.whorls is [only] and only.takes_after(burst))
+  })
+
+  _ = raise_heirs(edit animals, daughter, 1, pups => pups[0].genes.whorls == [burst])
+  _ = raise_heirs(edit animals, 0, son, pups => pups[1].genes.whorls == [burst])
+
+  // This leaves room for the cousins' own litter.
+  for sibling in [8, 10] { animals.rehome(sibling) }
+  animals
 }

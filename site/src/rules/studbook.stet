@@ -1,6 +1,6 @@
 // Every animal that has ever lived in the herd, and where each of its whorls came from.
 import json { Json }
-import ./genes { Source, Whorl, fits_sources }
+import ./genes { Pup, Source, Whorl, fits_sources }
 import ./pig { Name, Sex }
 
 pub data Parents { mother: Int, father: Int }
@@ -17,6 +17,10 @@ pub data Entry {
   whorls: List<Whorl>,
   sources: List<Source?>,
 } where sources.size == whorls.size
+
+pub fn Entry.new(name: Name, sex: Sex, pup: Pup, arrival: Arrival) -> Entry {
+  Entry { name, sex, arrival, whorls: pup.genes.whorls, sources: pup.sources }
+}
 
 // One whorl of one animal.
 pub data Link { id: Int, index: Size }
@@ -73,8 +77,17 @@ pub fn Studbook.parents_of(self, id: Int) -> Parents? {
   parents
 }
 
-pub fn Studbook.pups_of(self, id: Int) -> List<Int> {
-  @ids().filter(pup => @parents_of(pup) is some(it) and (it.mother == id or it.father == id))
+pub fn Studbook.is_parent(self, elder: Int, pup: Int) -> Bool {
+  @parents_of(pup) is some(it) and (it.mother == elder or it.father == elder)
+}
+
+pub fn Studbook.pups_of(self, id: Int) -> List<Int> { @ids().filter(pup => @is_parent(id, pup)) }
+
+pub fn Studbook.are_close_kin(self, one: Int, other: Int) -> Bool {
+  @is_parent(one, other)
+    or @is_parent(other, one)
+    or (@parents_of(one) is some(it)
+      and (@is_parent(it.mother, other) or @is_parent(it.father, other)))
 }
 
 // The parent's whorl that this one came from.

@@ -61,3 +61,20 @@ test "a saved book is refused if a parent or a source is impossible" {
   )
   expect json.try_decode<Studbook>(saved.replace(right, wrong)) is none
 }
+
+test "parents, children and half siblings are close kin" {
+  book = family()
+  expect book.are_close_kin(0, 3) and book.are_close_kin(3, 0)
+  expect book.are_close_kin(3, 4) and book.are_close_kin(5, 6)
+  expect not book.are_close_kin(1, 4) and not book.are_close_kin(0, 1)
+}
+
+test "a shared father is enough, and two pups who share nobody aren't close kin" {
+  var book = Studbook()
+  for id in 0..4 { book.enter(id, brought(:founder, [crest])) }
+  for id, (mother, father) in [(0, 1), (2, 1), (2, 3)] {
+    book.enter(4 + id, crested(mother, father, none))
+  }
+
+  expect book.are_close_kin(4, 5) and not book.are_close_kin(4, 6)
+}

@@ -125,6 +125,6 @@ view Daydreams(mother: Genes, father: Genes) {
 
 view Expecting(litter: Litter) {
   <p class="alert success" role="status">
-    "{hutch.herd.name_of(litter.mother)} and {hutch.herd.name_of(litter.father)} are expecting three pups at the next visit."
+    "{words.couple(litter.parents, hutch.herd)} are expecting three pups at the next visit."
   </p>
 }

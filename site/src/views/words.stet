@@ -1,6 +1,7 @@
 // How the page speaks of animals and tools.
 import ../rules/herd { Herd }
 import ../rules/pig { Pig }
+import ../rules/studbook { Parents }
 import ../rules/styles { Style }
 import ../rules/touch { Tool }
 
@@ -49,12 +50,16 @@ pub fn mood_of(pig: Pig) -> Mood {
 
 pub fn introduction(pig: Pig, herd: Herd) -> Text {
   kind = if pig.is_adult() { pig.sex.name } else { "{pig.sex.name} pup" }
-  born = match pig.parents {
-    [mother, father] => ", born to {herd.name_of(mother)} and {herd.name_of(father)}"
-    else => ""
+  born = match herd.book.parents_of(pig.id) {
+    some(parents) => ", born to {couple(parents, herd)}"
+    none => ""
   }
 
   "A {kind} with {pig.genes.whorls.size.with_noun("whorl", "whorls")}{born}"
+}
+
+pub fn couple(parents: Parents, herd: Herd) -> Text {
+  "{herd.name_of(parents.mother)} and {herd.name_of(parents.father)}"
 }
 
 // What it remembers about a tool, if anything.
