@@ -175,22 +175,41 @@ pub fn Herd.obstacle_to_pairing(self, mother_id: Int, father_id: Int) -> Obstacl
       and may_breed(sow, boar, @book))
 
   if @litter is not none { return :expecting }
+  if @obstacle_between(mother_id, father_id) is some(obstacle) { return obstacle }
+  if @room() < litter_size { :no_room } else { none }
+}
+
+// What keeps these two apart, however much room there is and whether or not a litter is due.
+fn Herd.obstacle_between(self, mother_id: Int, father_id: Int) -> Obstacle? {
   mother = @pigs.get(mother_id) else return :no_pair
   father = @pigs.get(father_id) else return :no_pair
   if mother.sex != :sow or father.sex != :boar { return :no_pair }
   if not mother.is_adult() or not father.is_adult() { return :too_young }
   if @book.are_close_kin(mother_id, father_id) { return :close_kin }
-  if @room() < litter_size { return :no_room }
   none
 }
 
-// A grown sow and a grown boar, who aren't parent and child, and have no parent in common.
+// Every grown sow and boar who aren't close kin, whether or not they could be paired just now.
+pub fn Herd.suitable_pairs(self) -> List<Parents> {
+  claim every pair: Parents {
+    result.has(pair)
+      == (@pigs.get(pair.mother) is some(sow)
+        and @pigs.get(pair.father) is some(boar)
+        and may_breed(sow, boar, @book))
+  }
+
+  ids = @pigs.keys()
+  pairs = ids.flat_map(mother => ids.map(father => Parents { mother, father }))
+  pairs.filter(pair => @obstacle_between(pair.mother, pair.father) is none)
+}
+
+// A grown sow and a grown boar, with no parent in common, and neither the other's ancestor.
 spec fn may_breed(mother: Pig, father: Pig, book: Studbook) -> Bool {
   mother.sex == :sow
     and father.sex == :boar
     and min(mother.age, father.age) >= 2
-    and not book.is_parent(mother.id, father.id)
-    and not book.is_parent(father.id, mother.id)
+    and not book.is_ancestor(mother.id, father.id)
+    and not book.is_ancestor(father.id, mother.id)
     and every elder: Int {
       not (book.is_parent(elder, mother.id) and book.is_parent(elder, father.id))
     }

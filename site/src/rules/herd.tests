@@ -173,3 +173,33 @@ test "cousins' look-alike whorl comes from the mother five times in eight" {
 
   expect 275 <= from_mother <= 325
 }
+
+test "grandparents and great-grandparents are close kin, though those between have left" {
+  var herd = Herd()
+  [aunt, son, _] = samples.raise_litter(edit herd, clementine, biscuit, 1) else panic("no litter")
+  [granddaughter, grandson, _] =
+    samples.raise_litter(edit herd, pepper, son, 2) else panic("no litter")
+  herd.rehome(son)
+  for (mother, father) in [(clementine, grandson), (granddaughter, biscuit)] {
+    expect herd.obstacle_to_pairing(mother, father) == :close_kin
+    expect not herd.suitable_pairs().has(Parents { mother, father })
+  }
+
+  for (mother, father) in [(aunt, grandson), (granddaughter, truffle)] {
+    expect herd.obstacle_to_pairing(mother, father) is none
+    expect herd.suitable_pairs().has(Parents { mother, father })
+  }
+
+  great_grandson = samples.raise_litter(edit herd, granddaughter, truffle, 3)[1]
+  herd.rehome(granddaughter)
+  expect herd.obstacle_to_pairing(clementine, great_grandson) == :close_kin
+}
+
+test "the suitable pairs leave out pups, and take no notice of a litter that's due" {
+  var herd = Herd()
+  pairs = herd.suitable_pairs()
+  expect pairs.map(it => (it.mother, it.father)) == [(0, 1), (0, 3), (2, 1), (2, 3)]
+  herd.pair(pepper, truffle, 1)
+  expect herd.suitable_pairs() == pairs
+  expect herd.rest().size == 3 and herd.suitable_pairs() == pairs
+}

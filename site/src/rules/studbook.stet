@@ -83,11 +83,40 @@ pub fn Studbook.is_parent(self, elder: Int, pup: Int) -> Bool {
 
 pub fn Studbook.pups_of(self, id: Int) -> List<Int> { @ids().filter(pup => @is_parent(id, pup)) }
 
+// Whether one is the other's ancestor, or they have a parent in common.
 pub fn Studbook.are_close_kin(self, one: Int, other: Int) -> Bool {
-  @is_parent(one, other)
-    or @is_parent(other, one)
+  @descendants_of(min(one, other)).has(max(one, other))
     or (@parents_of(one) is some(it)
       and (@is_parent(it.mother, other) or @is_parent(it.father, other)))
+}
+
+pub spec fn Studbook.is_ancestor(self, elder: Int, pup: Int) -> Bool {
+  decreases pup - elder
+
+  parents = @parents_of(pup) else return false
+  elder < pup
+    and (@is_parent(elder, pup)
+      or @is_ancestor(elder, parents.mother)
+      or @is_ancestor(elder, parents.father))
+}
+
+// Parents arrive before their pups, so one pass finds them all, however often the lines cross.
+fn Studbook.descendants_of(self, elder: Int) -> Set<Int> {
+  claim every id: Int { result.has(id) == @is_ancestor(elder, id) }
+
+  var found = Set<Int>()
+  ids = @ids()
+  for done, id in ids {
+    invariant every known in found { @is_ancestor(elder, known) }
+    invariant every earlier in 0..done {
+      found.has(ids[earlier]) == @is_ancestor(elder, ids[earlier])
+    }
+
+    Parents { mother, father } = @parents_of(id) else continue
+    if @is_parent(elder, id) or found.has(mother) or found.has(father) { found.add(id) }
+  }
+
+  found
 }
 
 // The parent's whorl that this one came from.

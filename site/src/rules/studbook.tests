@@ -78,3 +78,15 @@ test "a shared father is enough, and two pups who share nobody aren't close kin"
 
   expect book.are_close_kin(4, 5) and not book.are_close_kin(4, 6)
 }
+
+test "an ancestor is found through a thousand animals whose lines all cross" {
+  var book = Studbook()
+  for id in 0..3 { book.enter(id, brought(:founder, [crest])) }
+  for id in 3..1000 {
+    book.enter(id, crested(id - 1, id - 2, Source { side: :mother, index: 0 }))
+  }
+
+  expect book.are_close_kin(1, 999) and book.are_close_kin(999, 1)
+  expect not book.are_close_kin(0, 999)
+  expect book.bringer_of(Link { id: 999, index: 0 }) == 2
+}
