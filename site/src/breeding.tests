@@ -1,5 +1,7 @@
+import json
 import test_tabs { BrowserTab, css, open_tab }
 import ./hands { let_visits_pass, open_from_above, saved_herd, saved_pig, stroke }
+import ./rules/body
 
 with test_tabs
 
@@ -49,10 +51,15 @@ test "the maps and the odds of a mohawk follow the pair, and not their haircuts"
   set_time_limit(120s)
   tab = open_from_above("Truffle")
   choose_pair(tab, "Pepper", "Biscuit")
-  expect tab.texts(css("#odds")) == ["Of 100 imagined pups, 0 would have a permanent mohawk."]
+  expect tab.texts(css("#odds li"))[0] == "0 would have a permanent mohawk"
   tab.click("Truffle")
   odds = tab.texts(css("#odds"))
-  expect odds == ["Of 100 imagined pups, 17 would have a permanent mohawk."]
+  expect tab.texts(css("#odds :is(p, li)")) == [
+    "Of 1,000 imagined pups of Pepper and Truffle:",
+    "173 would have a permanent mohawk",
+    "0 would have five whorls or more",
+    "0 would have a coat that grows to 80 mm or more",
+  ]
   map = colors_of_truffles_map(tab)
   tab.click("Salon")
   stroke(tab, (0.8, 30.0), (0.4, 30.0))
@@ -129,4 +136,26 @@ test "the key says Mat beside a coat, and Will mat beside whorls alone" {
   expect tab.texts(css(".legend li")) == ["Whorl", "Ridge", "Parting", "Mat"]
   tab.click("Nursery")
   expect tab.texts(css(".legend li:last-child")) == ["Will mat", "Will mat"]
+}
+
+test "each whorl shows its share of the pups, which a shave doesn't change" {
+  set_time_limit(120s)
+  tab = open_tab("/")
+  choose_pair(tab, "Clementine", "Truffle")
+  expect tab.texts(css(".shares dt")) == [
+    "Whorl 1: clockwise, on the spine",
+    "Whorl 2: counterclockwise, on the right",
+    "Whorl 3: counterclockwise, on the left",
+    "Whorl 4: clockwise, on the right",
+    "Whorl 1: burst, on the right",
+    "Whorl 2: clockwise, on the right",
+  ]
+  shares = tab.texts(css(".shares strong"))
+  expect shares == ["51%", "51%", "49%", "51%", "25%", "37%"]
+
+  var shaved = saved_herd(tab)
+  shaved.groom(0, :trim(Set.of(body.spots_where(_ => true)), 10))
+  tab.store(:unsent, "herd", json.encode(shaved))
+  expect saved_pig(tab, "Clementine").coat.longest() == 10
+  expect tab.texts(css(".shares strong")) == shares
 }

@@ -46,6 +46,8 @@ pub fn place_of(along: F64, around: F64) -> Point {
   at(305.0 - 290.0 * along, size.y / 2.0 + 0.74 * around.to_radians() * body.radius_at(along))
 }
 
+pub fn center_of(whorl: Whorl) -> Point { place_of(F64(whorl.along) / 100.0, F64(whorl.around)) }
+
 pub fn Chart.paint(self, pen: Pen) {
   paint_pelt(pen)
   for spot, root in roots {
@@ -78,7 +80,7 @@ fn paint_pelt(pen: Pen) {
 
 // A badge whose arms bend as the whorl's hair does.
 fn paint_whorl(pen: Pen, whorl: Whorl) {
-  center = place_of(F64(whorl.along) / 100.0, F64(whorl.around))
+  center = center_of(whorl)
   fill_disc(pen, center, 12.0, "#24736b")
   for arm in 0..5 {
     points = [0.15, 0.65, 1.0].map(share => {

@@ -24,12 +24,15 @@ pub fn natural_headings(whorls: [Whorl]) -> List<Heading> {
   claim result.size == lock_count
 
   centers = whorls.map(center_of)
-  List.filled_by(lock_count, spot => {
-    root = roots[spot]
-    var flow = smooth_flow(root)
-    for index, whorl in whorls { flow += whorl_flow(whorl, centers[index].position, root) }
-    root.heading_of(flow)
-  })
+  List.filled_by(lock_count, spot => natural_heading(spot, whorls, centers))
+}
+
+// `centers` has the center of each whorl.
+pub fn natural_heading(spot: Spot, whorls: [Whorl], centers: [Skin]) -> Heading {
+  root = roots[spot]
+  var flow = smooth_flow(root)
+  for index, whorl in whorls { flow += whorl_flow(whorl, centers[index].position, root) }
+  root.heading_of(flow)
 }
 
 // With no whorls, hair runs from nose to rump and slopes down the flanks.

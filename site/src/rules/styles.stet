@@ -32,6 +32,7 @@ type Lie = together | apart | leftward | rightward | plain
 const spine_edge = 15.0
 
 const stretches = List.filled_by(8, index => stretch_from(0.38 + 0.055 * F64(index)))
+const stretches_in_ridge = 5
 
 const trunk = body.spots_where(root => root.along > 0.4)
 const back = body.spots_where(root => 0.38 < root.along < 0.82 and root.around.abs() < 35.0)
@@ -64,12 +65,22 @@ pub fn styles_of(genes: Genes, coat: Coat) -> List<Style> {
   Style.all.filter(style => survey.shows(style))
 }
 
-// Whether the whorls alone push the hair together along the spine.
+// Whether the whorls alone push the hair together along the spine. The nursery asks this of
+// thousands of pups, so it looks at no more locks than it has to.
 pub fn has_born_ridge(genes: Genes) -> Bool {
-  is_ridge(lies_of(flow.natural_headings(genes.whorls)))
+  centers = genes.whorls.map(flow.center_of)
+  var possible = stretches.size
+  for stretch in stretches {
+    is_together = lean(stretch.left, spot => flow.natural_heading(spot, genes.whorls, centers)) == 1
+      and lean(stretch.right, spot => flow.natural_heading(spot, genes.whorls, centers)) == -1
+    if not is_together { possible -= 1 }
+    if possible < stretches_in_ridge { return false }
+  }
+
+  true
 }
 
-fn is_ridge(lies: [Lie]) -> Bool { lies.count(lie => lie == :together) >= 5 }
+fn is_ridge(lies: [Lie]) -> Bool { lies.count(lie => lie == :together) >= stretches_in_ridge }
 
 fn Survey.shows(self, style: Style) -> Bool {
   match style {
@@ -108,7 +119,12 @@ fn side_of(spots: [Spot]) -> Int {
 }
 
 fn lies_of(headings: [Heading]) -> List<Lie> {
-  stretches.map(stretch => lie_of(lean(stretch.left, headings), lean(stretch.right, headings)))
+  stretches.map(
+    stretch => lie_of(
+      lean(stretch.left, spot => headings[spot]),
+      lean(stretch.right, spot => headings[spot]),
+    )
+  )
 }
 
 fn lie_of(left: Int, right: Int) -> Lie {
@@ -122,7 +138,7 @@ fn lie_of(left: Int, right: Int) -> Lie {
 }
 
 // 1 if these locks lean clearly to the animal's right, -1 if to its left, and otherwise 0.
-fn lean(spots: [Spot], headings: [Heading]) -> Int {
-  mean = spots.sum(spot => F64(headings[spot]).to_radians().sin()) / F64(spots.size)
+fn lean(spots: [Spot], heading_at: fn(Spot) -> Heading) -> Int {
+  mean = spots.sum(spot => F64(heading_at(spot)).to_radians().sin()) / F64(spots.size)
   if mean > 0.4 { 1 } else if mean < -0.4 { -1 } else { 0 }
 }

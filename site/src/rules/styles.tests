@@ -4,6 +4,7 @@ import ./herd { Herd }
 import ./pig { Pig }
 import ./samples
 import ./lock
+import ./founders
 
 fn founder(name: Str) -> Pig {
   Herd().pigs.values().first_where(it => it.name == name) else panic("there's no such founder")
@@ -118,5 +119,15 @@ test "two braids are pigtails just when one is on each flank, wherever they're t
       is_one_each_side = min(front, behind) <= -25.0 and max(front, behind) >= 25.0
       expect (front, behind, braided.styles().has(:pigtails)) == (front, behind, is_one_each_side)
     }
+  }
+}
+
+test "the quick search for a born ridge agrees with a look at the whole coat" {
+  parents =
+    founders.founders().map(it => it.genes) + List.filled_by(4, luck => genes.foundling(luck))
+  pups = List.filled_by(800, luck => genes.inherit(parents[2], parents[luck % 8], luck).genes)
+  expect pups.count(has_born_ridge) >= 10
+  for pup in pups {
+    expect has_born_ridge(pup) == is_ridge(lies_of(flow.natural_headings(pup.whorls)))
   }
 }

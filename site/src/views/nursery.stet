@@ -1,14 +1,14 @@
 // Where pairs are chosen for the next litter.
 import icons { Icon }
 import widgets/toasts
-import ../drawing/chart
-import ../rules/forecast
-import ../rules/genes { Genes }
+import ../rules/forecast { Goal, Odds }
+import ../rules/genes { Genes, Source }
 import ../rules/herd { Litter }
 import ../rules/pig { Pig, Sex }
 import ../state/hutch
-import ./coat_map { CoatMap, Legend }
+import ./coat_map { Legend }
 import ./likeness { Likeness, Sketch }
+import ./whorl_map { WhorlMap }
 import ./words
 
 var mother_id: Int? = none
@@ -25,11 +25,22 @@ fn candidate(sex: Sex, id: Int?) -> Pig? {
 }
 
 pub view Nursery() {
+  live mothers_genes = @mother?.genes
+  live fathers_genes = @father?.genes
+  live odds: Odds? = if @mothers_genes is some(hers) and @fathers_genes is some(his) {
+    Odds(hers, his)
+  } else {
+    none
+  }
+
   <div class="nursery">
-    <Parent sex={:sow} chosen={@mother} on.choose={@mother_id = value}/>
-    <Parent sex={:boar} chosen={@father} on.choose={@father_id = value}/>
+    <Parent sex={:sow} chosen={@mother} odds={@odds} on.choose={@mother_id = value}/>
+    <Parent sex={:boar} chosen={@father} odds={@odds} on.choose={@father_id = value}/>
     <section class="panel" aria-label="The next litter">
       <h2>"The next litter"</h2>
+      if @mother is some(sow) and @father is some(boar) and @odds is some(odds) {
+        <Figures sow={sow.name} boar={boar.name} odds={odds}/>
+      }
       if hutch.herd.litter is some(litter) {
         <Expecting litter={litter}/>
       } else if @mother is some(sow) and @father is some(boar) {
@@ -44,7 +55,7 @@ pub view Nursery() {
   </div>
 }
 
-view Parent(sex: Sex, chosen: Pig?, on.choose: Int) {
+view Parent(sex: Sex, chosen: Pig?, odds: Odds?, on.choose: Int) {
   fn adopt() {
     newcomer = hutch.adopt(sex) else return
     on.choose(newcomer.id)
@@ -76,9 +87,10 @@ view Parent(sex: Sex, chosen: Pig?, on.choose: Int) {
     </div>
     if chosen is some(pig) {
       <div>
-        <CoatMap shown={chart.of_whorls(pig.genes.whorls)} label="Map of {pig.name}’s whorls"/>
+        <WhorlMap name={pig.name} whorls={pig.genes.whorls}/>
         <Legend is_of_whorls/>
       </div>
+      if odds is some(known) { <Shares parent={pig} odds={known}/> }
       <p class="traits">
         "{words.introduction(pig, hutch.herd)}. Its coat grows to {pig.genes.full_length} mm, and its patience is {pig.genes.temper}."
       </p>
@@ -86,6 +98,29 @@ view Parent(sex: Sex, chosen: Pig?, on.choose: Int) {
       <p class="muted">"There’s no {sex.name} in the herd."</p>
     }
   </section>
+}
+
+view Shares(parent: Pig, odds: Odds) {
+  <dl class="shares" aria-label="Imagined pups that get each whorl">
+    for index, whorl in parent.genes.whorls key index {
+      source = Source { side: if parent.sex == :sow { :mother } else { :father }, index }
+      <dt>{words.whorl(index, whorl)}</dt>
+      <dd><strong>"{odds.percent_with(source)}%"</strong>" of pups"</dd>
+    }
+  </dl>
+}
+
+view Figures(sow: Str, boar: Str, odds: Odds) {
+  <div id="odds">
+    <p>"Of {forecast.imagined_pups.with_commas()} imagined pups of {sow} and {boar}:"</p>
+    <ul>
+      for goal in Goal.all {
+        <li>
+          <strong>{odds.pups_meeting(goal).with_commas()}</strong>" would have {goal.outcome}"
+        </li>
+      }
+    </ul>
+  </div>
 }
 
 view Pairing(sow: Pig, boar: Pig) {
@@ -108,7 +143,6 @@ view Pairing(sow: Pig, boar: Pig) {
 
 view Daydreams(mother: Genes, father: Genes) {
   var first_luck = 0
-  live mohawks = forecast.mohawks_in_100(mother, father)
 
   <header>
     <h3>"Their pups might grow up like this"</h3>
@@ -120,7 +154,6 @@ view Daydreams(mother: Genes, father: Genes) {
       <Sketch genes={pup.genes} coat={pup.coat} label="A possible pup"/>
     }
   </div>
-  <p id="odds">"Of 100 imagined pups, {@mohawks} would have a permanent mohawk."</p>
 }
 
 view Expecting(litter: Litter) {

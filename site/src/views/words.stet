@@ -1,4 +1,5 @@
 // How the page speaks of animals and tools.
+import ../rules/genes { Whorl }
 import ../rules/herd { Herd }
 import ../rules/pig { Pig }
 import ../rules/studbook { Parents }
@@ -60,6 +61,12 @@ pub fn introduction(pig: Pig, herd: Herd) -> Text {
 
 pub fn couple(parents: Parents, herd: Herd) -> Text {
   "{herd.name_of(parents.mother)} and {herd.name_of(parents.father)}"
+}
+
+// Its number is the one beside it on a map.
+pub fn whorl(index: Int, it: Whorl) -> Text {
+  place = if it.around.abs() < 15 { "spine" } else if it.around < 0 { "left" } else { "right" }
+  "Whorl {index + 1}: {it.spin.label}, on the {place}"
 }
 
 // What it remembers about a tool, if anything.
