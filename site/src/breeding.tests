@@ -1,15 +1,11 @@
 import json
 import test_tabs { BrowserTab, css, open_tab }
-import ./hands { let_visits_pass, open_from_above, saved_herd, saved_pig, stroke }
+import ./hands {
+  choose_pair, let_visits_pass, open_from_above, rename, saved_herd, saved_pig, stroke,
+}
 import ./rules/body
 
 with test_tabs
-
-fn choose_pair(tab: BrowserTab, mother: Str, father: Str) {
-  tab.click("Nursery")
-  tab.click(mother)
-  tab.click(father)
-}
 
 test "a litter arrives at the next visit, with its parents' whorls, and can't be paired yet" {
   set_time_limit(120s)
@@ -78,12 +74,6 @@ test "adopting stops when the hutch is full" {
   expect tab.texts(css("#room")) == ["The hutch holds 9 of 12. Every place is taken or promised."]
   expect tab.is_disabled("Adopt a sow") and tab.is_disabled("Adopt a boar")
   expect saved_herd(tab).pigs.count((_, pig) => pig.sex == :sow) == 6
-}
-
-fn rename(tab: BrowserTab, name: Str, new_name: Str) {
-  for target in ["Salon", name, "Rename"] { tab.click(target) }
-  tab.type(css("input"), new_name)
-  tab.click("Save")
 }
 
 test "an expecting mother is called by her new name" {

@@ -62,3 +62,26 @@ pub fn let_visits_pass(tab: BrowserTab, count: Int) {
     tab.click("Carry on")
   }
 }
+
+pub fn choose_pair(tab: BrowserTab, mother: Str, father: Str) {
+  tab.click("Nursery")
+  tab.click(mother)
+  tab.click(father)
+}
+
+pub fn rename(tab: BrowserTab, name: Str, new_name: Str) {
+  for target in ["Salon", name, "Rename"] { tab.click(target) }
+  tab.type(css("input"), new_name)
+  tab.click("Save")
+}
+
+pub fn rehome(tab: BrowserTab, name: Str) {
+  for target in ["Salon", name, "Find a new home", "Say goodbye"] { tab.click(target) }
+}
+
+pub fn open_save(text: Str) -> BrowserTab {
+  tab = open_tab("/")
+  tab.store(:unsent, "herd", text)
+  tab.reload()
+  tab
+}

@@ -1,6 +1,8 @@
 // What a pair's pups might be like. These are only samples, and a real litter has its own luck.
+import fields
 import ./coat { Coat }
 import ./genes { Genes, Source }
+import ./studbook { Parents }
 import ./styles
 
 const visits_to_grow = 3
@@ -52,4 +54,13 @@ pub fn Odds.pups_meeting(self, goal: Goal) -> Int { @meeting.get(goal) else 0 }
 // To the nearest whole percent.
 pub fn Odds.percent_with(self, whorl: Source) -> Int {
   ((@heirs.get(whorl) else 0) * 100 + imagined_pups / 2) / imagined_pups
+}
+
+pub data RankedPair { pair: Parents, pups: Int }
+pub RankedPair is fields.Fields
+
+// The highest figure is first. Ties go by the sow's order of arrival, and then the boar's.
+pub fn best_pairs(odds: Map<Parents, Odds>, goal: Goal) -> List<RankedPair> {
+  rows = odds.map((pair, it) => RankedPair { pair, pups: it.pups_meeting(goal) })
+  rows.sorted_by(row => (-row.pups, row.pair.mother, row.pair.father))
 }

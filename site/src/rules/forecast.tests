@@ -38,3 +38,13 @@ test "a share is rounded to the nearest percent" {
   heirs = Map.of([0, 1, 2], index => (Source { side: :mother, index }, [494, 495, 1000][index]))
   expect Odds { heirs }.shares(:mother, 4) == [49, 50, 100, 0]
 }
+
+test "ties go by the sow and then the boar, whatever order the pairs come in" {
+  var odds = Map<Parents, Odds>()
+  for (mother, father, pups) in [(10, 1, 0), (2, 11, 0), (12, 3, 5), (2, 3, 0)] {
+    odds[Parents { mother, father }] = Odds { meeting: Map.of([Goal.mohawk], goal => (goal, pups)) }
+  }
+
+  expect best_pairs(odds, :mohawk).map(it => (it.pair.mother, it.pair.father))
+    == [(12, 3), (2, 3), (2, 11), (10, 1)]
+}

@@ -5,7 +5,9 @@ import ../rules/forecast { Goal, Odds }
 import ../rules/genes { Genes, Source }
 import ../rules/herd { Litter }
 import ../rules/pig { Pig, Sex }
+import ../rules/studbook { Parents }
 import ../state/hutch
+import ./best_pairs { BestPairs }
 import ./coat_map { Legend }
 import ./likeness { Likeness, Sketch }
 import ./whorl_map { WhorlMap }
@@ -24,6 +26,12 @@ fn candidate(sex: Sex, id: Int?) -> Pig? {
   candidates(sex).first_where(pig => pig.id == id) else candidates(sex).first()
 }
 
+fn choose_pair(pair: Parents) {
+  @mother_id = pair.mother
+  @father_id = pair.father
+  Window.scroll_into_view("next-litter")
+}
+
 pub view Nursery() {
   live mothers_genes = @mother?.genes
   live fathers_genes = @father?.genes
@@ -36,7 +44,7 @@ pub view Nursery() {
   <div class="nursery">
     <Parent sex={:sow} chosen={@mother} odds={@odds} on.choose={@mother_id = value}/>
     <Parent sex={:boar} chosen={@father} odds={@odds} on.choose={@father_id = value}/>
-    <section class="panel" aria-label="The next litter">
+    <section class="panel" id="next-litter" aria-label="The next litter">
       <h2>"The next litter"</h2>
       if @mother is some(sow) and @father is some(boar) and @odds is some(odds) {
         <Figures sow={sow.name} boar={boar.name} odds={odds}/>
@@ -53,6 +61,7 @@ pub view Nursery() {
       </p>
     </section>
   </div>
+  <BestPairs mother_id={@mother?.id} father_id={@father?.id} on.choose={choose_pair(value)}/>
 }
 
 view Parent(sex: Sex, chosen: Pig?, odds: Odds?, on.choose: Int) {
