@@ -17,6 +17,7 @@ html, body, .app { background: var(--paper); }
 
 /* A name may be one word of 20 letters. */
 .app :is(h2, h3, p, strong, .pair) { overflow-wrap: anywhere; }
+.app button.link { text-align: start; white-space: normal; overflow-wrap: anywhere; }
 
 .app { max-width: 92rem; margin: 0 auto; padding: 0 1.25rem 1.25rem; }
 
@@ -117,7 +118,8 @@ html, body, .app { background: var(--paper); }
   .masthead { gap: 0.3rem 0.5rem; padding: 0.6rem 0; }
   .masthead h1 { flex: 1 0 100%; font-size: 1.3rem; }
   .masthead .row { --gap: 0.2rem; }
-  .masthead [role="tablist"] { font-size: 1em; }
+  .masthead [role="tablist"] { gap: 0.7rem; font-size: 1em; }
+  .masthead .primary svg { display: none; }
   .hairstyle { top: 0.5rem; left: 0.75rem; max-width: calc(100% - 1.5rem); font-size: 1.15rem; }
   .poses { top: auto; right: 50%; bottom: 0.4rem; translate: 50%; }
 }

@@ -17,6 +17,7 @@ import ./views/help { Help }
 import ./views/nursery { Nursery }
 import ./views/papers
 import ./views/salon { Salon }
+import ./views/stud_book { StudBook }
 import ./views/studio { Studio }
 import ./views/toolbar
 import ./views/visit { Signatures, VisitReport }
@@ -58,13 +59,19 @@ claim never uses visits.see_off except [visits.open_door]
 claim before Album.remove(_, _) { dialog.confirm returned true }
 claim never uses Album.new except [album.saved]
 
-table Room | label: Str {
-  salon    | "Salon"
-  nursery  | "Nursery"
-  studio   | "Studio"
+table Room  | label: Str {
+  salon     | "Salon"
+  nursery   | "Nursery"
+  studio    | "Studio"
+  stud_book | "Stud book"
 }
 
 var room = Room.salon
+
+fn look_up(id: Int) {
+  @room = :stud_book
+  stud_book.open_entry(id)
+}
 
 view Page() {
   var listener = shortcuts.Listener()
@@ -110,9 +117,10 @@ view Page() {
       if album.is_unreadable { <Unreadable what="album"/> }
       <tabs.Panel id="rooms">
         match @room {
-          :salon => <Salon/>
+          :salon => <Salon on.look_up={look_up(value)}/>
           :nursery => <Nursery/>
           :studio => <Studio/>
+          :stud_book => <StudBook/>
         }
       </tabs.Panel>
     </main>

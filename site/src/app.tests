@@ -54,7 +54,7 @@ test "every room fits a phone" {
   set_time_limit(120s)
   tab = open_tab("/")
   tab.resize(360, 740)
-  for name in ["Salon", "Nursery", "Studio"] {
+  for name in ["Salon", "Nursery", "Studio", "Stud book"] {
     tab.click(name)
     expect not tab.overflows_horizontally(css("html"))
   }

@@ -85,3 +85,9 @@ pub fn open_save(text: Str) -> BrowserTab {
   tab.reload()
   tab
 }
+
+// The entry that's open may mention the same animal, so this looks only in the book's list.
+pub fn open_entry(tab: BrowserTab, mention: Str) {
+  tab.click("Stud book")
+  tab.click(css("#contents [aria-label='{mention}']"))
+}

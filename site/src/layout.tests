@@ -62,7 +62,7 @@ test "the widest names that are allowed fit a phone, wherever a name is shown" {
   for target in [
     "Rename", "Cancel", "Find a new home", "Cancel", "Studio", "Take portrait", css(".photo"),
     "Close", "Nursery", "Pair {sow} and {boar}", "Next visit", "Carry on", "Marzipan", "Salon",
-    "Marzipan",
+    "Marzipan", "See in the stud book", "{sow} (no. 1)",
   ] {
     tab.click(target)
     expect (target, tab.overflows_horizontally(boxes)) == (target, false)

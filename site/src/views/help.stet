@@ -22,6 +22,10 @@ pub view Help(on.close) {
         <strong>"Some styles have to be bred. "</strong>
         "Choose a pair in the nursery. Pups get their parents’ whorls, and never their haircuts. Keep your best work in the studio."
       </p>
+      <p>
+        <strong>"The stud book forgets nobody. "</strong>
+        "Look up any animal’s family there, and choose a whorl to see who passed it down."
+      </p>
       <h3>"Keys in the salon"</h3>
       <p>
         "Tab to the table. The arrow keys move your hand, Space presses and lifts it, and Escape lets go."

@@ -9,7 +9,7 @@ h3 { font-size: 1em; }
 
 .candidates { display: grid; grid-template-columns: repeat(auto-fill, minmax(6.5rem, 1fr)); gap: 0.3rem; }
 .shares { display: grid; grid-template-columns: 1fr auto; gap: 0.1rem 0.8rem; margin: 0; }
-.shares :is(dt, dd) { margin: 0; color: inherit; font-weight: 400; font-variant-numeric: tabular-nums; }
+.shares :is(dt, dd) { margin: 0; color: inherit; font: inherit; font-variant-numeric: tabular-nums; }
 #odds ul { margin: 0.2rem 0 0; }
 #odds li { margin: 0; }
 .traits { text-align: center; text-wrap: balance; }

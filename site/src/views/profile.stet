@@ -8,12 +8,13 @@ import ./words
 
 // The card beside the table, which says who is on it. `pig` is as it was last saved, so the map is
 // redrawn after each stroke and not during one.
-pub view Profile(pig: Pig) {
+pub view Profile(pig: Pig, on.look_up) {
   <aside class="panel" aria-label="About {pig.name}">
     <hgroup>
       <h2>{pig.name}</h2>
       <p>{words.introduction(pig, hutch.herd)}</p>
     </hgroup>
+    <p><button class="link" on.click={on.look_up()}>"See in the stud book"</button></p>
     <div>
       <CoatMap shown={chart.of_coat(pig.genes.whorls, pig.coat)} label="Map of the coat"/>
       <Legend/>

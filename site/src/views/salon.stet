@@ -7,7 +7,7 @@ import ./stage { Stage }
 import ./toolbar { Toolbar }
 import ./visit { Wish, WishInBrief }
 
-pub view Salon() {
+pub view Salon(on.look_up: Int) {
   <WishInBrief/>
   <div class="workspace">
     <Roster/>
@@ -19,7 +19,9 @@ pub view Salon() {
       </section>
       <div class="sidebar">
         <Wish/>
-        if hutch.herd.pigs.get(pig.id) is some(as_saved) { <Profile pig={as_saved}/> }
+        if hutch.herd.pigs.get(pig.id) is some(as_saved) {
+          <Profile pig={as_saved} on.look_up={on.look_up(pig.id)}/>
+        }
       </div>
     }
   </div>

@@ -59,6 +59,13 @@ pub fn introduction(pig: Pig, herd: Herd) -> Text {
   "A {kind} with {pig.genes.whorls.size.with_noun("whorl", "whorls")}{born}"
 }
 
+// An animal's place in the order of arrival, which tells namesakes apart in the stud book.
+pub fn number(id: Int) -> Int { id + 1 }
+
+pub fn mention(id: Int, herd: Herd) -> Text {
+  "{herd.name_of(id)} (no. {number(id)}{if herd.pigs.has(id) { "" } else { ", has left" }})"
+}
+
 pub fn couple(parents: Parents, herd: Herd) -> Text {
   "{herd.name_of(parents.mother)} and {herd.name_of(parents.father)}"
 }
