@@ -2,8 +2,7 @@
 import extra/tree_view { Item }
 import ../rules/studbook { Arrival }
 import ../state/hutch
-import ./coat_map { Legend }
-import ./whorl_map { WhorlMap }
+import ./tracing { Tracing }
 import ./words
 
 table how_it_came(arrival: Arrival) -> Str {
@@ -32,7 +31,7 @@ pub view BookEntry(id: Int, on.open: Int) {
         if entry.whorls.is_empty() {
           <p class="muted">"No whorls are recorded."</p>
         } else {
-          <div><WhorlMap name={entry.name} whorls={entry.whorls}/><Legend is_of_whorls/></div>
+          <Tracing id={id} entry={entry} on.open={on.open(value)}/>
         }
       </section>
       <section>
