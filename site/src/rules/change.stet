@@ -5,6 +5,7 @@ import ./genes
 import ./herd { Herd }
 import ./lock { Lock }
 import ./pig { Name, Pig, Sex, follows_treat, follows_week, is_only_renamed }
+import ./studbook { keeps_entries }
 import ./touch { Touch }
 
 pub type Change =
@@ -45,6 +46,33 @@ pub fn Change.make(self, edit animals: Herd) -> List<Int> {
     result.size == litter.pups.size and every index, id in result {
       animals.pigs.get(id) is some(pup) and pup.genes == litter.pups[index].genes
     }
+  }
+
+  // Nobody drops out of the stud book, and only a new name for one of the herd changes an entry.
+  claim keeps_entries(old animals.book, animals.book)
+  claim every id, was in old animals.book.entries {
+    animals.book.entries.get(id) == was
+      or (self is :rename(renamed, _) and renamed == id and animals.pigs.has(id))
+  }
+
+  // An animal is entered only as it joins the herd, so no unborn pup is.
+  claim every id, _ in animals.book.entries {
+    old animals.book.entries.has(id) or animals.pigs.has(id)
+  }
+
+  // A pup is entered with the parents and the sources that it was conceived with.
+  claim if self is :rest and old animals.litter is some(litter) {
+    result.size == litter.pups.size and every index, id in result {
+      animals.book.entries.get(id) is some(entry)
+        and entry.arrival == :born(litter.parents)
+        and entry.sources == litter.pups[index].sources
+    }
+  }
+
+  // Nobody is newly paired with its own ancestor.
+  claim if animals.litter != old animals.litter and animals.litter is some(litter) {
+    not animals.book.is_ancestor(litter.parents.mother, litter.parents.father)
+      and not animals.book.is_ancestor(litter.parents.father, litter.parents.mother)
   }
 
   match self {
@@ -120,10 +148,12 @@ spec fn follows_stroke(id: Int, before: Herd, after: Herd, touches: [Touch]) -> 
 
 fn groom(edit animals: Herd, id: Int, touches: [Touch]) {
   claim herd.changes_only(id, old animals, animals)
+  claim identical(animals.book, old animals.book)
   claim follows_stroke(id, old animals, animals, touches)
 
   for done, touch in touches {
     invariant herd.changes_only(id, old animals, animals)
+    invariant identical(animals.book, old animals.book)
     invariant follows_stroke(id, old animals, animals, touches[..done])
 
     animals.groom(id, touch)

@@ -61,6 +61,19 @@ pub RankedPair is fields.Fields
 
 // The highest figure is first. Ties go by the sow's order of arrival, and then the boar's.
 pub fn best_pairs(odds: Map<Parents, Odds>, goal: Goal) -> List<RankedPair> {
+  claim is_permutation(result, odds.map((pair, it) => RankedPair {
+    pair,
+    pups: it.pups_meeting(goal),
+  }))
+
+  claim every place in 1..result.size { may_precede(result[place - 1], result[place]) }
+
   rows = odds.map((pair, it) => RankedPair { pair, pups: it.pups_meeting(goal) })
   rows.sorted_by(row => (-row.pups, row.pair.mother, row.pair.father))
+}
+
+spec fn may_precede(upper: RankedPair, lower: RankedPair) -> Bool {
+  if upper.pups != lower.pups { return upper.pups > lower.pups }
+  if upper.pair.mother != lower.pair.mother { return upper.pair.mother < lower.pair.mother }
+  upper.pair.father <= lower.pair.father
 }

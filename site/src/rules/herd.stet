@@ -99,7 +99,7 @@ pub fn Herd.room(self) -> Int {
 pub fn Herd.name_of(self, id: Int) -> Name { @book.entry(id).name }
 
 pub fn Herd.groom(edit self, id: Int, touch: Touch) {
-  claim changes_only(id, old self, self)
+  claim changes_only(id, old self, self) and identical(@book, old @book)
   claim if old @pigs.get(id) is some(was) {
     @pigs.get(id) is some(now)
       and now.genes == was.genes
@@ -140,14 +140,18 @@ fn paired(herd: Herd, mother: Int, father: Int, luck: u32) -> Herd {
 }
 
 pub fn Herd.give_treat(edit self, id: Int) {
-  claim changes_only(id, old self, self)
+  claim changes_only(id, old self, self) and identical(@book, old @book)
   claim if old @pigs.get(id) is some(was) { @pigs.get(id) is some(now) and follows_treat(was, now) }
 
   if edit @pigs.get(id) is some(pig) { pig.give_treat() }
 }
 
 pub fn Herd.rename(edit self, id: Int, name: Name) {
-  claim changes_only(id, old self, self)
+  claim changes_only(id, old self, self) and keeps_entries(old @book, @book)
+  claim every other: Int {
+    @book.entries.get(other) == old @book.entries.get(other) or (other == id and @pigs.has(id))
+  }
+
   claim if old @pigs.get(id) is some(was) {
     @pigs.get(id) is some(now) and is_only_renamed(was, now, name)
   }
@@ -181,6 +185,11 @@ pub fn Herd.obstacle_to_pairing(self, mother_id: Int, father_id: Int) -> Obstacl
 
 // What keeps these two apart, however much room there is and whether or not a litter is due.
 fn Herd.obstacle_between(self, mother_id: Int, father_id: Int) -> Obstacle? {
+  claim (result is none)
+    == (@pigs.get(mother_id) is some(sow)
+      and @pigs.get(father_id) is some(boar)
+      and may_breed(sow, boar, @book))
+
   mother = @pigs.get(mother_id) else return :no_pair
   father = @pigs.get(father_id) else return :no_pair
   if mother.sex != :sow or father.sex != :boar { return :no_pair }
@@ -200,6 +209,10 @@ pub fn Herd.suitable_pairs(self) -> List<Parents> {
 
   ids = @pigs.keys()
   pairs = ids.flat_map(mother => ids.map(father => Parents { mother, father }))
+  prove every pair: Parents {
+    pairs.has(pair) == (ids.has(pair.mother) and ids.has(pair.father))
+  }
+
   pairs.filter(pair => @obstacle_between(pair.mother, pair.father) is none)
 }
 
@@ -217,13 +230,14 @@ spec fn may_breed(mother: Pig, father: Pig, book: Studbook) -> Bool {
 
 // Does nothing if there's an obstacle.
 pub fn Herd.pair(edit self, mother_id: Int, father_id: Int, luck: u32) {
-  claim identical(@pigs, old @pigs)
+  claim identical(@pigs, old @pigs) and identical(@book, old @book)
 
   // The pups depend on their parents' genes and on luck, and on nothing else.
   claim if old @obstacle_to_pairing(mother_id, father_id) is none {
     @litter is some(litter)
       and @pigs.get(mother_id) is some(mother)
       and @pigs.get(father_id) is some(father)
+      and litter.parents == Parents { mother: mother_id, father: father_id }
       and litter.pups == pups_of(mother.genes, father.genes, luck)
   } else {
     @litter == old @litter
@@ -250,10 +264,15 @@ pub fn pups_of(mother: Genes, father: Genes, luck: u32) -> List<Pup> {
 // The time from one visit to the next passes. Returns the ids of any pups that were born.
 pub fn Herd.rest(edit self) -> List<Int> {
   claim every id, was in old @pigs { @pigs.get(id) is some(now) and follows_week(was, now) }
+  claim only_enters_newcomers(old self, self)
   claim @litter is none
   claim if old @litter is some(litter) {
     result.size == litter_size and every index, id in result {
-      @pigs.get(id) is some(pup) and pup.genes == litter.pups[index].genes
+      @pigs.get(id) is some(pup)
+        and pup.genes == litter.pups[index].genes
+        and @book.entries.get(id) is some(entry)
+        and entry.arrival == :born(litter.parents)
+        and entry.sources == litter.pups[index].sources
     }
   }
 
@@ -273,6 +292,7 @@ pub fn Herd.rest(edit self) -> List<Int> {
 pub fn Herd.adopt(edit self, sex: Sex, luck: u32) -> Int? {
   claim every id, was in old @pigs { @pigs.get(id) == was }
   claim @litter == old @litter
+  claim only_enters_newcomers(old self, self)
   claim (result is none) == (old @room() < 1)
 
   if @room() < 1 { return none }
@@ -282,6 +302,11 @@ pub fn Herd.adopt(edit self, sex: Sex, luck: u32) -> Int? {
   }
 
   id
+}
+
+spec fn only_enters_newcomers(before: Herd, after: Herd) -> Bool {
+  every id, was in before.book.entries { after.book.entries.get(id) == was }
+    and every id, _ in after.book.entries { before.book.entries.has(id) or after.pigs.has(id) }
 }
 
 fn Herd.welcome(edit self, sex: Sex, pup: Pup, arrival: Arrival) -> Int {
@@ -302,7 +327,7 @@ pub fn Herd.can_rehome(self, id: Int) -> Bool {
 }
 
 pub fn Herd.rehome(edit self, id: Int) {
-  claim changes_only(id, old self, self)
+  claim changes_only(id, old self, self) and identical(@book, old @book)
   claim if old @can_rehome(id) { not @pigs.has(id) } else { identical(self, old self) }
 
   if @can_rehome(id) { @pigs.retain((other, _) => other != id) }

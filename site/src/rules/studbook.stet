@@ -78,6 +78,11 @@ pub fn Studbook.parents_of(self, id: Int) -> Parents? {
 }
 
 pub fn Studbook.is_parent(self, elder: Int, pup: Int) -> Bool {
+  claim result
+    == (@entries.get(pup) is some(entry)
+      and entry.arrival is :born(parents)
+      and (elder == parents.mother or elder == parents.father))
+
   @parents_of(pup) is some(it) and (it.mother == elder or it.father == elder)
 }
 
@@ -98,6 +103,20 @@ pub spec fn Studbook.is_ancestor(self, elder: Int, pup: Int) -> Bool {
     and (@is_parent(elder, pup)
       or @is_ancestor(elder, parents.mother)
       or @is_ancestor(elder, parents.father))
+}
+
+// However long a chain of parent and pup is, its two ends are close kin, either way round.
+pub proof fn a_line_of_descent_is_close_kin(book: Studbook, chain: [Int]) {
+  require chain.size >= 2
+  require every step in 1..chain.size { book.is_parent(chain[step - 1], chain[step]) }
+
+  spec youngest = chain[chain.size - 1]
+  claim book.is_ancestor(chain[0], youngest)
+  claim book.are_close_kin(chain[0], youngest) and book.are_close_kin(youngest, chain[0])
+
+  if chain.size > 2 {
+    a_line_of_descent_is_close_kin(book, chain[..chain.size - 1])
+  }
 }
 
 // Parents arrive before their pups, so one pass finds them all, however often the lines cross.
@@ -131,13 +150,38 @@ fn Studbook.source_of(self, whorl: Link) -> Link? {
 
 // The whorl as each animal that passed it down had it, nearest first.
 pub fn Studbook.line_of(self, whorl: Link) -> List<Link> {
+  // It follows the record, and as far as that goes.
+  claim every step, link in result {
+    @passed_down(link, if step == 0 { whorl } else { result[step - 1] })
+  }
+
+  claim every link: Link { not @passed_down(link, result.last() else whorl) }
+
   var line = List<Link>(), earliest = whorl
   while @source_of(earliest) is some(source) {
+    invariant earliest == (line.last() else whorl)
+    invariant every step, link in line {
+      @passed_down(link, if step == 0 { whorl } else { line[step - 1] })
+    }
+
     line.push(source)
     earliest = source
   }
 
   line
+}
+
+// The one whorl is recorded as the other's source, is a parent's, and looks like it.
+spec fn Studbook.passed_down(self, from: Link, to: Link) -> Bool {
+  @entries.get(to.id) is some(pup)
+    and @entries.get(from.id) is some(parent)
+    and pup.arrival is :born(parents)
+    and to.index < pup.sources.size
+    and pup.sources[to.index] is some(source)
+    and from.id == (if source.side == :father { parents.father } else { parents.mother })
+    and from.index == source.index
+    and from.index < parent.whorls.size
+    and pup.whorls[to.index].takes_after(parent.whorls[from.index])
 }
 
 // The founder or adopted animal that brought a whorl, or none if its origin wasn't recorded.
