@@ -1,0 +1,98 @@
+"""Serves the built site, and drives Chromium over its debugging pipe, for the scripts here."""
+import fcntl
+import functools
+import http.server
+import json
+import os
+import shutil
+import signal
+import subprocess
+import sys
+import threading
+import time
+
+LONGEST_WAIT = 30
+
+
+class QuietHandler(http.server.SimpleHTTPRequestHandler):
+    def log_message(self, *_):
+        pass
+
+
+class Browser:
+    def __init__(self, chromium, profile):
+        commands, self.commands = os.pipe()
+        self.replies, replies = os.pipe()
+        # Chromium wants its ends at 3 and 4, so they're first moved out of the way.
+        ends = [fcntl.fcntl(end, fcntl.F_DUPFD, 10) for end in (commands, replies)]
+        self.process = subprocess.Popen(
+            ["bash", "-c", f'exec "$@" 3<&{ends[0]} 4>&{ends[1]}', "-", chromium, "--headless",
+             "--no-sandbox", "--disable-gpu", "--disable-background-networking",
+             "--window-size=1280,900", "--remote-debugging-pipe", f"--user-data-dir={profile}"],
+            pass_fds=ends, start_new_session=True,
+            stdout=subprocess.DEVNULL, stderr=subprocess.DEVNULL)
+        for end in (commands, replies, *ends):
+            os.close(end)
+        self.count, self.unread, self.session = 0, b"", {}
+
+    def __enter__(self):
+        return self
+
+    def __exit__(self, *_):
+        os.killpg(self.process.pid, signal.SIGKILL)
+        self.process.wait()
+
+    def call(self, method, **params):
+        self.count += 1
+        command = {"id": self.count, "method": method, "params": params, **self.session}
+        os.write(self.commands, json.dumps(command).encode() + b"\0")
+        while True:
+            while b"\0" not in self.unread:
+                self.unread += os.read(self.replies, 1 << 16) or sys.exit("Chromium has gone")
+            text, self.unread = self.unread.split(b"\0", 1)
+            reply = json.loads(text)
+            if reply.get("id") == self.count:
+                return reply.get("result", {})
+
+    def open(self, url):
+        target = self.call("Target.createTarget", url=url)["targetId"]
+        self.session = self.call("Target.attachToTarget", targetId=target, flatten=True)
+
+    def read(self, expression):
+        reply = self.call(
+            "Runtime.evaluate", expression=expression, returnByValue=True, awaitPromise=True)
+        return reply.get("result", {}).get("value")
+
+    def expect(self, expression, wanted):
+        deadline = time.monotonic() + LONGEST_WAIT
+        while (found := self.read(expression)) != wanted:
+            if time.monotonic() > deadline:
+                sys.exit(f"expected {wanted}, but the page has {found}")
+            time.sleep(0.1)
+
+    def click(self, label):
+        button = f"""[...document.querySelectorAll('button')]
+          .find(it => it.textContent.trim() == {json.dumps(label)})"""
+        self.expect(f"!!{button}", True)
+        self.read(f"{button}.click()")
+
+    def press(self, key):
+        for kind in ("keyDown", "keyUp"):
+            self.call("Input.dispatchKeyEvent", type=kind, key=key)
+
+
+def chromium_or_skip():
+    names = [os.environ.get("CHROME"), os.environ.get("CHROME_PATH"), "chromium", "google-chrome"]
+    chromium = next(filter(None, (shutil.which(name) for name in names if name)), None)
+    if chromium is None:
+        with open(os.environ["SKIP_FILE"], "w") as reason:
+            reason.write("Chromium wasn't found")
+        sys.exit()
+    return chromium
+
+
+def serve_site():
+    handler = functools.partial(QuietHandler, directory=os.environ["SITE"])
+    server = http.server.ThreadingHTTPServer(("127.0.0.1", 0), handler)
+    threading.Thread(target=server.serve_forever, daemon=True).start()
+    return f"http://127.0.0.1:{server.server_port}/"

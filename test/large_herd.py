@@ -1,0 +1,107 @@
+#!/usr/bin/env python3
+"""Six sows, six boars and a stud book of 1,000, in the built site with its real workers.
+
+A page test's clock is simulated, so only this can time them. Times depend on the machine and on what
+else it's running, so they're held to their limits only with --timed.
+"""
+import json
+import statistics
+import sys
+import tempfile
+
+from driver import Browser, chromium_or_skip, serve_site
+
+SAVE = "localStorage[Object.keys(localStorage).find(key => key.endsWith('/herd'))]"
+
+STROKE_TIMES = """(async () => {
+  const stage = document.querySelector('#stage'), times = [];
+  const press = key => stage.dispatchEvent(new KeyboardEvent('keydown', {key, bubbles: true}));
+  press('ArrowLeft');
+  for (let count = 0; count < 11; count++) {
+    await new Promise(go => setTimeout(go, 200));
+    const start = performance.now();
+    for (const key of [' ', count % 2 ? 'ArrowLeft' : 'ArrowRight', ' ']) await press(key);
+    times.push(performance.now() - start);
+  }
+  return times;
+})()"""
+
+# From when the nursery has been drawn: the time until the list is complete, and the longest stall.
+RANKING_TIMES = """(async () => {
+  document.querySelectorAll('[role=tab]')[1].click();
+  await new Promise(go => requestAnimationFrame(() => setTimeout(go)));
+  const start = performance.now();
+  let last = start, stall = 0;
+  while (!document.querySelector('#best-pairs .row-link') && last - start < 30000) {
+    await new Promise(go => setTimeout(go, 10));
+    stall = Math.max(stall, performance.now() - last);
+    last = performance.now();
+  }
+  return [last - start, stall];
+})()"""
+
+
+def load(browser, herd):
+    browser.read(f"{SAVE} = {json.dumps(json.dumps(herd))}; window.stale = true; location.reload()")
+    browser.expect("!window.stale && document.querySelectorAll('.roster li').length", 12)
+
+
+def full_hutch(model):
+    """Each has six whorls along its flanks, whose ridges take the longest to rule in or out."""
+    pigs, entries = [], []
+    for id in range(12):
+        whorls = [{"along": along + id, "around": around, "spin": "burst", "reach": 70}
+                  for along in (36, 54, 72) for around in (-60, 60)]
+        papers = {"name": f"Cavy {id}", "sex": ("sow", "boar")[id % 2]}
+        pigs.append([id, {**model, **papers, "id": id, "genes": {**model["genes"], "whorls": whorls}}])
+        entries.append([id, {**papers, "arrival": "adopted", "whorls": whorls, "sources": [None] * 6}])
+    return {"stet_version": 2, "pigs": pigs, "book": {"entries": entries}, "next_id": 12}
+
+
+def add_generations(herd):
+    entries = herd["book"]["entries"]
+    sources = [{"side": "mother", "index": index} for index in range(6)]
+    for id in range(12, 1000):
+        born = {"mother": id - 1 if id > 12 else 0, "father": 1}
+        entries.append([id, {**entries[0][1], "name": f"Cavy {id}", "arrival": {"born": born},
+                             "sources": sources}])
+    herd["next_id"] = 1000
+
+
+def time_strokes(browser):
+    times = browser.read(STROKE_TIMES)
+    assert json.loads(browser.read(SAVE))["pigs"][0][1]["patience"] < 11000
+    return statistics.median(times)
+
+
+def main():
+    chromium, url = chromium_or_skip(), serve_site()
+    with tempfile.TemporaryDirectory(ignore_cleanup_errors=True) as profile:
+        with Browser(chromium, profile) as browser:
+            browser.open(url)
+            browser.click("Next visit")
+            browser.click("Carry on")
+            herd = full_hutch(json.loads(browser.read(SAVE))["pigs"][0][1])
+            load(browser, herd)
+            thin = time_strokes(browser)
+            add_generations(herd)
+            load(browser, herd)
+            thick = time_strokes(browser)
+            ranking, stall = browser.read(RANKING_TIMES)
+            browser.expect("document.querySelector('#best-pairs table').ariaRowCount", "37")
+
+            browser.click("Stud book")
+            browser.read("document.querySelector('#contents input').focus()")
+            browser.call("Input.insertText", text="Cavy 999")
+            browser.click("Cavy 999")
+            browser.click("Whorl 6: burst, on the right")
+            browser.expect("['#line button', '#origin'].map(it => document.querySelector(it)?.textContent)",
+                           ["Cavy 998 (no. 999, has left)", "Cavy 0 brought this whorl to the herd."])
+
+    print(f"A stroke takes {thin:.0f} ms with 12 entries, and {thick:.0f} ms with 1,000.")
+    print(f"The best pairs take {ranking:.0f} ms, and stall the page for at most {stall:.0f} ms.")
+    if "--timed" in sys.argv:
+        assert thick < 1.5 * thin and ranking < 2000 and stall < 500
+
+
+main()
