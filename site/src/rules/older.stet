@@ -33,6 +33,7 @@ pub fn HerdV1.upgraded_pigs(self) -> Map<Int, Pig> {
 
   var pigs = Map<Int, Pig>()
   for id, pig in @pigs {
+    // Each animal is either copied or still to come, which is why the sizes agree.
     invariant pigs.size + _rest.size() == @pigs.size
     invariant every other: Int {
       pigs.get(other) == if _rest.has(other) { none } else { @pigs.get(other)?.upgraded() }
