@@ -2,6 +2,7 @@
 // of these changes to the last, so the claims here cover a whole game, and any case that's added.
 import ./body { Spot, lock_count }
 import ./genes
+import ./haircut { Haircut, follows_haircut }
 import ./herd { Herd }
 import ./lock { Lock }
 import ./pig { Name, Pig, Sex, follows_treat, follows_week, is_only_renamed }
@@ -10,6 +11,7 @@ import ./touch { Touch }
 
 pub type Change =
   | groom(id: Int, touches: List<Touch>)
+  | repeat_haircut(id: Int, cut: Haircut)
   | give_treat(id: Int)
   | rename(id: Int, name: Name)
   | pair(mother_id: Int, father_id: Int, luck: u32)
@@ -77,6 +79,7 @@ pub fn Change.make(self, edit animals: Herd) -> List<Int> {
 
   match self {
     :groom(id, touches) => groom(edit animals, id, touches)
+    :repeat_haircut(id, cut) => cut.repeat(edit animals, id)
     :give_treat(id) => animals.give_treat(id)
     :rename(id, name) => animals.rename(id, name)
     :pair(mother_id, father_id, luck) => animals.pair(mother_id, father_id, luck)
@@ -92,6 +95,7 @@ pub fn Change.make(self, edit animals: Herd) -> List<Int> {
 spec fn may_become(was: Pig, now: Pig, change: Change) -> Bool {
   match change {
     :groom(id, touches) if id == was.id => follows_touches(was, now, touches)
+    :repeat_haircut(id, cut) if id == was.id => follows_haircut(was, now, cut)
     :give_treat(id) if id == was.id => follows_treat(was, now)
     :rename(id, name) if id == was.id => is_only_renamed(was, now, name)
     :rest => follows_week(was, now)
