@@ -73,6 +73,13 @@ fn look_up(id: Int) {
   stud_book.open_entry(id)
 }
 
+// The album may have been a long way down the page.
+fn show_table() {
+  @room = :salon
+  Window.scroll("html", 0, 0)
+  Window.focus("stage")
+}
+
 view Page() {
   var listener = shortcuts.Listener()
   var shows_help = false
@@ -119,7 +126,7 @@ view Page() {
         match @room {
           :salon => <Salon on.look_up={look_up(value)}/>
           :nursery => <Nursery/>
-          :studio => <Studio/>
+          :studio => <Studio on.haircut={show_table()}/>
           :stud_book => <StudBook/>
         }
       </tabs.Panel>

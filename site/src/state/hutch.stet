@@ -1,6 +1,7 @@
 // The herd as it's saved in this browser, and which animal is out of the hutch.
 import storage
 import ../rules/change { Change }
+import ../rules/haircut { Haircut, Outcome }
 import ../rules/herd { Herd }
 import ../rules/pig { Name, Pig, Sex }
 import ../rules/touch { Touch }
@@ -48,6 +49,14 @@ task save_on_leaving {
     await Window.wait_for(["blur", "pagehide", "visibilitychange"])
     save_touches()
   }
+}
+
+// Returns none if the animal has left the herd.
+pub fn repeat_haircut(id: Int, cut: Haircut) -> Outcome? {
+  save_touches()
+  before = copy try @herd.pigs.get(id)?.coat
+  _ = save(:repeat_haircut(id, cut))
+  cut.outcome(before, try @herd.pigs.get(id)?.coat)
 }
 
 pub fn give_treat(id: Int) { _ = make(:give_treat(id)) }

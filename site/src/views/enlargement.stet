@@ -1,4 +1,4 @@
-// One portrait, large, to download or to take out of the album.
+// One portrait, large, to download, to take out of the album, or to repeat its haircut.
 import browser
 import icons { Icon }
 import widgets/dialog
@@ -7,7 +7,10 @@ import ../drawing/camera
 import ../drawing/canvas
 import ../drawing/portrait { Portrait }
 import ../drawing/shapes { Pen, at }
+import ../rules/haircut { Haircut }
+import ../rules/pig { Pig }
 import ../state/album
+import ../state/hutch
 import ../state/portraits { Entry }
 import ./print { Print }
 import ./words
@@ -15,20 +18,52 @@ import ./words
 const margin = 30.0
 const card_size = at(camera.width + 2.0 * margin, camera.height + 150.0)
 
-pub view Enlargement(entry: Entry, on.close) {
+pub view Enlargement(entry: Entry, on.close, on.haircut) {
   live shown = entry.portrait
+
+  action offer_haircut(pig: Pig, cut: Haircut) {
+    skip if running
+
+    if not await confirm_haircut(pig) { return }
+    outcome = hutch.repeat_haircut(pig.id, cut)
+      else return toasts.show("{pig.name} has left the herd.")
+    kind: toasts.Kind = if outcome.is_match() { :success } else { :warning }
+    toasts.show(words.haircut_news(pig.name, outcome), kind: kind, duration: 10s)
+    await on.haircut()
+  }
 
   <dialog.Dialog class="enlargement" aria-label="Portrait of {@shown.name}" on.close={on.close()}>
     <Print shown={@shown}/>
     <div class="row">
       <hgroup><h2>{@shown.name}</h2><p>{words.hairstyle(@shown.styles)}</p></hgroup>
+      if hutch.chosen is some(pig) {
+        <button
+          class="haircut"
+          disabled={pig.is_away}
+          on.click={offer_haircut(pig, Haircut(@shown.coat))}
+        >
+          <Icon name={icons.scissors}/>"Give {pig.name} this haircut"
+        </button>
+      }
       <button class="ghost end" on.click={ask_to_remove(entry.id)}>"Remove"</button>
       <button disabled={download.running} on.click={download(@shown)}>
         <Icon name={icons.download}/>"Download"
       </button>
       <button class="primary" autofocus on.click={on.close()}>"Close"</button>
     </div>
+    if hutch.chosen is some(pig) and pig.is_away {
+      <p class="muted hiding">"{pig.name} is hiding until after the next visit."</p>
+    }
   </dialog.Dialog>
+}
+
+fn confirm_haircut(pig: Pig) -> Bool {
+  await dialog.confirm(
+    "Give {pig.name} this haircut?",
+    detail: "It costs as much patience as trimming by hand, and cut hair returns only by growing.",
+    accept: "Cut it",
+    is_destructive: true,
+  )
 }
 
 action ask_to_remove(id: Int) {

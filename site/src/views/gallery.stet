@@ -5,7 +5,7 @@ import ./enlargement { Enlargement }
 import ./print { Print }
 import ./words
 
-pub view Gallery() {
+pub view Gallery(on.haircut) {
   var enlarged_id: Int? = none
 
   <section class="panel" aria-label="Album">
@@ -31,6 +31,6 @@ pub view Gallery() {
     </ul>
   </section>
   if album.entries.first_where(it => it.id == @enlarged_id) is some(entry) {
-    <Enlargement entry={entry} on.close={@enlarged_id = none}/>
+    <Enlargement entry={entry} on.close={@enlarged_id = none} on.haircut={on.haircut()}/>
   }
 }

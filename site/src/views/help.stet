@@ -23,6 +23,10 @@ pub view Help(on.close) {
         "Choose a pair in the nursery. Pups get their parents’ whorls, and never their haircuts. Keep your best work in the studio."
       </p>
       <p>
+        <strong>"A haircut can be repeated. "</strong>
+        "Enlarge a portrait in the studio, and press the button that names the animal that’s out of the hutch, such as “Give Biscuit this haircut”. It costs the same patience as trimming by hand, and leaves braids and shorter hair as they are."
+      </p>
+      <p>
         <strong>"The stud book forgets nobody. "</strong>
         "Look up any animal’s family there, and choose a whorl to see who passed it down."
       </p>

@@ -16,12 +16,12 @@ import ./words
 
 var backdrop = Backdrop.curtain
 
-pub view Studio() {
+pub view Studio(on.haircut) {
   <div class="workspace studio">
     <Roster/>
     <div class="middle">
       if bench.pig is some(pig) { <Sitting pig={pig}/> }
-      <Gallery/>
+      <Gallery on.haircut={on.haircut()}/>
     </div>
     <StyleBook/>
   </div>

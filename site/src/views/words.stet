@@ -1,5 +1,6 @@
 // How the page speaks of animals and tools.
 import ../rules/genes { Whorl }
+import ../rules/haircut { Outcome }
 import ../rules/herd { Herd }
 import ../rules/pig { Pig }
 import ../rules/studbook { Parents }
@@ -88,6 +89,32 @@ pub fn grudge(pig: Pig, tool: Tool) -> Text? {
   }
 
   "Walked away from {noun_for(tool)} {how_often}. {feeling}"
+}
+
+pub fn haircut_news(name: Str, outcome: Outcome) -> Text {
+  changed = if outcome.changed == 0 { "No lock was" } else { locks(outcome.changed, "was", "were") }
+  if outcome.is_match() {
+    return "{changed} changed. The haircut matches the portrait."
+  }
+
+  var reasons = List<Text>()
+  if outcome.too_short > 0 {
+    reasons.push("{locks(outcome.too_short, "is", "are")} too short")
+  }
+
+  if outcome.braided > 0 {
+    reasons.push("{locks(outcome.braided, "is", "are")} braided")
+  }
+
+  if outcome.uncut > 0 { reasons.push("{name} walked away") }
+  "{changed} changed. The haircut doesn’t match the portrait: {reasons.join(", and ")}."
+}
+
+expect haircut_news("Pip", Outcome { changed: 1, too_short: 2, braided: 1, uncut: 4 })
+  == "1 lock was changed. The haircut doesn’t match the portrait: 2 locks are too short, and 1 lock is braided, and Pip walked away."
+
+fn locks(count: Int, singular: Str, plural: Str) -> Text {
+  count.with_noun("lock {singular}", "locks {plural}")
 }
 
 pub fn room(places: Int) -> Text {

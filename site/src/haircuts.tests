@@ -1,0 +1,139 @@
+// Repeating a haircut from a portrait.
+import test_tabs { BrowserTab, css, open_tab }
+import ./hands { let_visits_pass, open_from_above, rehome, saved_herd, saved_pig, stage, stroke }
+
+with test_tabs
+
+const photo = css(".wall li:first-child .photo")
+const matches = "The haircut matches the portrait."
+
+fn take_portrait(tab: BrowserTab, name: Str) {
+  for target in ["Studio", name, "Take portrait", "Salon"] { tab.click(target) }
+}
+
+fn open_with_portrait(name: Str) -> BrowserTab {
+  tab = open_tab("/")
+  take_portrait(tab, name)
+  tab
+}
+
+fn ask_for_haircut(tab: BrowserTab, name: Str) {
+  for target in ["Studio", name, photo, "Give {name} this haircut"] { tab.click(target) }
+}
+
+fn give_haircut(tab: BrowserTab, name: Str) {
+  ask_for_haircut(tab, name)
+  tab.click("Cut it")
+}
+
+// Who is on the table, its longest lock and its patience.
+fn salon(tab: BrowserTab) -> List<Text> {
+  tab.texts(css(".sidebar .panel h2"))
+    + tab.texts(css(".figures > :first-child dd"))
+    + tab.texts(css("#patience"))
+}
+
+fn lengths(tab: BrowserTab, name: Str) -> List<Int> {
+  saved_pig(tab, name).coat.locks.map(lock => Int(lock.length))
+}
+
+test "Biscuit gets back last week's haircut, and a second time changes nothing" {
+  set_time_limit(120s)
+  tab = open_with_portrait("Biscuit")
+  let_visits_pass(tab, 1)
+  expect salon(tab) == ["Biscuit", "70 of 95 mm", "Patience 135 of 135"]
+  give_haircut(tab, "Biscuit")
+  trimmed: List<Text> = ["Biscuit", "56 of 95 mm", "Patience 101 of 135"]
+  expect tab.is_visible("560 locks were changed. {matches}") and salon(tab) == trimmed
+  expect tab.count(css("dialog")) == 0
+  tab.reload()
+  tab.click("Biscuit")
+  expect salon(tab) == trimmed
+
+  give_haircut(tab, "Biscuit")
+  expect tab.is_visible("No lock was changed. {matches}") and salon(tab) == trimmed
+}
+
+test "Biscuit gets the haircut of an animal that has left, but only after a yes" {
+  set_time_limit(120s)
+  tab = open_with_portrait("Clementine")
+  rehome(tab, "Clementine")
+  (before, album) = (saved_herd(tab), tab.stored(:unsent, "album"))
+  ask_for_haircut(tab, "Biscuit")
+  tab.click("Cancel")
+  tab.click("Give Biscuit this haircut")
+  tab.press("escape")
+  for target in ["Close", "Salon"] { tab.click(target) }
+  expect salon(tab) == ["Biscuit", "56 of 95 mm", "Patience 135 of 135"]
+    and saved_herd(tab) == before
+
+  give_haircut(tab, "Biscuit")
+  expect tab.is_visible("720 locks were changed. {matches}")
+  expect salon(tab) == ["Biscuit", "52 of 95 mm", "Patience 91 of 135"]
+  genes = saved_pig(tab, "Biscuit").genes
+  expect (genes.fur, genes.second_fur, genes.whorls.size) == (:cream, :gold, 1)
+  expect tab.stored(:unsent, "album") == album
+  expect [2, 3].all(id => saved_herd(tab).pigs.get(id) == before.pigs.get(id))
+}
+
+test "Pepper's repeated haircut grows out again" {
+  set_time_limit(120s)
+  tab = open_with_portrait("Pepper")
+  let_visits_pass(tab, 1)
+  expect salon(tab)[1] == "60 of 60 mm"
+  give_haircut(tab, "Pepper")
+  expect tab.is_visible("518 locks were changed. {matches}")
+  expect salon(tab) == ["Pepper", "56 of 60 mm", "Patience 44 of 75"]
+  let_visits_pass(tab, 1)
+  expect salon(tab)[1] == "60 of 60 mm"
+}
+
+// One stroke, which starts on the animal and zigzags over all of it.
+fn sweep_from(tab: BrowserTab, side: Str) {
+  tab.click(side)
+  box = tab.bounding_box(stage)
+  tab.point_at(stage, box.width * 0.5, box.height * 0.5)
+  tab.pointer_down()
+  for row in 0..16 {
+    across = if row % 2 == 0 { 0.1 } else { 0.9 }
+    tab.point_at(stage, box.width * across, box.height * (0.2 + 0.04 * F64(row)))
+  }
+
+  tab.pointer_up()
+}
+
+test "a Velvet that was trimmed by hand comes back, lock for lock" {
+  set_time_limit(240s)
+  is_velvet = css("#hairstyle", text: "Velvet")
+  tab = open_from_above("Biscuit")
+  tab.click("Trim")
+  tab.type("Length to leave", "5")
+  for side in ["Top", "Left", "Right", "Back"] { sweep_from(tab, side) }
+  expect tab.is_visible(is_velvet)
+  take_portrait(tab, "Biscuit")
+  by_hand = lengths(tab, "Biscuit")
+  let_visits_pass(tab, 2)
+  expect not tab.is_visible(is_velvet)
+  give_haircut(tab, "Biscuit")
+  expect tab.is_visible(is_velvet) and lengths(tab, "Biscuit") == by_hand
+}
+
+test "the portrait's combing and braid aren't copied" {
+  set_time_limit(120s)
+  tab = open_from_above("Biscuit")
+  for along in [0.45, 0.6, 0.75] { stroke(tab, (along, -40.0), (along, 40.0)) }
+  tab.click("Braid")
+  stroke(tab, (0.6, 0.0), (0.6, 60.0))
+  take_portrait(tab, "Biscuit")
+  pictured = saved_pig(tab, "Biscuit").coat
+  tab.click("Untie")
+  stroke(tab, (0.6, 20.0), (0.6, 20.0))
+  let_visits_pass(tab, 1)
+  headings = saved_pig(tab, "Biscuit").coat.locks.map(lock => lock.heading)
+  expect pictured.braids().size == 1 and pictured.locks.map(lock => lock.heading) != headings
+
+  give_haircut(tab, "Biscuit")
+  coat = saved_pig(tab, "Biscuit").coat
+  expect tab.is_visible("560 locks were changed. {matches}")
+  expect coat.braids().is_empty() and coat.locks.map(lock => lock.heading) == headings
+}
