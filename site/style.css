@@ -14,6 +14,7 @@
 html, body, .app { background: var(--paper); }
 
 .app :is(h1, h2, h3) { margin: 0; }
+.app [role="alertdialog"] h2 { margin-bottom: 0.75rem; }
 
 /* A name may be one word of 20 letters. */
 .app :is(h2, h3, p, strong, .pair) { overflow-wrap: anywhere; }

@@ -1,4 +1,5 @@
 // Repeating a haircut from a portrait.
+import json
 import test_tabs { BrowserTab, css, open_tab }
 import ./hands { let_visits_pass, open_from_above, rehome, saved_herd, saved_pig, stage, stroke }
 
@@ -6,6 +7,7 @@ with test_tabs
 
 const photo = css(".wall li:first-child .photo")
 const matches = "The haircut matches the portrait."
+const differs = "The haircut doesn’t match the portrait"
 
 fn take_portrait(tab: BrowserTab, name: Str) {
   for target in ["Studio", name, "Take portrait", "Salon"] { tab.click(target) }
@@ -136,4 +138,100 @@ test "the portrait's combing and braid aren't copied" {
   coat = saved_pig(tab, "Biscuit").coat
   expect tab.is_visible("560 locks were changed. {matches}")
   expect coat.braids().is_empty() and coat.locks.map(lock => lock.heading) == headings
+}
+
+test "the message says what stopped a haircut from matching" {
+  set_time_limit(120s)
+  tab = open_with_portrait("Biscuit")
+  give_haircut(tab, "Clementine")
+  expect tab.is_visible("No lock was changed. {differs}: 720 locks are too short.")
+  expect salon(tab) == ["Clementine", "52 of 52 mm", "Patience 110 of 110"]
+
+  let_visits_pass(tab, 1)
+  for target in ["Biscuit", "Top", "Braid"] { tab.click(target) }
+  stroke(tab, (0.6, 0.0), (0.6, 60.0))
+  [braid] = saved_pig(tab, "Biscuit").coat.braids().values() else panic("there should be one braid")
+  give_haircut(tab, "Biscuit")
+  expect tab.is_visible(
+    "{560 - braid.size} locks were changed. {differs}: {braid.size} locks are braided."
+  )
+  expect braid.all(spot => lengths(tab, "Biscuit")[spot] == 70)
+}
+
+test "an animal walks away from a haircut that's too much, and isn't offered one while it hides" {
+  set_time_limit(120s)
+  tab = open_with_portrait("Pepper")
+  let_visits_pass(tab, 1)
+
+  // With their tangles, her first nine long locks cost 8, 6, 10, 7, 6, 9, 6, 9 and 8 hundredths.
+  rested = json.encode(saved_herd(tab))
+  tab.store(:unsent, "herd", rested.replace(`"patience":7500`, `"patience":62`))
+  give_haircut(tab, "Pepper")
+  expect tab.is_visible("8 locks were changed. {differs}: Pepper walked away.")
+  expect tab.is_visible("Gone to hide")
+    and tab.is_visible(
+      "Walked away from the scissors once. That tool costs 50% more patience for now."
+    )
+
+  for target in ["Studio", photo] { tab.click(target) }
+  expect tab.is_disabled("Give Pepper this haircut")
+  expect tab.is_visible("Pepper is hiding until after the next visit.")
+}
+
+test "a yes cuts the coat as another tab has left it" {
+  set_time_limit(120s)
+  asking = open_with_portrait("Biscuit")
+  pictured = lengths(asking, "Biscuit")
+  let_visits_pass(asking, 1)
+  ask_for_haircut(asking, "Biscuit")
+  other = open_from_above("Biscuit")
+  other.click("Trim")
+  stroke(other, (0.5, 0.0), (0.75, 0.0))
+  before = lengths(other, "Biscuit")
+  cropped = List.filled_by(before.size, spot => before[spot] < pictured[spot]).count(it => it)
+  asking.click("Cut it")
+  expect asking.is_visible(
+    "{560 - cropped} locks were changed. {differs}: {cropped} locks are too short."
+  )
+  expect lengths(other, "Biscuit") == List.filled_by(720, spot => min(before[spot], pictured[spot]))
+}
+
+test "a yes cuts nobody else if another tab has found that animal a new home" {
+  set_time_limit(120s)
+  asking = open_with_portrait("Clementine")
+  let_visits_pass(asking, 1)
+  ask_for_haircut(asking, "Biscuit")
+  rehome(open_tab("/"), "Biscuit")
+  before = saved_herd(asking)
+  asking.click("Cut it")
+  expect asking.is_visible("Biscuit has left the herd.") and saved_herd(asking) == before
+}
+
+test "the keys alone repeat a haircut, and leave the focus on the table" {
+  set_time_limit(120s)
+  tab = open_with_portrait("Clementine")
+  for target in ["Biscuit", "Studio"] { tab.click(target) }
+  tab.press_in(photo, "enter")
+  for _ in 0..3 { tab.press("shift+tab") }
+  expect tab.is_focused("Give Biscuit this haircut")
+
+  // The question starts on its no, so a key that's pressed twice cuts nothing.
+  for key in ["enter", "enter"] { tab.press(key) }
+  expect saved_pig(tab, "Biscuit").coat.longest() == 56
+  for key in ["enter", "tab", "enter"] { tab.press(key) }
+  expect salon(tab) == ["Biscuit", "52 of 95 mm", "Patience 91 of 135"] and tab.is_focused(stage)
+}
+
+test "on a phone, the animal is in sight after a haircut from far down the album" {
+  set_time_limit(120s)
+  tab = test_tabs.open_blank_tab()
+  tab.add_touch_screen()
+  tab.resize(390, 780)
+  tab.visit("/")
+  take_portrait(tab, "Clementine")
+  place = tab.bounding_box(stage)
+  for target in ["Biscuit", "Studio"] { tab.tap(target) }
+  tab.scroll_by(css("html"), 0.0, 600.0)
+  for target in [photo, "Give Biscuit this haircut", "Cut it"] { tab.tap(target) }
+  expect tab.is_visible("720 locks were changed. {matches}") and tab.bounding_box(stage) == place
 }
