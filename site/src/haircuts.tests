@@ -49,11 +49,43 @@ test "Biscuit gets back last week's haircut, and a second time changes nothing" 
   expect tab.is_visible("560 locks were changed. {matches}") and salon(tab) == trimmed
   expect tab.count(css("dialog")) == 0
   tab.reload()
-  tab.click("Biscuit")
   expect salon(tab) == trimmed
 
   give_haircut(tab, "Biscuit")
   expect tab.is_visible("No lock was changed. {matches}") and salon(tab) == trimmed
+}
+
+test "a reload shows the animal that had the haircut, until another is chosen" {
+  set_time_limit(120s)
+  tab = open_with_portrait("Clementine")
+  give_haircut(tab, "Biscuit")
+  tab.click("Biscuit")
+  tab.reload()
+  expect salon(tab)[0] == "Biscuit"
+  tab.click("Pepper")
+  expect tab.is_focused("Pepper")
+  tab.reload()
+  expect salon(tab)[0] == "Clementine"
+  for nobody in ["/?animal=99", "/?animal=Biscuit"] {
+    tab.visit(nobody)
+    expect salon(tab)[0] == "Clementine"
+  }
+}
+
+test "a haircut that couldn't be saved is saved once there's room" {
+  set_time_limit(120s)
+  tab = open_with_portrait("Clementine")
+  tab.set_frame_rate(1)
+  tab.set_storage_full(true)
+  give_haircut(tab, "Biscuit")
+  expect tab.is_visible("720 locks were changed. {matches}") and tab.is_visible(css("#unsaved"))
+  give_haircut(tab, "Truffle")
+  tab.click("Pepper")
+  expect tab.browser_messages().is_empty()
+  tab.set_storage_full(false)
+  test_tabs.wait(5s)
+  expect lengths(tab, "Biscuit") == lengths(tab, "Clementine")
+    and not tab.is_visible(css("#unsaved"))
 }
 
 test "Biscuit gets the haircut of an animal that has left, but only after a yes" {

@@ -1,4 +1,5 @@
 // The herd as it's saved in this browser, and which animal is out of the hutch.
+import router
 import storage
 import ../rules/change { Change }
 import ../rules/haircut { Haircut, Outcome }
@@ -13,7 +14,7 @@ data Unsaved { pig: Pig, touches: List<Touch> = [] }
 
 var area = saves.area_for("herd")
 live saved = storage.slot("herd", Herd(), area: @area)
-var chosen_id = 0
+var chosen_id = id_in_address() else 0
 var unsaved: Unsaved? = none
 
 pub live herd = @saved.value
@@ -28,7 +29,11 @@ pub live chosen: Pig? =
 pub fn choose(id: Int) {
   save_touches()
   @chosen_id = id
+  if id_in_address() is some(named) and named != id { router.replace("/") }
 }
+
+// A repeated haircut puts its animal in the address, so that a reload still shows the result.
+fn id_in_address() -> Int? { (try router.query("animal")).to_int() }
 
 pub fn groom(touch: Touch) {
   if @unsaved is none { @unsaved = Unsaved { pig: @chosen else return } }
@@ -56,6 +61,7 @@ pub fn repeat_haircut(id: Int, cut: Haircut) -> Outcome? {
   save_touches()
   before = copy try @herd.pigs.get(id)?.coat
   _ = save(:repeat_haircut(id, cut))
+  router.replace("/?animal={id}")
   cut.outcome(before, try @herd.pigs.get(id)?.coat)
 }
 
