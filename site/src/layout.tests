@@ -100,3 +100,23 @@ test "a phone shows the wished style's name and the tools without scrolling" {
     hands.let_visits_pass(tab, 1)
   }
 }
+
+test "a link on the nursery's first screen brings a phone to the best pairs, each time" {
+  set_time_limit(120s)
+  (link, heading) = (test_tabs.role(:link, "Best pairs"), css("#best-pairs h2"))
+  tab = open_tab("/")
+  tab.resize(390, 780)
+  tab.click("Nursery")
+  for _ in 0..2 {
+    expect is_on_phone_screen(tab.bounding_box(link))
+    expect not is_on_phone_screen(tab.bounding_box(heading))
+    tab.click(link)
+    test_tabs.wait(1s)
+    expect is_on_phone_screen(tab.bounding_box(heading))
+    tab.press("tab")
+    expect tab.is_focused("Permanent mohawk")
+    for room in ["Salon", "Nursery"] { tab.click(room) }
+  }
+}
+
+fn is_on_phone_screen(box: test_tabs.BoundingBox) -> Bool { 0.0 <= box.y <= 780.0 - box.height }

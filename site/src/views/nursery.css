@@ -4,6 +4,7 @@
   gap: 1rem;
 }
 
+.shortcut { margin: 0 0 0.6rem; }
 header { display: flex; align-items: center; justify-content: space-between; gap: 0.5rem; }
 h3 { font-size: 1em; }
 

@@ -41,6 +41,9 @@ pub view Nursery() {
     none
   }
 
+  <p class="shortcut">
+    "Not sure who to pair? See the " <a href="#best-pairs">"Best pairs"</a> " below."
+  </p>
   <div class="nursery">
     <Parent sex={:sow} chosen={@mother} odds={@odds} on.choose={@mother_id = value}/>
     <Parent sex={:boar} chosen={@father} odds={@odds} on.choose={@father_id = value}/>
