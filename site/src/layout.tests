@@ -119,4 +119,14 @@ test "a link on the nursery's first screen brings a phone to the best pairs, eac
   }
 }
 
+test "How to play mentions the haircut, and opens at its top though a phone can't show it all" {
+  set_time_limit(120s)
+  tab = open_tab("/")
+  tab.resize(390, 780)
+  tab.click("How to play")
+  test_tabs.wait(1s)
+  expect tab.has_text(css("#help"), "Give Biscuit this haircut")
+  expect is_on_phone_screen(tab.bounding_box(css("#help h2"))) and tab.is_focused("Got it")
+}
+
 fn is_on_phone_screen(box: test_tabs.BoundingBox) -> Bool { 0.0 <= box.y <= 780.0 - box.height }

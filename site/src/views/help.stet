@@ -3,7 +3,10 @@ import widgets/shortcuts
 import ./toolbar
 
 pub view Help(on.close) {
-  <dialog.Dialog aria-label="How to play" on.close={on.close()}>
+  // The focus starts on the button at the end, which would scroll the first lines out of sight.
+  task start_at_top { Window.scroll("help", 0, 0) }
+
+  <dialog.Dialog id="help" aria-label="How to play" on.close={on.close()}>
     <div class="stack">
       <h2>"How to play"</h2>
       <p>
