@@ -12,6 +12,7 @@ import tempfile
 from driver import Browser, chromium_or_skip, serve_site
 
 SAVE = "localStorage[Object.keys(localStorage).find(key => key.endsWith('/herd'))]"
+ALBUM = SAVE.replace("/herd", "/album")
 
 STROKE_TIMES = """(async () => {
   const stage = document.querySelector('#stage'), times = [];
@@ -38,6 +39,18 @@ RANKING_TIMES = """(async () => {
     last = performance.now();
   }
   return [last - start, stall];
+})()"""
+
+
+# From the yes until the salon has been drawn.
+HAIRCUT_TIME = """(async () => {
+  const start = performance.now();
+  [...document.querySelectorAll('button')].find(it => it.textContent.trim() == 'Cut it').click();
+  while (!document.querySelector('#stage') && performance.now() - start < 30000) {
+    await new Promise(go => setTimeout(go));
+  }
+  await new Promise(go => requestAnimationFrame(() => setTimeout(go)));
+  return performance.now() - start;
 })()"""
 
 
@@ -74,6 +87,29 @@ def time_strokes(browser):
     return statistics.median(times)
 
 
+def time_haircut(browser, herd):
+    """The last of a full album's portraits has every lock to cut, to one of three lengths."""
+    browser.click("Studio")
+    browser.click("Take portrait")
+    browser.expect("document.querySelectorAll('.photo').length", 1)
+    portrait = json.loads(browser.read(ALBUM))["entries"][0]["portrait"]
+    lengths = [1 + spot % 3 for spot in range(720)]
+    for lock, length in zip(portrait["coat"]["locks"], lengths):
+        lock["l"] = length
+    album = {"next_id": 48, "entries": [{"id": id, "portrait": portrait} for id in range(48)]}
+    browser.read(f"{ALBUM} = {json.dumps(json.dumps(album))}")
+    load(browser, herd)
+    browser.click("Studio")
+    browser.expect("document.querySelectorAll('.photo').length", 48)
+    browser.read("document.querySelectorAll('.photo')[47].click()")
+    browser.click("Give Cavy 0 this haircut")
+    browser.expect("!!document.querySelector('[role=alertdialog]')", True)
+    time = browser.read(HAIRCUT_TIME)
+    browser.expect("document.body.textContent.includes('720 locks were changed')", True)
+    assert [lock["l"] for lock in json.loads(browser.read(SAVE))["pigs"][0][1]["coat"]["locks"]] == lengths
+    return time
+
+
 def main():
     chromium, url = chromium_or_skip(), serve_site()
     with tempfile.TemporaryDirectory(ignore_cleanup_errors=True) as profile:
@@ -97,11 +133,13 @@ def main():
             browser.click("Whorl 6: burst, on the right")
             browser.expect("['#line button', '#origin'].map(it => document.querySelector(it)?.textContent)",
                            ["Cavy 998 (no. 999, has left)", "Cavy 0 brought this whorl to the herd."])
+            haircut = time_haircut(browser, herd)
 
     print(f"A stroke takes {thin:.0f} ms with 12 entries, and {thick:.0f} ms with 1,000.")
     print(f"The best pairs take {ranking:.0f} ms, and stall the page for at most {stall:.0f} ms.")
+    print(f"A haircut of 720 locks takes {haircut:.0f} ms.")
     if "--timed" in sys.argv:
-        assert thick < 1.5 * thin and ranking < 2000 and stall < 500
+        assert thick < 1.5 * thin and ranking < 2000 and stall < 500 and haircut < 2000
 
 
 main()
