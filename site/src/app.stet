@@ -5,6 +5,7 @@ import widgets/tabs
 import widgets/toasts
 import widgets/tooltips
 import ./rules/change { Change }
+import ./rules/haircut { Haircut }
 import ./rules/herd { Herd }
 import ./state/album
 import ./state/bench
@@ -13,6 +14,7 @@ import ./state/portraits { Album }
 import ./state/retries
 import ./state/saves
 import ./state/visits
+import ./views/enlargement
 import ./views/help { Help }
 import ./views/nursery { Nursery }
 import ./views/papers
@@ -45,6 +47,16 @@ claim before hutch.save(change) {
   }
 }
 
+// No haircut is repeated unless the player was asked about that animal, and said yes.
+claim never uses Haircut.repeat except [Change.make]
+
+claim before hutch.save(change) {
+  if change is :repeat_haircut(id, _) {
+    dialog.confirm returned true
+      and any enlargement.confirm_haircut(pig) returned true { pig.id == id }
+  }
+}
+
 // Time passes for the herd only at a visit.
 claim never uses Herd.rest except [Change.make]
 
@@ -58,6 +70,10 @@ claim never uses visits.see_off except [visits.open_door]
 // afresh.
 claim before Album.remove(_, _) { dialog.confirm returned true }
 claim never uses Album.new except [album.saved]
+
+// Only a sitting and the Remove button change the album, so a haircut can't.
+claim never uses Album.add except [studio.Sitting]
+claim never uses Album.remove except [enlargement.ask_to_remove]
 
 table Room  | label: Str {
   salon     | "Salon"

@@ -24,25 +24,38 @@ pub fn Haircut.repeat(self, edit animals: Herd, id: Int) {
     animals.pigs.get(id) is some(now) and follows_haircut(was, now, self)
   }
 
-  for spot in 0..lock_count { animals.groom(id, :trim(Set.of([spot]), @lengths[spot])) }
+  for spot in 0..lock_count {
+    invariant herd.changes_only(id, old animals, animals)
+    invariant identical(animals.book, old animals.book)
+    invariant if old animals.pigs.get(id) is some(was) {
+      animals.pigs.get(id) is some(now) and follows_haircut_up_to(spot, was, now, self)
+    }
+
+    animals.groom(id, :trim(Set.of([spot]), @lengths[spot]))
+  }
 }
 
 // All that a haircut does to an animal.
 pub spec fn follows_haircut(was: Pig, now: Pig, cut: Haircut) -> Bool {
+  follows_haircut_up_to(lock_count, was, now, cut)
+}
+
+spec fn follows_haircut_up_to(reached: Int, was: Pig, now: Pig, cut: Haircut) -> Bool {
   if was.is_away { return now == was }
+  blame = Memory { tool: :scissors, age: was.age }
   now.genes == was.genes
     and (now.name, now.age, now.has_had_treat) == (was.name, was.age, was.has_had_treat)
     and now.patience <= was.patience
-    and now.memories
-      == if now.is_away {
-        was.memories + [Memory { tool: :scissors, age: was.age }]
-      } else {
-        was.memories
-      }
+    and (if now.is_away {
+      now.memories == was.memories + [blame]
+    } else {
+      now.memories == was.memories
+    })
     and every spot in 0..lock_count {
       (before, after) = (was.coat.locks[spot], now.coat.locks[spot])
-      if before.braid is none and before.length > cut.lengths[spot] {
-        is_cut_to(before, after, cut.lengths[spot]) or (now.is_away and after == before)
+      if spot < reached and before.braid is none and before.length > cut.lengths[spot] {
+        (is_cut_to(before, after, cut.lengths[spot]) and now.patience < was.patience)
+          or (now.is_away and after == before)
       } else {
         after == before
       }

@@ -1,6 +1,5 @@
 import ./change { Change }
 import ./samples
-import ./touch { Touch }
 
 const clementine = 0
 const biscuit = 1

@@ -25,8 +25,8 @@ pub view Enlargement(entry: Entry, on.close, on.haircut) {
     skip if running
 
     if not await confirm_haircut(pig) { return }
-    outcome = hutch.repeat_haircut(pig.id, cut)
-      else return toasts.show("{pig.name} has left the herd.")
+    outcome =
+      hutch.repeat_haircut(pig.id, cut) else return toasts.show("{pig.name} has left the herd.")
     kind: toasts.Kind = if outcome.is_match() { :success } else { :warning }
     toasts.show(words.haircut_news(pig.name, outcome), kind: kind, duration: 10s)
     await on.haircut()
