@@ -150,6 +150,14 @@ pub fn Coat.pull_of(self, touch: Touch) -> Int {
   List.filled_by(lock_count, spot => @touched(spot, touch).1).sum()
 }
 
+// What it costs to trim one lock depends on no other.
+pub proof fn pull_of_one_snip(coat: Coat, spot: Spot, length: Millimeters) {
+  spec snip = Touch.trim(Set.of([spot]), length)
+  claim if coat.pull_of(snip) returns pull {
+    pull == if coat.locks[spot].is_loose() { coat.locks[spot].trim_pull(length) } else { 0 }
+  }
+}
+
 // Whether this is a braid with too few usable locks to plait.
 pub fn Coat.is_too_thin(self, touch: Touch) -> Bool {
   :braid(headings, _) = touch else return false

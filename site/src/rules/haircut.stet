@@ -28,7 +28,15 @@ pub fn Haircut.repeat(self, edit animals: Herd, id: Int) {
     invariant herd.changes_only(id, old animals, animals)
     invariant identical(animals.book, old animals.book)
     invariant if old animals.pigs.get(id) is some(was) {
-      animals.pigs.get(id) is some(now) and follows_haircut_up_to(spot, was, now, self)
+      animals.pigs.get(id) is some(now) and is_cut_up_to(spot, was, now, self)
+    }
+
+    invariant if old animals.pigs.get(id) is some(was) {
+      animals.pigs.get(id) is some(now) and has_paid_up_to(spot, was, now, self)
+    }
+
+    if animals.pigs.get(id) is some(now) {
+      proof coat.pull_of_one_snip(now.coat, spot, @lengths[spot])
     }
 
     animals.groom(id, :trim(Set.of([spot]), @lengths[spot]))
@@ -37,15 +45,21 @@ pub fn Haircut.repeat(self, edit animals: Herd, id: Int) {
 
 // All that a haircut does to an animal.
 pub spec fn follows_haircut(was: Pig, now: Pig, cut: Haircut) -> Bool {
-  follows_haircut_up_to(lock_count, was, now, cut)
+  is_cut_up_to(lock_count, was, now, cut) and has_paid_up_to(lock_count, was, now, cut)
 }
 
-spec fn follows_haircut_up_to(reached: Int, was: Pig, now: Pig, cut: Haircut) -> Bool {
+// It pays for each lock, and leaves exactly when they come to more than its patience.
+spec fn has_paid_up_to(reached: Int, was: Pig, now: Pig, cut: Haircut) -> Bool {
+  cost = range_list(0, reached).sum(spot => cost_at(spot, was, cut))
+  was.is_away
+    or (now.is_away == (cost > was.patience) and now.patience == max(was.patience - cost, 0))
+}
+
+spec fn is_cut_up_to(reached: Int, was: Pig, now: Pig, cut: Haircut) -> Bool {
   if was.is_away { return now == was }
   blame = Memory { tool: :scissors, age: was.age }
   now.genes == was.genes
     and (now.name, now.age, now.has_had_treat) == (was.name, was.age, was.has_had_treat)
-    and now.patience <= was.patience
     and (if now.is_away {
       now.memories == was.memories + [blame]
     } else {
@@ -54,12 +68,18 @@ spec fn follows_haircut_up_to(reached: Int, was: Pig, now: Pig, cut: Haircut) ->
     and every spot in 0..lock_count {
       (before, after) = (was.coat.locks[spot], now.coat.locks[spot])
       if spot < reached and before.braid is none and before.length > cut.lengths[spot] {
-        (is_cut_to(before, after, cut.lengths[spot]) and now.patience < was.patience)
-          or (now.is_away and after == before)
+        is_cut_to(before, after, cut.lengths[spot]) or (now.is_away and after == before)
       } else {
         after == before
       }
     }
+}
+
+// What trimming just this lock by hand would cost.
+spec fn cost_at(spot: Int, was: Pig, cut: Haircut) -> Int {
+  lock = was.coat.locks[spot]
+  pull = if lock.braid is none { lock.trim_pull(cut.lengths[spot]) } else { 0 }
+  if was.is_wary_of(:scissors) { pull * 3 / 2 } else { pull }
 }
 
 // It lies as it did, and can only have lost tangle with the hair that was cut off.
