@@ -27,6 +27,58 @@ pub fn stroke(tab: BrowserTab, from: (F64, F64), to: (F64, F64)) {
   tab.pointer_up()
 }
 
+// What can be pressed, which is the front dialog or else the page, and a point of the window as a
+// point of that.
+fn locate(tab: BrowserTab, point: Point) -> (Text, Point) {
+  dialogs = [css("[role=alertdialog]"), css("dialog")]
+  target = dialogs.first_where(it => tab.count(it) == 1) else css("html")
+  box = tab.bounding_box(target)
+  (target, point - Point { x: box.x, y: box.y })
+}
+
+pub fn middle_of(tab: BrowserTab, target: Str) -> Point {
+  box = tab.bounding_box(target)
+  Point { x: box.x + box.width / 2.0, y: box.y + box.height / 2.0 }
+}
+
+// These take points of the window, and press whatever is there.
+pub fn move_mouse(tab: BrowserTab, point: Point) {
+  (target, place) = locate(tab, point)
+  tab.point_at(target, place.x, place.y)
+}
+
+pub fn click_at(tab: BrowserTab, point: Point) {
+  move_mouse(tab, point)
+  tab.pointer_down()
+  tab.pointer_up()
+}
+
+pub fn put_finger(tab: BrowserTab, point: Point, finger: Int = 1) {
+  (target, place) = locate(tab, point)
+  tab.finger_down(target, place.x, place.y, finger: finger)
+}
+
+pub fn tap_at(tab: BrowserTab, point: Point) {
+  put_finger(tab, point)
+  tab.finger_up()
+}
+
+// A new game, in which these controls have been pressed.
+pub fn open_after(targets: [Str], browser: Str = "tab") -> BrowserTab {
+  tab = open_tab("/", browser: browser)
+  for target in targets { tab.click(target) }
+  tab
+}
+
+pub fn open_phone_after(targets: [Str], browser: Str = "phone") -> BrowserTab {
+  tab = test_tabs.open_blank_tab(browser: browser)
+  tab.add_touch_screen()
+  tab.resize(390, 780)
+  tab.visit("/")
+  for target in targets { tab.tap(target) }
+  tab
+}
+
 pub fn saved_herd(tab: BrowserTab) -> Herd {
   text = tab.stored(:unsent, "herd") else return Herd()
   json.try_decode<Herd>(text) else panic("the saved herd can't be read")
