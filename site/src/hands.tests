@@ -53,9 +53,21 @@ pub fn click_at(tab: BrowserTab, point: Point) {
   tab.pointer_up()
 }
 
+pub fn drag_mouse(tab: BrowserTab, from: Point, to: Point) {
+  move_mouse(tab, from)
+  tab.pointer_down()
+  move_mouse(tab, to)
+  tab.pointer_up()
+}
+
 pub fn put_finger(tab: BrowserTab, point: Point, finger: Int = 1) {
   (target, place) = locate(tab, point)
   tab.finger_down(target, place.x, place.y, finger: finger)
+}
+
+pub fn move_finger(tab: BrowserTab, point: Point, finger: Int = 1) {
+  (target, place) = locate(tab, point)
+  tab.finger_move(target, place.x, place.y, finger: finger)
 }
 
 pub fn tap_at(tab: BrowserTab, point: Point) {
