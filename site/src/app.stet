@@ -13,6 +13,7 @@ import ./state/hutch
 import ./state/portraits { Album }
 import ./state/retries
 import ./state/saves
+import ./state/second_presses
 import ./state/visits
 import ./views/enlargement
 import ./views/help { Help }
@@ -106,7 +107,7 @@ view Page() {
     }
   }
 
-  <div class="app light" on.keydown={hear(event)}>
+  <div class="app light" on.mount={second_presses.listen()} on.keydown={hear(event)}>
     <header class="masthead">
       <h1>"A Guinea Pig’s " <em>"Cowlicks"</em></h1>
       <tabs.Tabs

@@ -93,6 +93,9 @@ test "whichever dialog a press closes, and whatever the tool, a second press doe
     ] {
       tab.click(opener)
       wait(600ms)
+
+      // This scrolls a long dialog to its button.
+      tab.hover(closer)
       was_heard = is_heard(tab, pointer, closer, 480ms, at(-20.0, -21.0))
       expect (tool, closer, was_heard) == (tool, closer, false)
     }
