@@ -80,6 +80,15 @@ class Browser:
         for kind in ("keyDown", "keyUp"):
             self.call("Input.dispatchKeyEvent", type=kind, key=key)
 
+    def resize(self, width, height):
+        self.call("Emulation.setDeviceMetricsOverride",
+                  width=width, height=height, deviceScaleFactor=1, mobile=False)
+
+    def mouse(self, kind, point, button="left", held=0):
+        """`held` has a bit for each button that's down afterward: 1 for the left, 2 for the right."""
+        self.call("Input.dispatchMouseEvent", type=f"mouse{kind}", x=point[0], y=point[1],
+                  button=button, buttons=held, clickCount=int(kind != "Moved"))
+
 
 def chromium_or_skip():
     names = [os.environ.get("CHROME"), os.environ.get("CHROME_PATH"), "chromium", "google-chrome"]

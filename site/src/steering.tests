@@ -1,6 +1,12 @@
 // A tool works only where the player has aimed it, with a keyboard and a pointer both at hand.
 import test_tabs { BrowserTab, css }
-import ./hands { open_from_above, point_at_skin, saved_pig, stage }
+import ./drawing/shapes { at }
+import ./hands {
+  middle_of, move_finger, move_mouse, open_after, open_from_above, open_phone_after, point_at_skin,
+  put_finger, saved_pig, stage,
+}
+import ./rules/body
+import ./rules/founders
 import ./rules/pig { Pig }
 
 with test_tabs
@@ -78,4 +84,47 @@ test "a click takes over from the keys, and keeps what they had cut" {
   by_keys = cut_count(tab)
   tab.pointer_up()
   expect 0 < by_keys < cut_count(tab)
+}
+
+// How many of Biscuit's locks are shorter than in a new game.
+fn shortened(tab: BrowserTab) -> Int {
+  (was, now) = (founders.founders()[1].coat, saved_pig(tab, "Biscuit").coat)
+  body.spots_where(_ => true).count(spot => now.locks[spot].length < was.locks[spot].length)
+}
+
+test "a pinch cuts nothing, though its first finger would by itself" {
+  set_time_limit(120s)
+  tab = open_phone_after(["Biscuit", "Trim"])
+  (middle, step) = (middle_of(tab, stage), at(20.0, 0.0))
+  put_finger(tab, middle - step)
+  test_tabs.wait(60ms)
+  put_finger(tab, middle + step, finger: 2)
+  move_finger(tab, middle - step * 5.0)
+  move_finger(tab, middle + step * 5.0, finger: 2)
+  for finger in [1, 2] { tab.finger_up(finger: finger) }
+  expect shortened(tab) == 0
+  expect tab.is_visible("Patience 135 of 135")
+
+  hands.tap_at(tab, middle - step)
+  expect shortened(tab) == 27
+
+  alone = open_phone_after(["Biscuit", "Trim"], browser: "alone")
+  put_finger(alone, middle - step)
+  move_finger(alone, middle - step * 5.0)
+  alone.finger_up()
+  expect shortened(alone) == 83
+}
+
+test "turning the wheel during a press cuts no more than a click" {
+  set_time_limit(120s)
+  tab = open_after(["Biscuit", "Trim"])
+  tab.resize(900, 700)
+  top = tab.bounding_box(stage).y
+  move_mouse(tab, at(420.0, 500.0))
+  tab.pointer_down()
+  tab.scroll_by(stage, 0.0, 100.0)
+  expect tab.bounding_box(stage).y == top - 100.0
+  move_mouse(tab, at(421.0, 500.0))
+  tab.pointer_up()
+  expect shortened(tab) == 26
 }
