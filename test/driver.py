@@ -89,6 +89,18 @@ class Browser:
         self.call("Input.dispatchMouseEvent", type=f"mouse{kind}", x=point[0], y=point[1],
                   button=button, buttons=held, clickCount=int(kind != "Moved"))
 
+    def touch(self, kind, fingers):
+        points = [{"id": id, "x": x, "y": y} for id, (x, y) in fingers.items()]
+        self.call("Input.dispatchTouchEvent", type=f"touch{kind}", touchPoints=points)
+        self.wait_for_frame()
+
+    def scroll(self, top):
+        self.read(f"scrollTo(0, {top})")
+        self.wait_for_frame()
+
+    def wait_for_frame(self):
+        self.read("new Promise(go => requestAnimationFrame(() => setTimeout(go)))")
+
 
 def chromium_or_skip():
     names = [os.environ.get("CHROME"), os.environ.get("CHROME_PATH"), "chromium", "google-chrome"]

@@ -128,3 +128,22 @@ test "turning the wheel during a press cuts no more than a click" {
   tab.pointer_up()
   expect shortened(tab) == 26
 }
+
+test "with any tool, scrolling at the end of a stroke adds nothing to it" {
+  set_time_limit(240s)
+  tool = each("Comb", "Trim", "Braid")
+  [still, scrolled] = [0.0, 100.0].map(distance => {
+    tab = open_after(["Biscuit", "Left", tool], browser: "by {distance}")
+    tab.resize(900, 700)
+    move_mouse(tab, at(500.0, 450.0))
+    tab.pointer_down()
+    move_mouse(tab, at(560.0, 450.0))
+    if distance > 0.0 { tab.scroll_by(stage, 0.0, distance) }
+    move_mouse(tab, at(561.0, 450.0))
+    tab.pointer_up()
+    saved_pig(tab, "Biscuit")
+  }) else panic("there are two games")
+
+  is_same = scrolled == still
+  expect is_same and still.patience < still.full_patience()
+}
