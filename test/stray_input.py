@@ -15,11 +15,10 @@ from driver import Browser, chromium_or_skip, serve_site
 SAVE = "localStorage[Object.keys(localStorage).find(key => key.endsWith('/herd'))]"
 
 
-def new_game(browser, tool):
+def new_game(browser, tool, size=(900, 700)):
     # Each port has its own storage.
-    url = serve_site()
-    browser.call("Page.navigate", url=url)
-    browser.expect("location.href", url)
+    browser.open(serve_site())
+    browser.resize(*size)
     for label in ("Biscuit", "Left", tool, "Rename", "Save"):
         browser.click(label)
     browser.expect(f"!!{SAVE} && !document.querySelector('dialog')", True)
@@ -43,7 +42,7 @@ def lost_release(browser):
 
 
 def check_cuts_as_a_click(browser, play):
-    new_game(browser, "Trim")
+    new_game(browser, "Trim", size=(1280, 800))
     before = saved_biscuit(browser)["coat"]["locks"]
     play(browser)
     cut = sum(was != now for was, now in zip(before, saved_biscuit(browser)["coat"]["locks"]))
@@ -143,11 +142,8 @@ def main():
     chromium = chromium_or_skip()
     with tempfile.TemporaryDirectory(ignore_cleanup_errors=True) as profile:
         with Browser(chromium, profile) as browser:
-            browser.open("about:blank")
-            browser.resize(1280, 800)
             for play in (both_buttons, lost_release):
                 check_cuts_as_a_click(browser, play)
-            browser.resize(900, 700)
             luck = random.Random(sys.argv[1] if sys.argv[1:] else "")
             for tool, count in (("Comb", 6), ("Trim", 4), ("Braid", 4)):
                 check_fumbles(browser, tool, count, luck)

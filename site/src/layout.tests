@@ -18,6 +18,7 @@ test "on a phone, the table stays under the finger when the mood changes during 
   box = tab.bounding_box(stage)
   expect tab.is_visible("Purring")
   tab.finger_down(stage, box.width * 0.4, box.height * 0.45)
+  tab.finger_move(stage, box.width * 0.4 + 12.0, box.height * 0.45)
   expect tab.is_visible("Putting up with it")
   expect tab.bounding_box(stage) == box
 }

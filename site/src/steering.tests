@@ -147,3 +147,18 @@ test "with any tool, scrolling at the end of a stroke adds nothing to it" {
   is_same = scrolled == still
   expect is_same and still.patience < still.full_patience()
 }
+
+test "after a second finger, not even the keys groom until every finger is lifted" {
+  set_time_limit(120s)
+  tab = open_after(["Biscuit", "Left", "Trim"])
+  for finger in [1, 2] {
+    put_finger(tab, at(400.0 + 100.0 * F64(finger), 400.0), finger: finger)
+  }
+
+  tab.finger_up(finger: 2)
+  for key in ["space", "space"] { tab.press_in(stage, key) }
+  tab.finger_up()
+  expect shortened(tab) == 0
+  for key in ["left", "space", "space"] { tab.press_in(stage, key) }
+  expect shortened(tab) > 0
+}

@@ -19,6 +19,8 @@ pub type Input = keys | pointer
 
 type Gesture =
   | turning(from: Point, pose: Pose)
+  // A finger's moves are kept until it's known to be grooming, and not beginning a pinch.
+  | waiting(from: Point, moves: List<(Point, Point)>)
   | stroking(last_dab: Point)
   | gathering(from: Point, tufts: List<Tuft>)
 
@@ -32,6 +34,9 @@ pub var clippings: List<Clipping> = []
 pub var hand: Point? = none
 var gesture: Gesture? = none
 var pressed_by = Input.pointer
+
+// From when a second finger comes onto the table until the last has left it.
+var is_crowded = false
 
 pub live pig = hutch.chosen
 pub live figure = @pig.map(it => Frozen.of(Figure(it.genes, it.coat)))
@@ -71,12 +76,23 @@ pub fn set_ribbon(ribbon: Ribbon) { @ribbon = ribbon }
 // Until a gesture ends, only the input that began it can move the hand or lift it.
 pub fn can_steer(input: Input) -> Bool { @gesture is none or @pressed_by == input }
 
-pub fn press(input: Input, point: Point) {
+pub fn count_fingers(count: Int) {
+  if count != 1 { @is_crowded = count > 1 }
+  if @is_crowded and @holds_tool { cancel() }
+}
+
+pub fn press(input: Input, point: Point, should_wait: Bool = false) {
   cancel()
   @pressed_by = input
   @hand = point
   if not is_on_pig(point) {
     @gesture = :turning(point, @pose)
+    return
+  }
+
+  if @is_crowded { return }
+  if should_wait {
+    @gesture = :waiting(point, [])
     return
   }
 
@@ -98,12 +114,37 @@ pub fn move_to(input: Input, point: Point) {
   match @gesture else return {
     :turning(from, pose) => @pose = pose.dragged(point - from)
     :stroking(last_dab) => stroke(last_dab, point)
-    :gathering(_, _) => {}
+    :waiting(_, _) | :gathering(_, _) => {}
   }
+}
+
+// The pointer has moved while it's down. `from` is where the hand was, unless the page has scrolled.
+pub fn drag(from: Point, to: Point) {
+  if not can_steer(:pointer) { return }
+  if edit @gesture is some(:waiting(_, moves)) { moves.push((from, to)) }
+  if @hand is some(hand) and (from - hand).length() > 0.01 { skip(hand, from) }
+  move_to(:pointer, to)
+}
+
+// Leaves this stretch out of the gesture, since it was the picture that moved and not the hand.
+fn skip(from: Point, to: Point) {
+  @gesture = match @gesture else return {
+    :turning(start, pose) => :turning(start + to - from, pose)
+    :gathering(start, tufts) => :gathering(start + to - from, tufts)
+    :stroking(_) => :stroking(to)
+    :waiting(_, _) => return
+  }
+}
+
+pub fn stop_waiting() {
+  some(:waiting(start, moves)) = copy @gesture else return
+  press(:pointer, start)
+  for (from, to) in moves { drag(from, to) }
 }
 
 pub fn release(input: Input) {
   if not can_steer(input) { return }
+  stop_waiting()
   if @gesture is some(:gathering(from, tufts)) and @hand is some(to) { tie(tufts, to - from) }
   cancel()
 }

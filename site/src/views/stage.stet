@@ -3,13 +3,14 @@ import browser
 import ../drawing/aim
 import ../drawing/area
 import ../drawing/camera { Point }
-import ../drawing/canvas { Fit }
+import ../drawing/canvas
 import ../drawing/features { Expression }
 import ../drawing/scene { Scene }
 import ../rules/pig { Pig }
 import ../rules/styles
 import ../state/bench
 import ../state/keys
+import ../state/pointers
 import ./overlay { Overlay }
 import ./poses { PoseButtons }
 import ./toolbar { ToolIcon }
@@ -26,9 +27,6 @@ pub view Stage(pig: Pig) {
 
   // How far the animal has got with leaving, from 0 to 1.
   var exit = if pig.is_away { 1.0 } else { 0.0 }
-
-  // The pointer that's down. Any other finger is ignored until it's lifted.
-  var pointer_id: Int? = none
 
   live expression: Expression = match words.mood_of(pig) {
     :purring | :settled => if @is_blinking { :blinking } else { :content }
@@ -83,33 +81,10 @@ pub view Stage(pig: Pig) {
 
   fn begin(element: HTMLCanvasElement) {
     @surface = element
-    let_go()
+    pointers.start_afresh()
   }
 
-  fn let_go() {
-    @pointer_id = none
-    bench.cancel()
-    bench.withdraw()
-  }
-
-  fn press(event: PointerEvent) {
-    if @pointer_id is not none or event.button != 0 { return }
-    @pointer_id = event.id
-    bench.press(:pointer, point_of(event))
-  }
-
-  fn follow(event: PointerEvent) {
-    if @pointer_id is none or @pointer_id == event.id { bench.move_to(:pointer, point_of(event)) }
-  }
-
-  fn lift(event: PointerEvent, is_canceled: Bool) {
-    if @pointer_id != event.id { return }
-    @pointer_id = none
-    if is_canceled { bench.cancel() } else { bench.release(:pointer) }
-    if event.touch { bench.withdraw() }
-  }
-
-  <div class="stage">
+  <div class="stage" on.pointerenter={pointers.enter(event)} on.pointerleave={pointers.leave(event)}>
     <canvas
       id="stage"
       role="application"
@@ -118,13 +93,13 @@ pub view Stage(pig: Pig) {
       aria-label="{pig.name} on the grooming table"
       class.holding={bench.holds_tool and bench.can_steer(:pointer)}
       on.mount={begin(element)}
-      on.pointerdown={press(event)}
-      on.pointermove={follow(event)}
-      on.pointerup={lift(event, false)}
-      on.pointercancel={lift(event, true)}
-      on.pointerleave={bench.withdraw()}
+      on.pointerdown={pointers.press(event)}
+      on.pointermove={pointers.follow(event)}
+      on.pointerup={pointers.lift(event)}
+      on.pointercancel={pointers.lift(event, is_canceled: true)}
+      on.pointerleave={pointers.withdraw(event)}
       on.keydown={if keys.press(event) { event.prevent_default() }}
-      on.blur={let_go()}
+      on.blur={pointers.let_go()}
     ></canvas>
     <Overlay/>
     <div class="frame">
@@ -163,8 +138,4 @@ view Gone(pig: Pig) {
       "That pulled too hard. {pig.name} is hiding until after the next visit, and will remember {words.noun_for(memory.tool)}."
     </p>
   </div>
-}
-
-fn point_of(event: PointerEvent) -> Point {
-  Fit(Point { x: event.width, y: event.height }).to_picture(Point { x: event.x, y: event.y })
 }
