@@ -1,7 +1,16 @@
 // Untie takes the braid that shows where it's pressed.
-import test_tabs { BrowserTab }
+import json
+import random
+import test_tabs { BrowserTab, TestColor }
+import ./drawing/camera { Camera, Point, Pose }
+import ./drawing/canvas { Fit }
+import ./drawing/depths
+import ./drawing/figure { Figure }
+import ./drawing/plaits { Plait }
 import ./drawing/shapes { at }
-import ./hands { click_at, drag_mouse, open_after, saved_pig }
+import ./hands { click_at, drag_mouse, open_after, saved_pig, stage }
+import ./rules/body { Heading }
+import ./rules/herd { Herd }
 import ./rules/lock { Ribbon }
 
 with test_tabs
@@ -40,4 +49,64 @@ test "a pigtail on the far side can't be untied until the table is turned" {
   tab.click("Right")
   click_at(tab, at(517.0, 365.0))
   expect braids(tab).is_empty()
+}
+
+// Biscuit has a braid in each ribbon, tied anywhere and pulled any way.
+fn braided_herd(seed: u64) -> Herd {
+  var animals = Herd(), luck = random.new(seed)
+  for ribbon in Ribbon.all {
+    place = body.skin_at(0.45 + 0.4 * luck.float(), 200.0 * luck.float() - 100.0).position
+    spots = body.spots_where(root => root.position.distance_to(place) < 20.0)
+    heading = Heading(luck.below(360))
+    animals.groom(1, :braid(Map.of(spots, spot => (spot, heading)), ribbon))
+  }
+
+  animals
+}
+
+fn is_knot_of(ribbon: Ribbon, pixel: TestColor) -> Bool {
+  color = plaits.color_of(ribbon).lit(0.2)
+  [color.r - F64(pixel.r), color.g - F64(pixel.g), color.b - F64(pixel.b)].all(it => it.abs() < 2.0)
+}
+
+// Whether any of a braid is near this point, and not behind the body.
+fn could_show(plait: Plait, figure: Figure, lens: Camera, point: Point) -> Bool {
+  hair = figure.tufts.filter(it => it.lock.braid == plait.braid).flat_map(it => it.strand.points)
+  (plait.points + hair).any(it => {
+    (lens.project(it) - point).length() < 25.0 * lens.scale and not depths.is_buried(it, lens)
+  })
+}
+
+test "from any side, a bow that shows is untied, and a braid that's hidden never is" {
+  set_time_limit(240s)
+  (label, turn, tilt) = each(
+    ("Front", 48, 20),
+    ("Left", -90, 14),
+    ("Top", 90, 90),
+    ("Right", 90, 14),
+    ("Back", 150, 30),
+  )
+  (animals, lens) = (braided_herd(u64(turn + tilt + 180)), Camera(Pose { turn, tilt }))
+  before = animals.pigs.get(1) else panic("Biscuit is missing")
+  figure = Figure(before.genes, before.coat)
+  tab = open_after(["Biscuit", "Untie", label])
+  box = tab.bounding_box(stage)
+  var bows = 0
+  for end in figure.plaits.flat_map(it => [it.points[0], it.points[it.points.size - 1]]) {
+    point = lens.project(end)
+    tab.store(:unsent, "herd", json.encode(animals))
+    place = Fit(at(box.width, box.height)).to_box(point)
+    pixel = tab.color_at(stage, place.x, place.y)
+    click_at(tab, at(box.x, box.y) + place)
+    after = saved_pig(tab, "Biscuit")
+    untied = figure.plaits.filter(it => not after.coat.braids().has(it.braid))
+    expect untied.all(it => could_show(it, figure, lens, point))
+    expect untied.is_empty() == (after == before)
+    if Ribbon.all.first_where(it => is_knot_of(it, pixel)) is some(ribbon) {
+      expect untied.map(it => it.braid.ribbon) == [ribbon]
+      bows += 1
+    }
+  }
+
+  expect bows > 0
 }
