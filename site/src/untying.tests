@@ -12,6 +12,7 @@ import ./hands { click_at, drag_mouse, open_after, saved_pig, stage }
 import ./rules/body { Heading }
 import ./rules/herd { Herd }
 import ./rules/lock { Ribbon }
+import ./rules/samples
 
 with test_tabs
 
@@ -109,4 +110,32 @@ test "from any side, a bow that shows is untied, and a braid that's hidden never
   }
 
   expect bows > 0
+}
+
+test "of two plaits that overlap beyond the rump, the near one is untied, even by its tassel" {
+  set_time_limit(120s)
+  var animals = Herd()
+  for (around, ribbon) in [(-30.0, Ribbon.teal), (30.0, Ribbon.red)] {
+    place = body.skin_at(0.85, around).position
+    animals.groom(
+      1,
+      samples.braid_of(body.spots_where(it => it.position.distance_to(place) < 18.0), ribbon),
+    )
+  }
+
+  biscuit = animals.pigs.get(1) else panic("Biscuit is missing")
+  figure = Figure(biscuit.genes, biscuit.coat)
+  tab = open_after(["Biscuit", "Untie"])
+  box = tab.bounding_box(stage)
+  for (label, turn, far) in [("Left", -90, Ribbon.red), ("Right", 90, Ribbon.teal)] {
+    tab.click(label)
+    near = figure.plaits.first_where(it => it.braid.ribbon != far) else panic("there are two")
+    last = near.points.size - 1
+    for aimed in [near.points[last - 2], near.points[last - 1].toward(near.points[last], 3.8)] {
+      tab.store(:unsent, "herd", json.encode(animals))
+      point = Camera(Pose { turn, tilt: 14 }).project(aimed)
+      click_at(tab, at(box.x, box.y) + Fit(at(box.width, box.height)).to_box(point))
+      expect braids(tab).map(it => it.0) == [far]
+    }
+  }
 }

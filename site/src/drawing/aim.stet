@@ -1,11 +1,15 @@
 // Which locks are under a tool, going by what the picture shows.
+import browser
 import ../rules/body { Heading, Spot, roots }
 import ../rules/lock { Braid }
 import ../rules/touch { Tool }
 import ../rules/vector { Vector }
+import ./area { Area }
 import ./camera { Camera, Point }
-import ./figure { Figure }
+import ./figure { Figure, Manner }
 import ./fur { Tuft }
+import ./plaits
+import ./shapes { at }
 
 // The millimeters from a tool's center to its edge.
 pub table reach_of(tool: Tool) -> F64 {
@@ -32,7 +36,11 @@ fn Aim.covers_hair(self, tuft: Tuft) -> Bool {
 pub fn Aim.is_on(self, figure: Figure) -> Bool {
   figure.tufts.any(tuft => @covers_hair(tuft))
     or roots.any(root => @covers(root.position))
-    or @braid_to_untie(figure) is not none
+    or figure.plaits.any(plait => plait.points.any(point => @covers(point)))
+}
+
+pub fn Aim.is_on_a_tail(self, figure: Figure) -> Bool {
+  figure.plaits.any(plait => Aim { ..self, reach: plaits.tail_radius }.covers(plait.tail()))
 }
 
 // The comb works at the roots, and on any mat that it's drawn through.
@@ -58,11 +66,38 @@ pub fn Aim.tufts_to_braid(self, figure: Figure) -> List<Tuft> {
   figure.tufts.filter(tuft => tuft.lock.can_braid() and @covers_root(tuft.spot))
 }
 
-// A braid can be taken by its plait or by its roots.
+// The braid that shows nearest to the middle of the hand, by its plait or by the hair that's in it.
 pub fn Aim.braid_to_untie(self, figure: Figure) -> Braid? {
-  if figure.plaits.last_where(plait => plait.points.any(point => @covers(point))) is some(plait) {
-    return plait.braid
+  nearby = figure.plaits.filter(plait => {
+    plait.area(@camera).overlaps(@area())
+      or figure.tufts.any(it => it.lock.braid == plait.braid and it.area(@camera).overlaps(@area()))
+  })
+
+  showing = nearby.filter_map(plait => (try @distance_to(plait.braid, figure), plait.braid))
+  showing.min_by(((distance, _)) => distance).map(((_, braid)) => braid)
+}
+
+fn Aim.area(self) -> Area { area.around(@point, @reach * @camera.scale) }
+
+// How many pixels away a braid shows, if that's within reach. The body, an ear, loose hair or another
+// braid may hide any of it, so this paints the patch under the hand and looks.
+fn Aim.distance_to(self, braid: Braid, figure: Figure) -> F64? {
+  radius = (@reach * @camera.scale).to_int() else panic("a tool's reach is a few pixels")
+  side = 2 * radius + 1
+  patch = document.create_element("canvas")
+  patch.width = side
+  patch.height = side
+  pen = patch.get_context("2d", will_read_frequently: true) else panic("a new canvas has a pen")
+  pen.translate(F64(side) / 2.0 - @point.x, F64(side) / 2.0 - @point.y)
+  figure.paint(pen, @camera, manner: Manner { within: @area(), only_braid: braid })
+
+  pixels = pen.get_image_data(0, 0, side, side).data.list()
+  var distances = List<F64>()
+  for index in 0..side * side {
+    distance = at(F64(index % side - radius), F64(index / side - radius)).length()
+    is_mostly_braid = pixels[4 * index + 3] >= 128
+    if is_mostly_braid and distance <= F64(radius) { distances.push(distance) }
   }
 
-  figure.tufts.first_where(tuft => not tuft.lock.is_loose() and @covers_root(tuft.spot))?.lock.braid
+  distances.min()
 }

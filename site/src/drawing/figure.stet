@@ -3,6 +3,7 @@ import browser
 import ../rules/body { Spot, roots }
 import ../rules/coat { Coat }
 import ../rules/genes { Genes }
+import ../rules/lock { Braid }
 import ../rules/vector { Vector }
 import ./area { Area }
 import ./camera { Camera }
@@ -117,11 +118,24 @@ pub data Manner {
 
   // Hair that's outside this area may be left out.
   within: Area = area.everywhere,
+
+  // With this, everything else rubs out what it covers, which leaves just what shows of the braid.
+  only_braid: Braid? = none,
+}
+
+fn Manner.choose_ink(self, pen: Pen, braid: Braid?) {
+  if @only_braid is none { return }
+  pen.global_composite_operation = if braid == @only_braid {
+    :source_over
+  } else {
+    :destination_out
+  }
 }
 
 pub fn Figure.paint(self, pen: Pen, camera: Camera, manner: Manner = Manner {}) {
   depths = @pieces.map(piece => camera.nearness(piece.place) + piece.head_start)
   order = List.filled_by(depths.size, index => index).sorted_by(index => depths[index])
+  manner.choose_ink(pen, none)
   features.paint_feet(pen, camera, manner.stride)
   for index in order {
     if @pieces[index].is_behind(camera) and not @is_hidden(@pieces[index].part, camera) {
@@ -129,6 +143,7 @@ pub fn Figure.paint(self, pen: Pen, camera: Camera, manner: Manner = Manner {}) 
     }
   }
 
+  manner.choose_ink(pen, none)
   @undercoat.paint(pen, camera, manner.within)
   for index in order {
     if not @pieces[index].is_behind(camera) {
@@ -144,12 +159,23 @@ fn Figure.is_hidden(self, part: Part, camera: Camera) -> Bool {
   part is :tuft(index) and @tufts[index].strand.points.all(it => @undercoat.covers(it, camera))
 }
 
+fn Figure.braid_of(self, part: Part) -> Braid? {
+  match part {
+    :tuft(index) => @tufts[index].lock.braid
+    :plait(index) => @plaits[index].braid
+    else => none
+  }
+}
+
 fn Figure.paint_part(self, pen: Pen, camera: Camera, part: Part, manner: Manner) {
+  manner.choose_ink(pen, @braid_of(part))
   match part {
     :tuft(index) => if @tufts[index].area(camera).overlaps(manner.within) {
       @tufts[index].paint(pen, camera, manner.is_hurried)
     }
-    :plait(index) => @plaits[index].paint(pen, camera)
+    :plait(index) => if @plaits[index].area(camera).overlaps(manner.within) {
+      @plaits[index].paint(pen, camera)
+    }
     :eye(side) => {
       lid = color_at(features.eye_skin(side), @genes)
       features.paint_eye(pen, camera, side, lid, manner.expression)

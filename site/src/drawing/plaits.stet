@@ -4,6 +4,7 @@ import ../rules/body { Spot, roots }
 import ../rules/coat { Coat }
 import ../rules/lock { Braid, Ribbon }
 import ../rules/vector { Vector, up }
+import ./area { Area }
 import ./camera { Camera, Point }
 import ./colors { Color, jitter }
 import ./fur { Tuft }
@@ -78,6 +79,20 @@ pub fn Plait.strand_from(self, spot: Spot) -> Strand {
   })
 
   Strand { points, facing: root.normal }
+}
+
+// Its bow and tassel are within this many millimeters of `tail`.
+pub const tail_radius = 18.0
+
+pub fn Plait.tail(self) -> Vector {
+  last = @points.size - 1
+  @points[last - 1].toward(@points[last], 2.0)
+}
+
+// All that it could be painted over.
+pub fn Plait.area(self, camera: Camera) -> Area {
+  margin = pitch + tail_radius + @thickness
+  area.around_all(@points.map(point => camera.project(point)), margin * camera.scale)
 }
 
 pub fn Plait.paint(self, pen: Pen, camera: Camera) {

@@ -56,7 +56,7 @@ pub live holds_tool = match @gesture {
 fn aim_at(point: Point) -> Aim { Aim { camera: @camera, point, reach: aim.reach_of(@tool) } }
 
 fn is_on_pig(point: Point) -> Bool {
-  @is_present and @figure is some(figure) and aim_at(point).is_on(figure)
+  @is_present and @figure is some(figure) and (aim_at(point).is_on(figure) or (@tool == :fingers and aim_at(point).is_on_a_tail(figure)))
 }
 
 pub fn set_pose(pose: Pose) {
