@@ -1,5 +1,7 @@
+import json
 import test_tabs { BrowserTab, open_tab }
-import ./hands { open_from_above, point_at_skin, saved_pig, stage, stroke }
+import ./drawing/shapes { at }
+import ./hands { drag_mouse, open_from_above, point_at_skin, saved_pig, stage, stroke }
 import ./rules/body { Spot }
 import ./rules/flow
 import ./rules/lock { Braid }
@@ -76,4 +78,27 @@ test "two braids down the spine aren't pigtails" {
   stroke(tab, (0.45, 0.0), (0.55, 0.0))
   stroke(tab, (0.7, 0.0), (0.85, 0.0))
   expect braids(tab).size == 2 and tab.texts(test_tabs.css("#hairstyle")) == ["Au naturel"]
+}
+
+test "the hem of a long coat is braided, unless it has been trimmed" {
+  set_time_limit(120s)
+  tab = open_tab("/")
+  hands.let_visits_pass(tab, 3)
+  for target in ["Biscuit", "Left", "Braid"] { tab.click(target) }
+  var grown = hands.saved_herd(tab)
+  (hem, pull) =
+    ([at(790.0, 520.0), at(620.0, 550.0), at(700.0, 550.0), at(760.0, 540.0)], at(40.0, 60.0))
+  for place in hem {
+    drag_mouse(tab, place, place + pull)
+    expect braids(tab).size == 1
+    tab.store(:unsent, "herd", json.encode(grown))
+  }
+
+  drag_mouse(tab, at(700.0, 450.0), at(740.0, 510.0))
+  expect braids(tab).values().map(spots => spots.size) == [25] and not tab.is_visible(too_short)
+
+  grown.groom(1, :trim(Set.of(body.spots_where(_ => true)), 15))
+  tab.store(:unsent, "herd", json.encode(grown))
+  drag_mouse(tab, at(700.0, 450.0), at(740.0, 510.0))
+  expect tab.is_visible(too_short) and hands.saved_herd(tab) == grown
 }
