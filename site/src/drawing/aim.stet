@@ -79,8 +79,8 @@ pub fn Aim.braid_to_untie(self, figure: Figure) -> Braid? {
 
 fn Aim.area(self) -> Area { area.around(@point, @reach * @camera.scale) }
 
-// How many pixels away a braid shows, if that's within reach. The body, an ear, loose hair or another
-// braid may hide any of it, so this paints the patch under the hand and looks.
+// How many pixels away a braid shows, if that's within reach. The body, an ear, loose hair or
+// another braid may hide any of it, so this paints the patch under the hand and looks.
 fn Aim.distance_to(self, braid: Braid, figure: Figure) -> F64? {
   radius = (@reach * @camera.scale).to_int() else panic("a tool's reach is a few pixels")
   side = 2 * radius + 1

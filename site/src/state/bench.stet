@@ -56,7 +56,9 @@ pub live holds_tool = match @gesture {
 fn aim_at(point: Point) -> Aim { Aim { camera: @camera, point, reach: aim.reach_of(@tool) } }
 
 fn is_on_pig(point: Point) -> Bool {
-  @is_present and @figure is some(figure) and (aim_at(point).is_on(figure) or (@tool == :fingers and aim_at(point).is_on_a_tail(figure)))
+  @is_present
+    and @figure is some(figure)
+    and (aim_at(point).is_on(figure) or (@tool == :fingers and aim_at(point).is_on_a_tail(figure)))
 }
 
 pub fn set_pose(pose: Pose) {
@@ -118,7 +120,8 @@ pub fn move_to(input: Input, point: Point) {
   }
 }
 
-// The pointer has moved while it's down. `from` is where the hand was, unless the page has scrolled.
+// The pointer has moved while it's down. `from` is where the hand was, unless the page has
+// scrolled.
 pub fn drag(from: Point, to: Point) {
   if not can_steer(:pointer) { return }
   if edit @gesture is some(:waiting(_, moves)) { moves.push((from, to)) }

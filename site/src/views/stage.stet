@@ -84,7 +84,11 @@ pub view Stage(pig: Pig) {
     pointers.start_afresh()
   }
 
-  <div class="stage" on.pointerenter={pointers.enter(event)} on.pointerleave={pointers.leave(event)}>
+  <div
+    class="stage"
+    on.pointerenter={pointers.enter(event)}
+    on.pointerleave={pointers.leave(event)}
+  >
     <canvas
       id="stage"
       role="application"
