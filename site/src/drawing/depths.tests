@@ -16,3 +16,11 @@ pub fn is_buried(position: Vector, camera: Camera) -> Bool {
       and offset.flattened(camera.toward).length() < 4.0
   })
 }
+
+// Whether there's no skin in front of this point at all. Near the outline, a point may be neither.
+pub fn is_clear(position: Vector, camera: Camera) -> Bool {
+  skins.all(skin => {
+    offset = skin.position - position
+    camera.nearness(offset) < 0.0 or offset.flattened(camera.toward).length() > 5.0
+  })
+}
