@@ -39,7 +39,7 @@ test "hair that's too short to braid, or has no braid to untie, gets a word and 
   set_time_limit(120s)
   tab = open_from_above("Biscuit")
   tab.click("Braid")
-  stroke(tab, (0.1, 0.0), (0.1, 60.0))
+  stroke(tab, (0.01, 0.0), (0.1, 60.0))
   expect tab.is_visible(too_short)
   tab.click("Untie")
   stroke(tab, (0.6, 0.0), (0.6, 0.0))

@@ -1,6 +1,7 @@
 // Which locks are under a tool, going by what the picture shows.
 import browser
 import ../rules/body { Heading, Spot, roots }
+import ../rules/coat { fewest_in_braid }
 import ../rules/lock { Braid }
 import ../rules/touch { Tool }
 import ../rules/vector { Vector }
@@ -24,17 +25,24 @@ fn Aim.covers(self, position: Vector) -> Bool {
   (@camera.project(position) - @point).length() <= @reach * @camera.scale
 }
 
+// No tool reaches through the body.
+fn Aim.reaches(self, position: Vector) -> Bool {
+  @covers(position) and not body.blocks(position, @camera.toward)
+}
+
 fn Aim.covers_root(self, spot: Spot) -> Bool {
-  @camera.nearness(roots[spot].normal) > 0.05 and @covers(roots[spot].position)
+  @camera.nearness(roots[spot].normal) > 0.05 and @reaches(roots[spot].position)
 }
 
 // Any part of a lock counts, so a crest can be reached where it stands out against the wall.
-fn Aim.covers_hair(self, tuft: Tuft) -> Bool {
-  @camera.nearness(tuft.strand.facing) > -0.15 and tuft.strand.points.any(point => @covers(point))
+fn Aim.covers_hair(self, tuft: Tuft) -> Bool { tuft.strand.points.any(point => @reaches(point)) }
+
+fn Aim.covers_near_hair(self, tuft: Tuft) -> Bool {
+  @camera.nearness(tuft.strand.facing) > -0.15 and @covers_hair(tuft)
 }
 
 pub fn Aim.is_on(self, figure: Figure) -> Bool {
-  figure.tufts.any(tuft => @covers_hair(tuft))
+  figure.tufts.any(tuft => @covers_near_hair(tuft))
     or roots.any(root => @covers(root.position))
     or figure.plaits.any(plait => plait.points.any(point => @covers(point)))
 }
@@ -46,7 +54,7 @@ pub fn Aim.is_on_a_tail(self, figure: Figure) -> Bool {
 // The comb works at the roots, and on any mat that it's drawn through.
 pub fn Aim.comb_headings(self, figure: Figure, stroke: Point) -> Map<Spot, Heading> {
   combed = figure.tufts.filter(tuft => {
-    @covers_root(tuft.spot) or (tuft.lock.is_matted() and @covers_hair(tuft))
+    @covers_root(tuft.spot) or (tuft.lock.is_matted() and @covers_near_hair(tuft))
   })
 
   Map.of(combed, tuft => (tuft.spot, heading_along(stroke, tuft.spot, @camera)))
@@ -59,11 +67,18 @@ pub fn heading_along(stroke: Point, spot: Spot, camera: Camera) -> Heading {
 
 // The scissors reach any loose lock that they can see.
 pub fn Aim.tufts_to_trim(self, figure: Figure) -> List<Tuft> {
-  figure.tufts.filter(tuft => tuft.lock.is_loose() and @covers_hair(tuft))
+  figure.tufts.filter(tuft => tuft.lock.is_loose() and @covers_near_hair(tuft))
 }
 
+// A braid is gathered at the roots if there are enough, and otherwise by the hair that hangs under
+// the hand. Hair that stands out from the far side comes last, since the near side's may be over
+// it.
 pub fn Aim.tufts_to_braid(self, figure: Figure) -> List<Tuft> {
-  figure.tufts.filter(tuft => tuft.lock.can_braid() and @covers_root(tuft.spot))
+  usable = figure.tufts.filter(tuft => tuft.lock.can_braid())
+  rooted = usable.filter(tuft => @covers_root(tuft.spot))
+  if rooted.size >= fewest_in_braid { return rooted }
+  near = usable.filter(tuft => @covers_near_hair(tuft))
+  if near.size >= fewest_in_braid { near } else { usable.filter(tuft => @covers_hair(tuft)) }
 }
 
 // The braid that shows nearest to the middle of the hand, by its plait or by the hair that's in it.

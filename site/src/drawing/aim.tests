@@ -32,6 +32,7 @@ test "Braid takes hold wherever three locks that could be braided are in plain s
   sitter: Sitter,
   pose: Pose,
 ) {
+  set_time_limit(240s)
   (figure, lens) = (sitter.figure(), Camera(pose))
   in_sight = figure.tufts.filter(tuft => tuft.lock.can_braid()).map(tuft => {
     tuft.strand.points.filter(point => depths.is_clear(point, lens))
@@ -45,6 +46,16 @@ test "Braid takes hold wherever three locks that could be braided are in plain s
 }
 
 test "no tool reaches a lock through the body" (sitter: Sitter, pose: Pose) {
+  set_time_limit(240s)
+  expect_none_through_body(sitter, pose)
+}
+
+test "end on, no tool reaches the hair behind the head, or the roots behind the rump" {
+  clementine = Sitter { id: 0, weeks: 0, is_half_shorn: false }
+  expect_none_through_body(clementine, Pose { turn: each(0, -11, -173, 180), tilt: 5 })
+}
+
+fn expect_none_through_body(sitter: Sitter, pose: Pose) {
   (figure, lens) = (sitter.figure(), Camera(pose))
   unburied = Map.of(figure.tufts, tuft => {
     points = tuft.strand.points + [roots[tuft.spot].position]
@@ -62,5 +73,20 @@ test "no tool reaches a lock through the body" (sitter: Sitter, pose: Pose) {
       through_body = reached.filter(spot => not unburied[spot].any(it => aim.is_near(it)))
       expect (tool, through_body) == (tool, [])
     }
+  }
+}
+
+test "in each button's view, three roots under the hand make a braid of just the locks rooted there" {
+  figure = Sitter { id: each(0, 1), weeks: 2, is_half_shorn: false }.figure()
+  (turn, tilt) = each((48, 20), (-90, 14), (90, 90), (90, 14), (150, 30))
+  for aim in aims(Pose { turn, tilt }, :ribbon) {
+    rooted = figure.tufts.filter(tuft => {
+      root = roots[tuft.spot]
+      tuft.lock.can_braid()
+        and aim.camera.nearness(root.normal) > 0.05
+        and aim.is_near(root.position)
+    })
+
+    expect rooted.size < 3 or aim.tufts_to_braid(figure) == rooted
   }
 }

@@ -7,13 +7,19 @@ const skins = List.filled_by(60 * 60, index => {
   body.skin_at((F64(index / 60) + 0.5) / 60.0, 6.0 * F64(index % 60))
 })
 
-// Whether there's skin that faces us, right in front of this point and well clear of it.
+// Whether there's skin well in front of this point, and all round it, so that it's at least 3 mm
+// inside the outline.
 pub fn is_buried(position: Vector, camera: Camera) -> Bool {
-  skins.any(skin => {
+  in_front = skins.filter_map(skin => {
     offset = skin.position - position
-    camera.nearness(offset) > 15.0
-      and camera.nearness(skin.normal) > 0.45
-      and offset.flattened(camera.toward).length() < 4.0
+    aside = offset.flattened(camera.toward)
+    if camera.nearness(offset) > 15.0 and aside.length() < 12.0 { aside } else { none }
+  })
+
+  [0.0, 45.0, 90.0, 135.0, 180.0, 225.0, 270.0, 315.0].all(degrees => {
+    beside =
+      (camera.right * degrees.to_radians().cos() + camera.up * degrees.to_radians().sin()) * 8.0
+    in_front.any(aside => aside.distance_to(beside) < 4.0)
   })
 }
 

@@ -14,6 +14,8 @@ import ./strands { Ground, Strand }
 // The millimeters from one crossing of a plait to the next.
 const pitch = 5.5
 
+const knot_height = 11.0
+
 pub table color_of(ribbon: Ribbon) -> Color {
   :red    => Color { r: 222.0, g: 48.0, b: 72.0 }
   :yellow => Color { r: 250.0, g: 204.0, b: 40.0 }
@@ -49,7 +51,12 @@ pub fn Plait.new(
 
   under = strands.root_under(center, spots[0])
   facing = roots[under].normal
-  points = hang(center + facing * 11.0, (course.unit() + facing * 1.1).unit(), length, under)
+
+  // The middle of roots that are far apart, as a hem's can be, is so deep that it would bury the
+  // knot.
+  depth = (roots[under].position - center).dot(facing)
+  knot = center + facing * (if depth > knot_height { depth + knot_height } else { knot_height })
+  points = hang(knot, (course.unit() + facing * 1.1).unit(), length, under)
   Plait { braid, points, facing, thickness: 3.0 + 0.7 * F64(spots.size).sqrt(), colors }
 }
 

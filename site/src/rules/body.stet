@@ -74,6 +74,25 @@ pub fn Skin.fullness(self) -> F64 {
 
 pub fn radius_at(along: F64) -> F64 { slice_at(along).z }
 
+// The slice at each millimeter behind the nose.
+const cross_sections = {
+  fine = List.filled_by(1001, step => slice_at(F64(step) / 1000.0))
+  List.filled_by(234, behind => fine[fine.partition_point(it => it.x > slices[0].x - F64(behind))])
+}
+
+// Whether a line of sight from a point, in a direction of length 1, passes through the body. One
+// that only grazes the skin doesn't.
+pub fn blocks(from: Vector, direction: Vector) -> Bool {
+  for distance in 8..240 by 4 {
+    point = from + direction * F64(distance)
+    behind = (slices[0].x - point.x).round().to_int() else continue
+    section = cross_sections.get(behind) else continue
+    if Vector { y: point.y - section.y, z: point.z }.length() < section.z - 2.0 { return true }
+  }
+
+  false
+}
+
 fn position_at(along: F64, around: F64) -> Vector {
   slice = slice_at(along)
   angle = around.to_radians()
