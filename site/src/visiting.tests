@@ -1,5 +1,8 @@
 import test_tabs { BrowserTab, css, open_tab }
-import ./hands { open_from_above, stroke }
+import ./drawing/canvas { Fit }
+import ./drawing/chart
+import ./drawing/shapes { at }
+import ./hands { drag_mouse, open_from_above, stroke }
 import ./rules/guestbook { Visitor }
 
 with test_tabs
@@ -62,4 +65,37 @@ test "the card names the wish that really follows the last signature" {
   expect tab.texts(wish)[2..] == ["Pepper is ready to be seen.", "Then: Mullet"]
   hands.let_visits_pass(tab, 1)
   expect tab.texts(wish)[1] == "Mullet"
+}
+
+// At how many of 12 places from shoulders to hips the map has a parting's blue, on or by the spine.
+fn parted_places(tab: BrowserTab) -> Int {
+  map = css(".sidebar .map")
+  box = tab.bounding_box(map)
+  fit = Fit(at(box.width, box.height), picture: chart.size)
+  List.filled_by(12, step => 0.38 + 0.04 * F64(step)).count(along => {
+    [-8.0, 0.0, 8.0].any(around => {
+      place = fit.to_box(chart.place_of(along, around))
+      color = tab.color_at(map, place.x, place.y)
+      color.b > color.r
+    })
+  })
+}
+
+test "a parting that has fallen out loses its name, though its portrait keeps it" {
+  set_time_limit(120s)
+  tab = open_from_above("Biscuit")
+  for x in 380..=620 by 40 {
+    drag_mouse(tab, at(F64(x), 390.0), at(F64(x), 290.0))
+    drag_mouse(tab, at(F64(x), 410.0), at(F64(x), 510.0))
+  }
+
+  expect tab.texts(css("#hairstyle")) == ["Tidy center parting"]
+  expect parted_places(tab) > 6
+  for target in ["Studio", "Take portrait", "Salon", "Next visit"] { tab.click(target) }
+  expect tab.is_visible("The librarian admired Biscuit, and signed the guest book.")
+  tab.click("Carry on")
+  expect parted_places(tab) == 0
+  expect tab.texts(css("#hairstyle")) == ["Au naturel"]
+  for target in ["Studio", css(".wall .photo")] { tab.click(target) }
+  expect tab.texts(css("dialog hgroup p")) == ["Tidy center parting"]
 }
