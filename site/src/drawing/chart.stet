@@ -39,7 +39,7 @@ pub fn of_whorls(whorls: List<Whorl>) -> Chart {
 fn terrain_of(relief: Relief, is_matted: Bool) -> Terrain? {
   if is_matted { return :mat }
   if relief.is_ridge() { return :ridge }
-  if relief.parting >= 0.6 { :parting } else { none }
+  if relief.is_parting() { :parting } else { none }
 }
 
 pub fn place_of(along: F64, around: F64) -> Point {

@@ -16,6 +16,7 @@ pub data Relief {
 }
 
 pub fn Relief.is_ridge(self) -> Bool { @ridge >= 0.5 }
+pub fn Relief.is_parting(self) -> Bool { @parting >= 0.6 }
 
 pub fn center_of(whorl: Whorl) -> Skin { body.skin_at(F64(whorl.along) / 100.0, F64(whorl.around)) }
 

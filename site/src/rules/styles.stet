@@ -37,6 +37,7 @@ const stretches_in_ridge = 5
 const trunk = body.spots_where(root => root.along > 0.4)
 const back = body.spots_where(root => 0.38 < root.along < 0.82 and root.around.abs() < 35.0)
 const spine = back.filter(spot => roots[spot].around.abs() < spine_edge)
+const places_on_spine = List.filled_by(111, index => 0.38 + 0.004 * F64(index))
 const flanks = trunk.filter(spot => 55.0 < roots[spot].around.abs() < 110.0)
 const shoulders = body.spots_where(root => 0.33 < root.along < 0.47)
 const hindquarters = body.spots_where(root => root.along > 0.65)
@@ -82,6 +83,15 @@ pub fn has_born_ridge(genes: Genes) -> Bool {
 
 fn is_ridge(lies: [Lie]) -> Bool { lies.count(lie => lie == :together) >= stretches_in_ridge }
 
+// Whether the map marks a parting along most of the spine. Its mark for one lock reaches 2% of the
+// body's length each way.
+fn is_parted(coat: Coat) -> Bool {
+  relief = coat.relief()
+  marks = spine.filter(spot => relief[spot].is_parting()).map(spot => roots[spot].along)
+  parted = places_on_spine.count(place => marks.any(mark => (mark - place).abs() <= 0.02))
+  2 * parted > places_on_spine.size
+}
+
 fn Survey.shows(self, style: Style) -> Bool {
   match style {
     :accident => @shows(:permanent_mohawk) and @length(spine) >= 45 and @mats >= 25
@@ -94,6 +104,7 @@ fn Survey.shows(self, style: Style) -> Bool {
       @count(:apart) >= 6
         and @length(back) >= 25
         and back.all(spot => not @coat.locks[spot].is_matted())
+        and is_parted(@coat)
     }
     :lion => @length(shoulders) >= 35 and @length(hindquarters) <= 22
     :mullet => @length(shoulders) <= 22 and @length(hindquarters) >= 40
