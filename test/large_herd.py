@@ -8,6 +8,7 @@ import json
 import statistics
 import sys
 import tempfile
+from time import monotonic
 
 from driver import Browser, chromium_or_skip, serve_site
 
@@ -87,6 +88,27 @@ def time_strokes(browser):
     return statistics.median(times)
 
 
+def time_untying(browser, herd):
+    """Every lock is as long as can be, and in one of 240 braids of three."""
+    braided = json.loads(json.dumps(herd))
+    coat = braided["pigs"][0][1]["coat"]
+    # Roots that are 21 apart in the list are neighbors on the skin.
+    for index, spot in enumerate(sorted(range(720), key=lambda spot: spot % 21)):
+        coat["locks"][spot].update(l=100, b={"number": index // 3, "ribbon": "red"})
+    coat["braids_tied"] = 240
+    load(browser, braided)
+    browser.click("Untie")
+    browser.wait_for_frame()
+    start = monotonic()
+    browser.mouse("Pressed", (500, 400), held=1)
+    browser.mouse("Released", (500, 400))
+    browser.wait_for_frame()
+    time = 1000 * (monotonic() - start)
+    locks = json.loads(browser.read(SAVE))["pigs"][0][1]["coat"]["locks"]
+    assert sum(not lock.get("b") for lock in locks) == 3
+    return time
+
+
 def time_haircut(browser, herd):
     """The last of a full album's portraits has every lock to cut, to one of three lengths."""
     browser.click("Studio")
@@ -134,12 +156,15 @@ def main():
             browser.expect("['#line button', '#origin'].map(it => document.querySelector(it)?.textContent)",
                            ["Cavy 998 (no. 999, has left)", "Cavy 0 brought this whorl to the herd."])
             haircut = time_haircut(browser, herd)
+            untying = time_untying(browser, herd)
 
     print(f"A stroke takes {thin:.0f} ms with 12 entries, and {thick:.0f} ms with 1,000.")
     print(f"The best pairs take {ranking:.0f} ms, and stall the page for at most {stall:.0f} ms.")
     print(f"A haircut of 720 locks takes {haircut:.0f} ms.")
+    print(f"Untying one of 240 braids takes {untying:.0f} ms.")
     if "--timed" in sys.argv:
         assert thick < 1.5 * thin and ranking < 2000 and stall < 500 and haircut < 2000
+        assert untying < 2000
 
 
 main()
