@@ -1,5 +1,7 @@
 # Reviews
 
+Bugs 1 to 4 below, and the cuts from zooming or scrolling, have since been fixed.
+
 ## 2027-01-09, of commit 92a1e66
 
 I played the built site in Chromium, with real mouse, touch and key events. I tried double clicks,
