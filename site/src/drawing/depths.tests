@@ -12,8 +12,9 @@ const skins = List.filled_by(60 * 60, index => {
 pub fn is_buried(position: Vector, camera: Camera) -> Bool {
   in_front = skins.filter_map(skin => {
     offset = skin.position - position
+    if camera.nearness(offset) <= 15.0 { return none }
     aside = offset.flattened(camera.toward)
-    if camera.nearness(offset) > 15.0 and aside.length() < 12.0 { aside } else { none }
+    if aside.length() < 12.0 { aside } else { none }
   })
 
   [0.0, 45.0, 90.0, 135.0, 180.0, 225.0, 270.0, 315.0].all(degrees => {
