@@ -4,7 +4,7 @@ import random
 import test_tabs { BrowserTab, TestColor }
 import ./drawing/camera { Camera, Point, Pose }
 import ./drawing/canvas { Fit }
-import ./drawing/depths
+import ./drawing/depths { Depths }
 import ./drawing/figure { Figure }
 import ./drawing/plaits { Plait }
 import ./drawing/shapes { at }
@@ -72,9 +72,10 @@ fn is_knot_of(ribbon: Ribbon, pixel: TestColor) -> Bool {
 
 // Whether any of a braid is near this point, and not behind the body.
 fn could_show(plait: Plait, figure: Figure, lens: Camera, point: Point) -> Bool {
+  sight = Depths(lens)
   hair = figure.tufts.filter(it => it.lock.braid == plait.braid).flat_map(it => it.strand.points)
   (plait.points + hair).any(it => {
-    (lens.project(it) - point).length() < 25.0 * lens.scale and not depths.is_buried(it, lens)
+    (lens.project(it) - point).length() < 25.0 * lens.scale and not sight.is_buried(it)
   })
 }
 

@@ -1,6 +1,6 @@
 import ../rules/founders
 import ./camera { Pose }
-import ./depths
+import ./depths { Depths }
 
 // A founder some weeks on, perhaps with its left side trimmed.
 data Sitter { id: Int where 0 <= it < 4, weeks: Int where 0 <= it <= 4, is_half_shorn: Bool }
@@ -25,7 +25,7 @@ fn aims(pose: Pose, tool: Tool) -> List<Aim> {
 }
 
 fn Aim.is_near(self, position: Vector) -> Bool {
-  (@camera.project(position) - @point).length() / @camera.scale <= @reach + 0.001
+  (@camera.project(position) - @point).length() <= @reach * @camera.scale
 }
 
 test "Braid takes hold wherever three locks that could be braided are in plain sight" (
@@ -33,10 +33,10 @@ test "Braid takes hold wherever three locks that could be braided are in plain s
   pose: Pose,
 ) {
   set_time_limit(240s)
-  (figure, lens) = (sitter.figure(), Camera(pose))
-  in_sight = figure.tufts.filter(tuft => tuft.lock.can_braid()).map(tuft => {
-    tuft.strand.points.filter(point => depths.is_clear(point, lens))
-  })
+  (figure, sight) = (sitter.figure(), Depths(Camera(pose)))
+  in_sight = figure.tufts
+    .filter(tuft => tuft.lock.can_braid())
+    .map(tuft => { tuft.strand.points.filter(point => sight.is_clear(point)) })
 
   for aim in aims(pose, :ribbon) {
     held = aim.tufts_to_braid(figure)
@@ -56,10 +56,10 @@ test "end on, no tool reaches the hair behind the head, or the roots behind the 
 }
 
 fn expect_none_through_body(sitter: Sitter, pose: Pose) {
-  (figure, lens) = (sitter.figure(), Camera(pose))
+  (figure, sight) = (sitter.figure(), Depths(Camera(pose)))
   unburied = Map.of(figure.tufts, tuft => {
     points = tuft.strand.points + [roots[tuft.spot].position]
-    (tuft.spot, points.filter(point => not depths.is_buried(point, lens)))
+    (tuft.spot, points.filter(point => not sight.is_buried(point)))
   })
 
   for tool in [Tool.comb, Tool.scissors, Tool.ribbon] {
