@@ -1,6 +1,7 @@
 import json
 import test_tabs { css, open_tab, wait }
 import ./hands { stage }
+import ./stored { braids, saved_herd, saved_pig }
 
 with test_tabs
 
@@ -42,12 +43,12 @@ test "an animal can be braided and trimmed by the keys that the help gives" {
   tab.click("Got it")
   tab.focus(stage)
   for key in ["3", "left", "space", "down", "escape"] { tab.press(key) }
-  expect hands.saved_pig(tab, "Biscuit").coat.braids().is_empty()
+  expect braids(tab, "Biscuit").is_empty()
   for key in ["space", "down", "space"] { tab.press(key) }
-  expect hands.saved_pig(tab, "Biscuit").coat.braids().size == 1
+  expect braids(tab, "Biscuit").size == 1
 
   for key in ["2", "left", "left", "left", "left", "space", "tab"] { tab.press(key) }
-  expect hands.saved_pig(tab, "Biscuit").coat.locks.count(lock => lock.length == 15) > 10
+  expect saved_pig(tab, "Biscuit").coat.locks.count(lock => lock.length == 15) > 10
 }
 
 test "every room fits a phone" {
@@ -64,7 +65,7 @@ test "a saved herd that breaks the rules isn't used, and the page says so" {
   set_time_limit(120s)
   notice = "Your saved herd couldn’t be read, so this is a new one."
   tab = open_tab("/")
-  saved = json.encode(hands.saved_herd(tab)).replace("Clementine", "Cheat")
+  saved = json.encode(saved_herd(tab)).replace("Clementine", "Cheat")
   tab.store(:unsent, "herd", saved)
   expect tab.is_visible("Cheat") and not tab.is_visible(notice)
   tab.store(:unsent, "herd", saved.replace(`"patience":11000`, `"patience":99000`))
@@ -109,7 +110,7 @@ test "a cut stays cut when the browser's storage is full" {
   expect not tab.is_visible("Patience 135 of 135")
   tab.set_storage_full(false)
   tab.click("Offer parsley")
-  expect hands.saved_pig(tab, "Biscuit").coat.locks.count(lock => lock.length == 15) > 20
+  expect saved_pig(tab, "Biscuit").coat.locks.count(lock => lock.length == 15) > 20
 }
 
 test "clicking about at random breaks nothing" {

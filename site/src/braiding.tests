@@ -1,30 +1,27 @@
-import json
 import test_tabs { BrowserTab, open_tab }
 import ./drawing/shapes { at }
-import ./hands { drag_mouse, open_from_above, point_at_skin, saved_pig, stage, stroke }
-import ./rules/body { Spot }
+import ./hands { drag_mouse, open_from_above, stage, stroke }
+import ./rules/body
 import ./rules/flow
-import ./rules/lock { Braid }
+import ./stored { braids, saved_herd, saved_pig, store_herd }
 
 with test_tabs
 
 const too_short = "A braid needs loose hair that’s at least 35 mm long, and not matted."
-
-fn braids(tab: BrowserTab) -> Map<Braid, List<Spot>> { saved_pig(tab, "Biscuit").coat.braids() }
 
 test "a braid is tied the way that it's pulled, and one beside it takes none of its locks" {
   set_time_limit(120s)
   tab = open_from_above("Biscuit")
   tab.click("Braid")
   stroke(tab, (0.6, 0.0), (0.6, 60.0))
-  [first] = braids(tab).values() else panic("there should be one braid")
+  [first] = braids(tab, "Biscuit").values() else panic("there should be one braid")
   coat = saved_pig(tab, "Biscuit").coat
   expect first.all(spot => flow.turn_between(coat.locks[spot].heading, 90).abs() < 15)
 
   tab.click("violet ribbon")
   stroke(tab, (0.66, 0.0), (0.66, -60.0))
-  expect braids(tab).keys().map(braid => braid.ribbon) == [:red, :violet]
-  expect braids(tab).values()[0] == first
+  expect braids(tab, "Biscuit").keys().map(braid => braid.ribbon) == [:red, :violet]
+  expect braids(tab, "Biscuit").values()[0] == first
 
   tab.click("Trim")
   stroke(tab, (0.5, 0.0), (0.75, 0.0))
@@ -32,7 +29,7 @@ test "a braid is tied the way that it's pulled, and one beside it takes none of 
 
   tab.click("Untie")
   stroke(tab, (0.58, 20.0), (0.58, 20.0))
-  expect braids(tab).keys().map(braid => braid.ribbon) == [:violet]
+  expect braids(tab, "Biscuit").keys().map(braid => braid.ribbon) == [:violet]
 }
 
 test "hair that's too short to braid, or has no braid to untie, gets a word and costs nothing" {
@@ -58,17 +55,17 @@ test "a braid isn't tied if the touch is canceled, or a second finger changes th
   box = tab.bounding_box(stage)
   tab.finger_down(stage, box.width * 0.45, box.height * 0.5)
   tab.cancel_touch()
-  expect braids(tab).is_empty()
+  expect braids(tab, "Biscuit").is_empty()
 
   tab.finger_down(stage, box.width * 0.45, box.height * 0.5)
   tab.press_in("Truffle", "enter")
   tab.finger_up()
-  expect braids(tab).is_empty() and saved_pig(tab, "Truffle").coat.braids().is_empty()
+  expect braids(tab, "Biscuit").is_empty() and braids(tab, "Truffle").is_empty()
 
   tab.click("Biscuit")
   tab.finger_down(stage, box.width * 0.45, box.height * 0.5)
   tab.finger_up()
-  expect braids(tab).size == 1
+  expect braids(tab, "Biscuit").size == 1
 }
 
 test "two braids down the spine aren't pigtails" {
@@ -77,7 +74,8 @@ test "two braids down the spine aren't pigtails" {
   tab.click("Braid")
   stroke(tab, (0.45, 0.0), (0.55, 0.0))
   stroke(tab, (0.7, 0.0), (0.85, 0.0))
-  expect braids(tab).size == 2 and tab.texts(test_tabs.css("#hairstyle")) == ["Au naturel"]
+  expect braids(tab, "Biscuit").size == 2
+    and tab.texts(test_tabs.css("#hairstyle")) == ["Au naturel"]
 }
 
 test "the hem of a long coat is braided, unless it has been trimmed" {
@@ -85,20 +83,21 @@ test "the hem of a long coat is braided, unless it has been trimmed" {
   tab = open_tab("/")
   hands.let_visits_pass(tab, 3)
   for target in ["Biscuit", "Left", "Braid"] { tab.click(target) }
-  var grown = hands.saved_herd(tab)
+  var grown = saved_herd(tab)
   (hem, pull) =
     ([at(790.0, 520.0), at(620.0, 550.0), at(700.0, 550.0), at(760.0, 540.0)], at(40.0, 60.0))
   for place in hem {
     drag_mouse(tab, place, place + pull)
-    expect braids(tab).size == 1
-    tab.store(:unsent, "herd", json.encode(grown))
+    expect braids(tab, "Biscuit").size == 1
+    store_herd(tab, grown)
   }
 
   drag_mouse(tab, at(700.0, 450.0), at(740.0, 510.0))
-  expect braids(tab).values().map(spots => spots.size) == [25] and not tab.is_visible(too_short)
+  expect braids(tab, "Biscuit").values().map(spots => spots.size) == [25]
+    and not tab.is_visible(too_short)
 
   grown.groom(1, :trim(Set.of(body.spots_where(_ => true)), 15))
-  tab.store(:unsent, "herd", json.encode(grown))
+  store_herd(tab, grown)
   drag_mouse(tab, at(700.0, 450.0), at(740.0, 510.0))
-  expect tab.is_visible(too_short) and hands.saved_herd(tab) == grown
+  expect tab.is_visible(too_short) and saved_herd(tab) == grown
 }

@@ -1,9 +1,7 @@
-import json
 import test_tabs { BrowserTab, css, open_tab }
-import ./hands {
-  choose_pair, let_visits_pass, open_from_above, rename, saved_herd, saved_pig, stroke,
-}
+import ./hands { choose_pair, let_visits_pass, open_from_above, rename, stroke }
 import ./rules/body
+import ./stored { saved_herd, saved_pig, store_herd }
 
 with test_tabs
 
@@ -145,7 +143,7 @@ test "each whorl shows its share of the pups, which a shave doesn't change" {
 
   var shaved = saved_herd(tab)
   shaved.groom(0, :trim(Set.of(body.spots_where(_ => true)), 10))
-  tab.store(:unsent, "herd", json.encode(shaved))
+  store_herd(tab, shaved)
   expect saved_pig(tab, "Clementine").coat.longest() == 10
   expect tab.texts(css(".shares strong")) == shares
 }

@@ -2,20 +2,17 @@
 import test_tabs { BrowserTab, css, wait }
 import ./drawing/camera { Point }
 import ./drawing/shapes { at }
-import ./hands { click_at, middle_of, open_after, open_phone_after, saved_pig, tap_at }
+import ./hands { click_at, middle_of, open_after, open_phone_after, tap_at }
+import ./stored { lengths, saved_herd, saved_pig }
 
 with test_tabs
 
 const photo = css(".wall .photo")
 
-fn lengths(tab: BrowserTab) -> List<Int> {
-  saved_pig(tab, "Biscuit").coat.locks.map(lock => Int(lock.length))
-}
-
 test "a double click on Cut it gives just the portrait's haircut" {
   set_time_limit(120s)
   tab = open_after(["Biscuit", "Left", "Trim", "Studio", "Take portrait"])
-  pictured = lengths(tab)
+  pictured = lengths(tab, "Biscuit")
   hands.let_visits_pass(tab, 1)
   for target in [photo, "Give Biscuit this haircut"] { tab.click(target) }
   button = middle_of(tab, "Cut it")
@@ -24,11 +21,11 @@ test "a double click on Cut it gives just the portrait's haircut" {
   click_at(tab, button)
   expect tab.is_visible("560 locks were changed. The haircut matches the portrait.")
   expect tab.texts(css("#patience")) == ["Patience 101 of 135"]
-  expect lengths(tab) == pictured
+  expect lengths(tab, "Biscuit") == pictured
 
   wait(2s)
   click_at(tab, at(500.0, 400.0))
-  expect lengths(tab).count(it => it == 15) > pictured.count(it => it == 15)
+  expect lengths(tab, "Biscuit").count(it => it == 15) > pictured.count(it => it == 15)
 }
 
 test "a double tap on Carry on leaves the coat as a single tap does" {
@@ -73,9 +70,9 @@ fn is_heard(tab: BrowserTab, pointer: Pointer, label: Str, pause: Duration, offs
   press(tab, pointer, button)
   expect tab.count(css("dialog")) == 0
   wait(pause)
-  before = (tab.screen(), hands.saved_herd(tab))
+  before = (tab.screen(), saved_herd(tab))
   drag(tab, pointer, button + offset, at(-40.0, -20.0))
-  (tab.screen(), hands.saved_herd(tab)) != before
+  (tab.screen(), saved_herd(tab)) != before
 }
 
 test "whichever dialog a press closes, and whatever the tool, a second press does nothing" {

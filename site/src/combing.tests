@@ -1,10 +1,8 @@
-import json
 import test_tabs { BrowserTab, css, role, wait }
-import ./hands {
-  let_visits_pass, open_from_above, point_at_skin, saved_pig, scrub_until_gone, stage, stroke,
-}
+import ./hands { let_visits_pass, open_from_above, point_at_skin, scrub_until_gone, stage, stroke }
 import ./rules/body
 import ./rules/flow
+import ./stored { saved_pig, set_patience }
 
 with test_tabs
 
@@ -122,14 +120,13 @@ test "a dozen strokes make a parting, or a mohawk, and the stage names it" {
 test "the bar and the mood show how much of its own patience an animal has left" {
   set_time_limit(120s)
   tab = open_from_above("Biscuit")
-  rested = json.encode(hands.saved_herd(tab))
   for (patience, width, mood) in [
     (10_800, "80%", "Purring"),
     (6750, "50%", "Putting up with it"),
     (2700, "20%", "Fidgeting"),
     (1350, "10%", "Teeth chattering!"),
   ] {
-    tab.store(:unsent, "herd", rested.replace(`"patience":13500`, `"patience":` + "{patience}"))
+    set_patience(tab, "Biscuit", patience)
     expect tab.texts(css(".patience strong")) == [mood]
     expect (tab.attribute(css(".track div"), "style") else "").contains(" {width}")
   }

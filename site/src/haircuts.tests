@@ -1,7 +1,7 @@
 // Repeating a haircut from a portrait.
-import json
 import test_tabs { BrowserTab, css, open_tab }
-import ./hands { let_visits_pass, open_from_above, rehome, saved_herd, saved_pig, stage, stroke }
+import ./hands { let_visits_pass, open_from_above, rehome, stage, stroke }
+import ./stored { braids, lengths, saved_herd, saved_pig, set_patience }
 
 with test_tabs
 
@@ -33,10 +33,6 @@ fn salon(tab: BrowserTab) -> List<Text> {
   tab.texts(css(".sidebar .panel h2"))
     + tab.texts(css(".figures > :first-child dd"))
     + tab.texts(css("#patience"))
-}
-
-fn lengths(tab: BrowserTab, name: Str) -> List<Int> {
-  saved_pig(tab, name).coat.locks.map(lock => Int(lock.length))
 }
 
 test "Biscuit gets back last week's haircut, and a second time changes nothing" {
@@ -182,7 +178,7 @@ test "the message says what stopped a haircut from matching" {
   let_visits_pass(tab, 1)
   for target in ["Biscuit", "Top", "Braid"] { tab.click(target) }
   stroke(tab, (0.6, 0.0), (0.6, 60.0))
-  [braid] = saved_pig(tab, "Biscuit").coat.braids().values() else panic("there should be one braid")
+  [braid] = braids(tab, "Biscuit").values() else panic("there should be one braid")
   give_haircut(tab, "Biscuit")
   expect tab.is_visible(
     "{560 - braid.size} locks were changed. {differs}: {braid.size} locks are braided."
@@ -196,8 +192,7 @@ test "an animal walks away from a haircut that's too much, and isn't offered one
   let_visits_pass(tab, 1)
 
   // With their tangles, her first nine long locks cost 8, 6, 10, 7, 6, 9, 6, 9 and 8 hundredths.
-  rested = json.encode(saved_herd(tab))
-  tab.store(:unsent, "herd", rested.replace(`"patience":7500`, `"patience":62`))
+  set_patience(tab, "Pepper", 62)
   give_haircut(tab, "Pepper")
   expect tab.is_visible("8 locks were changed. {differs}: Pepper walked away.")
   expect tab.is_visible("Gone to hide")

@@ -1,11 +1,8 @@
-// What page tests do at the grooming table, and how they read back the saved herd.
-import json
+// What page tests do with a mouse, a finger and the page's controls.
 import test_tabs { BrowserTab, css, open_tab }
 import ./drawing/camera { Camera, Point, Pose }
 import ./drawing/canvas { Fit }
 import ./rules/body
-import ./rules/herd { Herd }
-import ./rules/pig { Pig }
 
 pub const stage = css("#stage")
 
@@ -91,16 +88,6 @@ pub fn open_phone_after(targets: [Str], browser: Str = "phone") -> BrowserTab {
   tab
 }
 
-pub fn saved_herd(tab: BrowserTab) -> Herd {
-  text = tab.stored(:unsent, "herd") else return Herd()
-  json.try_decode<Herd>(text) else panic("the saved herd can't be read")
-}
-
-pub fn saved_pig(tab: BrowserTab, name: Str) -> Pig {
-  saved_herd(tab).pigs.values().first_where(pig => pig.name == name)
-    else panic("nobody has that name")
-}
-
 // Scrubs back and forth with the tool that's in hand, until the animal has had enough.
 pub fn scrub_until_gone(tab: BrowserTab) {
   point_at_skin(tab, 0.4, 0.0)
@@ -141,13 +128,6 @@ pub fn rename(tab: BrowserTab, name: Str, new_name: Str) {
 
 pub fn rehome(tab: BrowserTab, name: Str) {
   for target in ["Salon", name, "Find a new home", "Say goodbye"] { tab.click(target) }
-}
-
-pub fn open_save(text: Str) -> BrowserTab {
-  tab = open_tab("/")
-  tab.store(:unsent, "herd", text)
-  tab.reload()
-  tab
 }
 
 // The entry that's open may mention the same animal, so this looks only in the book's list.

@@ -1,19 +1,15 @@
 import json
 import test_tabs { BrowserTab, css, open_tab }
-import ./hands { saved_herd, stage }
+import ./hands { stage }
+import ./stored { saved_herd, set_patience }
 
 with test_tabs
-
-// Clementine's temper is 110.
-fn set_patience(tab: BrowserTab, rested: Str, patience: Int) {
-  tab.store(:unsent, "herd", rested.replace(`"patience":11000`, `"patience":` + "{patience}"))
-}
 
 test "on a phone, the table stays under the finger when the mood changes during a cut" {
   set_time_limit(120s)
   tab = open_tab("/")
   tab.resize(390, 800)
-  set_patience(tab, json.encode(saved_herd(tab)), 8260)
+  set_patience(tab, "Clementine", 8260)
   tab.click("Trim")
   box = tab.bounding_box(stage)
   expect tab.is_visible("Purring")
@@ -26,11 +22,10 @@ test "on a phone, the table stays under the finger when the mood changes during 
 test "no mood moves the table, at any width" {
   set_time_limit(240s)
   tab = open_tab("/")
-  rested = json.encode(saved_herd(tab))
   widths = [320, 340, 360, 375, 390, 412, 430, 480, 520, 640, 1000, 1280]
   var first = Map<Int, test_tabs.BoundingBox>()
   for patience in [11_000, 6000, 2700, 100] {
-    set_patience(tab, rested, patience)
+    set_patience(tab, "Clementine", patience)
     for width in widths {
       tab.resize(width, 800)
       box = tab.bounding_box(stage)

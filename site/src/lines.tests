@@ -1,8 +1,9 @@
 import json
 import test_tabs { BrowserTab, css }
-import ./hands { open_entry, open_save, saved_herd, stroke }
+import ./hands { open_entry, stroke }
 import ./rules/herd { Herd }
 import ./rules/samples
+import ./stored { open_save, saved_herd }
 
 with test_tabs
 

@@ -1,8 +1,9 @@
 import json
 import test_tabs { BrowserTab, css, open_tab }
-import ./hands { choose_pair, let_visits_pass, open_entry, open_save, rehome, rename }
+import ./hands { choose_pair, let_visits_pass, open_entry, rehome, rename }
 import ./rules/herd { Herd }
 import ./rules/samples { raise_litter }
+import ./stored { open_save }
 
 with test_tabs
 

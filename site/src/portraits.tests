@@ -3,6 +3,7 @@ import test_tabs { BrowserTab, css, open_tab, wait }
 import ./drawing/camera { Pose }
 import ./drawing/portrait { Portrait }
 import ./hands { let_visits_pass, open_from_above, scrub_until_gone, stroke }
+import ./stored { saved_pig }
 
 with test_tabs
 
@@ -110,7 +111,7 @@ test "two tabs' portraits are both kept, and a yes removes only the one that was
 test "a full album takes no more until one is removed" {
   set_time_limit(120s)
   tab = open_tab("/")
-  old_one = json.encode(Portrait(hands.saved_pig(tab, "Pepper"), Pose {}, :meadow))
+  old_one = json.encode(Portrait(saved_pig(tab, "Pepper"), Pose {}, :meadow))
   entries = List.filled_by(48, id => `{"portrait":` + old_one + `,"id":` + "{id}" + "}")
   tab.store(:unsent, "album", `{"next_id":48,"entries":[` + entries.join(",") + "]}")
   tab.click("Studio")

@@ -1,6 +1,7 @@
 import test_tabs { BrowserTab, TestColor, css, open_tab, role }
 import ./drawing/chart
-import ./hands { open_from_above, saved_pig, stroke }
+import ./hands { open_from_above, stroke }
+import ./stored { saved_pig }
 
 with test_tabs
 

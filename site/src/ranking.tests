@@ -1,7 +1,8 @@
 import json
 import test_tabs { BrowserTab, css, open_tab, wait }
-import ./hands { open_save, rehome, saved_herd }
+import ./hands { rehome }
 import ./rules/herd { Herd }
+import ./stored { open_save, saved_herd }
 
 with test_tabs
 

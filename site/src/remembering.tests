@@ -1,14 +1,8 @@
-import json
 import test_tabs { BrowserTab, css, role, wait }
-import ./hands { let_visits_pass, open_from_above, saved_herd, saved_pig, stroke }
+import ./hands { let_visits_pass, open_from_above, stroke }
+import ./stored { saved_pig, set_patience }
 
 with test_tabs
-
-fn use_up_patience(tab: BrowserTab, name: Str) {
-  field = `"patience":`
-  left = saved_pig(tab, name).patience
-  tab.store(:unsent, "herd", json.encode(saved_herd(tab)).replace("{field}{left},", "{field}0,"))
-}
 
 // Biscuit has a braid halfway along, and no patience left. The pull that's too much isn't made.
 fn expect_blame(label: Str, noun: Str, along: F64) {
@@ -16,7 +10,7 @@ fn expect_blame(label: Str, noun: Str, along: F64) {
   tab.set_frame_rate(2)
   tab.click("Braid")
   stroke(tab, (0.5, 0.0), (0.5, 60.0))
-  use_up_patience(tab, "Biscuit")
+  set_patience(tab, "Biscuit", 0)
   coat = saved_pig(tab, "Biscuit").coat
 
   tab.click(label)

@@ -1,16 +1,12 @@
 import test_tabs { BrowserTab, css, open_tab, role, wait }
-import ./hands { let_visits_pass, open_from_above, point_at_skin, saved_pig, stroke }
-import ./rules/body
+import ./hands { let_visits_pass, open_from_above, point_at_skin, stroke }
+import ./stored { lengths_among, mid_back, saved_pig }
 
 with test_tabs
 
 const notice = "Your changes couldn't be saved on this device."
-const mid_back = body.spots_where(root => 0.55 < root.along < 0.7 and root.around.abs() < 8.0)
 
-fn is_cut_saved(tab: BrowserTab, name: Str) -> Bool {
-  coat = saved_pig(tab, name).coat
-  mid_back.all(spot => coat.locks[spot].length == 15)
-}
+fn is_cut_saved(tab: BrowserTab, name: Str) -> Bool { lengths_among(tab, name, mid_back) == [15] }
 
 fn cut(tab: BrowserTab) {
   tab.click("Trim")
@@ -113,8 +109,7 @@ test "a cut isn't undone by parsley, or by choosing another animal, in the middl
 
 test "a visit in the middle of a cut comes after it, and adds one week's growth" {
   set_time_limit(120s)
-  coat = saved_pig(press_during_cut("Next visit"), "Biscuit").coat
-  expect mid_back.all(spot => coat.locks[spot].length == 29)
+  expect lengths_among(press_during_cut("Next visit"), "Biscuit", mid_back) == [29]
 }
 
 test "all that's saved is in the one area that outlasts a crash" {

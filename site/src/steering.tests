@@ -3,11 +3,12 @@ import test_tabs { BrowserTab, css }
 import ./drawing/shapes { at }
 import ./hands {
   middle_of, move_finger, move_mouse, open_after, open_from_above, open_phone_after, point_at_skin,
-  put_finger, saved_pig, stage,
+  put_finger, stage,
 }
 import ./rules/body
 import ./rules/founders
 import ./rules/pig { Pig }
+import ./stored { saved_pig }
 
 with test_tabs
 

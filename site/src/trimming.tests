@@ -1,16 +1,11 @@
 import test_tabs { BrowserTab, css, open_tab }
-import ./hands { let_visits_pass, open_from_above, point_at_skin, saved_pig, stroke }
+import ./hands { let_visits_pass, open_from_above, point_at_skin, stroke }
 import ./rules/body
+import ./stored { lengths_among, mid_back, saved_pig }
 
 with test_tabs
 
-const mid_back = body.spots_where(root => 0.55 < root.along < 0.7 and root.around.abs() < 8.0)
 const low_flanks = body.spots_where(root => 0.55 < root.along < 0.7 and root.around.abs() > 80.0)
-
-fn lengths(tab: BrowserTab, spots: [body.Spot]) -> List<Int> {
-  coat = saved_pig(tab, "Biscuit").coat
-  Set.of(spots.map(spot => Int(coat.locks[spot].length))).keys()
-}
 
 test "the scissors cut to the chosen length, and only growing brings the hair back" {
   set_time_limit(120s)
@@ -19,14 +14,16 @@ test "the scissors cut to the chosen length, and only growing brings the hair ba
   tab.type("Length to leave", "20")
   expect tab.is_visible("Leave 20 mm")
   stroke(tab, (0.5, 0.0), (0.75, 0.0))
-  expect (lengths(tab, mid_back), lengths(tab, low_flanks)) == ([20], [56])
+  expect (lengths_among(tab, "Biscuit", mid_back), lengths_among(tab, "Biscuit", low_flanks))
+    == ([20], [56])
 
   tab.type("Length to leave", "50")
   stroke(tab, (0.5, 0.0), (0.75, 0.0))
   tab.reload()
-  expect lengths(tab, mid_back) == [20]
+  expect lengths_among(tab, "Biscuit", mid_back) == [20]
   let_visits_pass(tab, 1)
-  expect (lengths(tab, mid_back), lengths(tab, low_flanks)) == ([34], [70])
+  expect (lengths_among(tab, "Biscuit", mid_back), lengths_among(tab, "Biscuit", low_flanks))
+    == ([34], [70])
 }
 
 test "a stroke that ends after another tab's cut doesn't bring that hair back" {
@@ -42,7 +39,7 @@ test "a stroke that ends after another tab's cut doesn't bring that hair back" {
 
   point_at_skin(slow, 0.4, 60.0)
   slow.pointer_up()
-  expect lengths(slow, mid_back) == [15]
+  expect lengths_among(slow, "Biscuit", mid_back) == [15]
   expect slow.texts(css("#patience")) == quick.texts(css("#patience"))
 }
 
@@ -52,7 +49,7 @@ test "nothing else that the page can do brings back cut hair" {
   tab.click("Trim")
   stroke(tab, (0.5, 0.0), (0.75, 0.0))
   cut = saved_pig(tab, "Biscuit").coat
-  expect lengths(tab, mid_back) == [15]
+  expect lengths_among(tab, "Biscuit", mid_back) == [15]
 
   var presses: List<Text> = [
     "Offer parsley", "Rename", "Save", "Studio", "Take portrait", "Nursery", "Adopt a sow",
@@ -82,6 +79,6 @@ test "two tabs draw on one animal's patience, and a cut that comes too late isn'
   quick = open_from_above("Biscuit")
   hands.scrub_until_gone(quick)
   slow.pointer_up()
-  expect slow.is_visible("Gone to hide") and lengths(slow, mid_back) == [56]
+  expect slow.is_visible("Gone to hide") and lengths_among(slow, "Biscuit", mid_back) == [56]
   expect saved_pig(slow, "Biscuit").memories.map(it => it.tool) == [:comb]
 }

@@ -1,5 +1,4 @@
 // Untie takes the braid that shows where it's pressed.
-import json
 import random
 import test_tabs { BrowserTab, TestColor }
 import ./drawing/camera { Camera, Point, Pose }
@@ -8,18 +7,19 @@ import ./drawing/depths { Depths }
 import ./drawing/figure { Figure }
 import ./drawing/plaits { Plait }
 import ./drawing/shapes { at }
-import ./hands { click_at, drag_mouse, open_after, saved_pig, stage }
+import ./hands { click_at, drag_mouse, open_after, stage }
 import ./rules/body { Heading }
 import ./rules/herd { Herd }
 import ./rules/lock { Ribbon }
 import ./rules/samples
+import ./stored { braids, saved_pig, store_herd }
 
 with test_tabs
 
 const no_braid = "There’s no braid there."
 
-fn braids(tab: BrowserTab) -> List<(Ribbon, Int)> {
-  saved_pig(tab, "Biscuit").coat.braids().map((braid, spots) => (braid.ribbon, Int(spots.size)))
+fn braid_sizes(tab: BrowserTab) -> List<(Ribbon, Int)> {
+  braids(tab, "Biscuit").map((braid, spots) => (braid.ribbon, Int(spots.size)))
 }
 
 fn open_with_red_pigtail() -> BrowserTab {
@@ -33,10 +33,10 @@ test "of two pigtails, the near one is untied" {
   tab = open_with_red_pigtail()
   tab.click("teal ribbon")
   drag_mouse(tab, at(520.0, 325.0), at(520.0, 235.0))
-  expect Set.of(braids(tab)) == Set.of([(Ribbon.red, 32), (Ribbon.teal, 33)])
+  expect Set.of(braid_sizes(tab)) == Set.of([(Ribbon.red, 32), (Ribbon.teal, 33)])
   for target in ["Untie", "Left"] { tab.click(target) }
   click_at(tab, at(595.0, 365.0))
-  expect braids(tab) == [(:red, 32)]
+  expect braid_sizes(tab) == [(:red, 32)]
   expect tab.is_visible("Patience 114 of 135")
 }
 
@@ -45,11 +45,11 @@ test "a pigtail on the far side can't be untied until the table is turned" {
   tab = open_with_red_pigtail()
   for target in ["Untie", "Left"] { tab.click(target) }
   click_at(tab, at(595.0, 340.0))
-  expect braids(tab) == [(:red, 32)]
+  expect braid_sizes(tab) == [(:red, 32)]
   expect tab.is_visible(no_braid) and tab.is_visible("Patience 127 of 135")
   tab.click("Right")
   click_at(tab, at(517.0, 365.0))
-  expect braids(tab).is_empty()
+  expect braid_sizes(tab).is_empty()
 }
 
 // Biscuit has a braid in each ribbon, tied anywhere and pulled any way.
@@ -96,7 +96,7 @@ test "from any side, a bow that shows is untied, and a braid that's hidden never
   var bows = 0
   for end in figure.plaits.flat_map(it => [it.points[0], it.points[it.points.size - 1]]) {
     point = lens.project(end)
-    tab.store(:unsent, "herd", json.encode(animals))
+    store_herd(tab, animals)
     place = Fit(at(box.width, box.height)).to_box(point)
     pixel = tab.color_at(stage, place.x, place.y)
     click_at(tab, at(box.x, box.y) + place)
@@ -133,10 +133,10 @@ test "of two plaits that overlap beyond the rump, the near one is untied, even b
     near = figure.plaits.first_where(it => it.braid.ribbon != far) else panic("there are two")
     last = near.points.size - 1
     for aimed in [near.points[last - 2], near.points[last - 1].toward(near.points[last], 3.8)] {
-      tab.store(:unsent, "herd", json.encode(animals))
+      store_herd(tab, animals)
       point = Camera(Pose { turn, tilt: 14 }).project(aimed)
       click_at(tab, at(box.x, box.y) + Fit(at(box.width, box.height)).to_box(point))
-      expect braids(tab).map(it => it.0) == [far]
+      expect braid_sizes(tab).map(it => it.0) == [far]
     }
   }
 }

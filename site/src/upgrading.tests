@@ -3,10 +3,11 @@ import json
 import test_tabs { BrowserTab, css, open_blank_tab }
 import ./drawing/camera { Pose }
 import ./drawing/portrait { Portrait }
-import ./hands { let_visits_pass, saved_pig }
+import ./hands { let_visits_pass }
 import ./rules/herd { Herd }
 import ./rules/pig { Name }
 import ./state/portraits { Album }
+import ./stored { saved_pig }
 
 with test_tabs
 
