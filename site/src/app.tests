@@ -1,6 +1,6 @@
 import json
 import test_tabs { css, open_tab, wait }
-import ./hands { stage }
+import ./hands { open_after, stage }
 import ./stored { braids, saved_herd, saved_pig }
 
 with test_tabs
@@ -36,7 +36,7 @@ test "dragging beside the animal turns the table, until the pointer is lifted" {
 
 test "an animal can be braided and trimmed by the keys that the help gives" {
   set_time_limit(120s)
-  tab = hands.open_from_above("Biscuit")
+  tab = open_after(["Biscuit", "Top"])
   tab.click("How to play")
   expect tab.texts(css(".shortcuts :is(dt, dd)"))
     == ["Comb", "1", "Trim", "2", "Braid", "3", "Untie", "4"]
@@ -102,7 +102,7 @@ test "an unreadable album or guest book gets a notice, and its text is kept when
 
 test "a cut stays cut when the browser's storage is full" {
   set_time_limit(120s)
-  tab = hands.open_from_above("Biscuit")
+  tab = open_after(["Biscuit", "Top"])
   tab.set_storage_full(true)
   tab.click("Trim")
   hands.stroke(tab, (0.5, 0.0), (0.75, 0.0))

@@ -1,6 +1,6 @@
 import test_tabs { BrowserTab, open_tab }
 import ./drawing/shapes { at }
-import ./hands { drag_mouse, open_from_above, stage, stroke }
+import ./hands { drag_mouse, open_after, stage, stroke }
 import ./rules/body
 import ./rules/flow
 import ./stored { braids, saved_herd, saved_pig, store_herd }
@@ -11,8 +11,7 @@ const too_short = "A braid needs loose hair that’s at least 35 mm long, and no
 
 test "a braid is tied the way that it's pulled, and one beside it takes none of its locks" {
   set_time_limit(120s)
-  tab = open_from_above("Biscuit")
-  tab.click("Braid")
+  tab = open_after(["Biscuit", "Top", "Braid"])
   stroke(tab, (0.6, 0.0), (0.6, 60.0))
   [first] = braids(tab, "Biscuit").values() else panic("there should be one braid")
   coat = saved_pig(tab, "Biscuit").coat
@@ -34,8 +33,7 @@ test "a braid is tied the way that it's pulled, and one beside it takes none of 
 
 test "hair that's too short to braid, or has no braid to untie, gets a word and costs nothing" {
   set_time_limit(120s)
-  tab = open_from_above("Biscuit")
-  tab.click("Braid")
+  tab = open_after(["Biscuit", "Top", "Braid"])
   stroke(tab, (0.01, 0.0), (0.1, 60.0))
   expect tab.is_visible(too_short)
   tab.click("Untie")
@@ -70,8 +68,7 @@ test "a braid isn't tied if the touch is canceled, or a second finger changes th
 
 test "two braids down the spine aren't pigtails" {
   set_time_limit(120s)
-  tab = open_from_above("Biscuit")
-  tab.click("Braid")
+  tab = open_after(["Biscuit", "Top", "Braid"])
   stroke(tab, (0.45, 0.0), (0.55, 0.0))
   stroke(tab, (0.7, 0.0), (0.85, 0.0))
   expect braids(tab, "Biscuit").size == 2

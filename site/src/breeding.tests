@@ -1,5 +1,5 @@
 import test_tabs { BrowserTab, css, open_tab }
-import ./hands { choose_pair, let_visits_pass, open_from_above, rename, stroke }
+import ./hands { choose_pair, let_visits_pass, open_after, rename, stroke }
 import ./rules/body
 import ./stored { saved_herd, saved_pig, store_herd }
 
@@ -43,7 +43,7 @@ fn colors_of_truffles_map(tab: BrowserTab) -> List<test_tabs.TestColor> {
 
 test "the maps and the odds of a mohawk follow the pair, and not their haircuts" {
   set_time_limit(120s)
-  tab = open_from_above("Truffle")
+  tab = open_after(["Truffle", "Top"])
   choose_pair(tab, "Pepper", "Biscuit")
   expect tab.texts(css("#odds li"))[0] == "0 would have a permanent mohawk"
   tab.click("Truffle")

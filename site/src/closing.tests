@@ -2,19 +2,17 @@
 import test_tabs { BrowserTab, css, wait }
 import ./drawing/camera { Point }
 import ./drawing/shapes { at }
-import ./hands { click_at, middle_of, open_after, open_phone_after, tap_at }
+import ./hands { click_at, middle_of, newest_photo, open_after, open_phone_after, tap_at }
 import ./stored { lengths, saved_herd, saved_pig }
 
 with test_tabs
-
-const photo = css(".wall .photo")
 
 test "a double click on Cut it gives just the portrait's haircut" {
   set_time_limit(120s)
   tab = open_after(["Biscuit", "Left", "Trim", "Studio", "Take portrait"])
   pictured = lengths(tab, "Biscuit")
   hands.let_visits_pass(tab, 1)
-  for target in [photo, "Give Biscuit this haircut"] { tab.click(target) }
+  for target in [newest_photo, "Give Biscuit this haircut"] { tab.click(target) }
   button = middle_of(tab, "Cut it")
   click_at(tab, button)
   wait(150ms)

@@ -1,5 +1,5 @@
 import test_tabs { BrowserTab, css, role, wait }
-import ./hands { let_visits_pass, open_from_above, point_at_skin, scrub_until_gone, stage, stroke }
+import ./hands { let_visits_pass, open_after, point_at_skin, scrub_until_gone, stage, stroke }
 import ./rules/body
 import ./rules/flow
 import ./stored { saved_pig, set_patience }
@@ -11,7 +11,7 @@ const right_of_spine =
 
 test "combing toward the right flank turns that hair right, costs patience and is saved" {
   set_time_limit(120s)
-  tab = open_from_above("Biscuit")
+  tab = open_after(["Biscuit", "Top"])
   expect tab.texts(css("#patience")) == ["Patience 135 of 135"]
   stroke(tab, (0.6, -10.0), (0.6, 55.0))
   tab.reload()
@@ -27,7 +27,7 @@ test "combing toward the right flank turns that hair right, costs patience and i
 
 test "moving without pressing combs nothing" {
   set_time_limit(120s)
-  tab = open_from_above("Biscuit")
+  tab = open_after(["Biscuit", "Top"])
   stroke(tab, (0.6, -10.0), (0.6, 55.0))
   before = tab.texts(css("#patience"))
   point_at_skin(tab, 0.3, 0.0)
@@ -36,7 +36,7 @@ test "moving without pressing combs nothing" {
 
 test "a reload in the middle of a stroke doesn't undo it" {
   set_time_limit(120s)
-  tab = open_from_above("Biscuit")
+  tab = open_after(["Biscuit", "Top"])
   point_at_skin(tab, 0.6, -10.0)
   tab.pointer_down()
   point_at_skin(tab, 0.6, 55.0)
@@ -46,7 +46,7 @@ test "a reload in the middle of a stroke doesn't undo it" {
 
 test "an animal that's pulled too much leaves the table, and comes back wary of the comb" {
   set_time_limit(120s)
-  tab = open_from_above("Pepper")
+  tab = open_after(["Pepper", "Top"])
   tab.set_frame_rate(5)
   scrub_until_gone(tab)
   wait(2s)
@@ -74,7 +74,7 @@ test "an animal that's pulled too much leaves the table, and comes back wary of 
 
 test "parsley gives back patience, once" {
   set_time_limit(120s)
-  tab = open_from_above("Biscuit")
+  tab = open_after(["Biscuit", "Top"])
   expect tab.is_disabled("Offer parsley")
   stroke(tab, (0.8, 0.0), (0.4, 0.0))
   tab.click("Offer parsley")
@@ -93,7 +93,7 @@ fn colors_across(tab: BrowserTab) -> List<test_tabs.TestColor> {
 
 test "repainting just what a stroke changed gives the same picture as painting it all" {
   set_time_limit(120s)
-  tab = open_from_above("Clementine")
+  tab = open_after(["Clementine", "Top"])
   before = colors_across(tab)
   stroke(tab, (0.75, -20.0), (0.45, 30.0))
   patched = colors_across(tab)
@@ -105,7 +105,7 @@ test "repainting just what a stroke changed gives the same picture as painting i
 
 test "a dozen strokes make a parting, or a mohawk, and the stage names it" {
   set_time_limit(120s)
-  tab = open_from_above("Biscuit")
+  tab = open_after(["Biscuit", "Top"])
   expect tab.texts(css("#hairstyle")) == ["Au naturel"]
   for (from, to, style) in [(14.0, 60.0, "Tidy center parting"), (60.0, 14.0, "Mohawk")] {
     for step in 0..6 {
@@ -119,7 +119,7 @@ test "a dozen strokes make a parting, or a mohawk, and the stage names it" {
 
 test "the bar and the mood show how much of its own patience an animal has left" {
   set_time_limit(120s)
-  tab = open_from_above("Biscuit")
+  tab = open_after(["Biscuit", "Top"])
   for (patience, width, mood) in [
     (10_800, "80%", "Purring"),
     (6750, "50%", "Putting up with it"),

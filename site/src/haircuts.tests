@@ -1,11 +1,12 @@
 // Repeating a haircut from a portrait.
 import test_tabs { BrowserTab, css, open_tab }
-import ./hands { let_visits_pass, open_from_above, rehome, stage, stroke }
+import ./hands {
+  let_visits_pass, newest_photo, open_after, open_phone_after, rehome, stage, stroke,
+}
 import ./stored { braids, lengths, saved_herd, saved_pig, set_patience }
 
 with test_tabs
 
-const photo = css(".wall li:first-child .photo")
 const matches = "The haircut matches the portrait."
 const differs = "The haircut doesn’t match the portrait"
 
@@ -20,7 +21,7 @@ fn open_with_portrait(name: Str) -> BrowserTab {
 }
 
 fn ask_for_haircut(tab: BrowserTab, name: Str) {
-  for target in ["Studio", name, photo, "Give {name} this haircut"] { tab.click(target) }
+  for target in ["Studio", name, newest_photo, "Give {name} this haircut"] { tab.click(target) }
 }
 
 fn give_haircut(tab: BrowserTab, name: Str) {
@@ -135,8 +136,7 @@ fn sweep_from(tab: BrowserTab, side: Str) {
 test "a Velvet that was trimmed by hand comes back, lock for lock" {
   set_time_limit(240s)
   is_velvet = css("#hairstyle", text: "Velvet")
-  tab = open_from_above("Biscuit")
-  tab.click("Trim")
+  tab = open_after(["Biscuit", "Top", "Trim"])
   tab.type("Length to leave", "5")
   for side in ["Top", "Left", "Right", "Back"] { sweep_from(tab, side) }
   expect tab.is_visible(is_velvet)
@@ -150,7 +150,7 @@ test "a Velvet that was trimmed by hand comes back, lock for lock" {
 
 test "the portrait's combing and braid aren't copied" {
   set_time_limit(120s)
-  tab = open_from_above("Biscuit")
+  tab = open_after(["Biscuit", "Top"])
   for along in [0.45, 0.6, 0.75] { stroke(tab, (along, -40.0), (along, 40.0)) }
   tab.click("Braid")
   stroke(tab, (0.6, 0.0), (0.6, 60.0))
@@ -200,7 +200,7 @@ test "an animal walks away from a haircut that's too much, and isn't offered one
       "Walked away from the scissors once. That tool costs 50% more patience for now."
     )
 
-  for target in ["Studio", photo] { tab.click(target) }
+  for target in ["Studio", newest_photo] { tab.click(target) }
   expect tab.is_disabled("Give Pepper this haircut")
   expect tab.is_visible("Pepper is hiding until after the next visit.")
 }
@@ -211,8 +211,7 @@ test "a yes cuts the coat as another tab has left it" {
   pictured = lengths(asking, "Biscuit")
   let_visits_pass(asking, 1)
   ask_for_haircut(asking, "Biscuit")
-  other = open_from_above("Biscuit")
-  other.click("Trim")
+  other = open_after(["Biscuit", "Top", "Trim"])
   stroke(other, (0.5, 0.0), (0.75, 0.0))
   before = lengths(other, "Biscuit")
   cropped = List.filled_by(before.size, spot => before[spot] < pictured[spot]).count(it => it)
@@ -238,7 +237,7 @@ test "the keys alone repeat a haircut, and leave the focus on the table" {
   set_time_limit(120s)
   tab = open_with_portrait("Clementine")
   for target in ["Biscuit", "Studio"] { tab.click(target) }
-  tab.press_in(photo, "enter")
+  tab.press_in(newest_photo, "enter")
   for _ in 0..3 { tab.press("shift+tab") }
   expect tab.is_focused("Give Biscuit this haircut")
 
@@ -251,14 +250,11 @@ test "the keys alone repeat a haircut, and leave the focus on the table" {
 
 test "on a phone, the animal is in sight after a haircut from far down the album" {
   set_time_limit(120s)
-  tab = test_tabs.open_blank_tab()
-  tab.add_touch_screen()
-  tab.resize(390, 780)
-  tab.visit("/")
+  tab = open_phone_after([])
   take_portrait(tab, "Clementine")
   place = tab.bounding_box(stage)
   for target in ["Biscuit", "Studio"] { tab.tap(target) }
   tab.scroll_by(css("html"), 0.0, 600.0)
-  for target in [photo, "Give Biscuit this haircut", "Cut it"] { tab.tap(target) }
+  for target in [newest_photo, "Give Biscuit this haircut", "Cut it"] { tab.tap(target) }
   expect tab.is_visible("720 locks were changed. {matches}") and tab.bounding_box(stage) == place
 }

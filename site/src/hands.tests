@@ -1,13 +1,14 @@
 // What page tests do with a mouse, a finger and the page's controls.
 import test_tabs { BrowserTab, css, open_tab }
-import ./drawing/camera { Camera, Point, Pose }
+import ./drawing/angles { Angle }
+import ./drawing/camera { Camera, Point }
 import ./drawing/canvas { Fit }
 import ./rules/body
 
 pub const stage = css("#stage")
+pub const newest_photo = css(".wall li:first-child .photo")
 
-// The pose that the Top button gives.
-const from_above = Camera(Pose { turn: 90, tilt: 90 })
+const from_above = Camera(Angle.top.pose)
 
 // Points at a place on the skin of an animal that's seen from above.
 pub fn point_at_skin(tab: BrowserTab, along: F64, around: F64) {
@@ -98,13 +99,6 @@ pub fn scrub_until_gone(tab: BrowserTab) {
   }
 
   tab.pointer_up()
-}
-
-pub fn open_from_above(name: Str, browser: Str = "tab") -> BrowserTab {
-  tab = open_tab("/", browser: browser)
-  tab.click(name)
-  tab.click("Top")
-  tab
 }
 
 pub fn let_visits_pass(tab: BrowserTab, count: Int) {

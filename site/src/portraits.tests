@@ -2,7 +2,7 @@ import json
 import test_tabs { BrowserTab, css, open_tab, wait }
 import ./drawing/camera { Pose }
 import ./drawing/portrait { Portrait }
-import ./hands { let_visits_pass, open_from_above, scrub_until_gone, stroke }
+import ./hands { let_visits_pass, open_after, scrub_until_gone, stroke }
 import ./stored { saved_pig }
 
 with test_tabs
@@ -20,8 +20,7 @@ fn colors_of_first_print(tab: BrowserTab) -> List<test_tabs.TestColor> {
 
 test "a portrait records a style, and stays as it was when the animal changes" {
   set_time_limit(120s)
-  tab = open_from_above("Biscuit")
-  tab.click("Braid")
+  tab = open_after(["Biscuit", "Top", "Braid"])
   for side in [-1.0, 1.0] { stroke(tab, (0.5, 40.0 * side), (0.5, 70.0 * side)) }
   tab.click("Studio")
   expect tab.texts(css("#collected")) == ["0 of 14 in the album"]
@@ -60,7 +59,7 @@ test "the same picture isn't taken twice, and the newest comes first" {
 
 test "an animal that's hiding won't sit" {
   set_time_limit(120s)
-  tab = open_from_above("Pepper")
+  tab = open_after(["Pepper", "Top"])
   scrub_until_gone(tab)
   tab.click("Studio")
   expect tab.is_visible(

@@ -1,6 +1,6 @@
 import test_tabs { BrowserTab, TestColor, css, open_tab, role }
 import ./drawing/chart
-import ./hands { open_from_above, stroke }
+import ./hands { open_after, stroke }
 import ./stored { saved_pig }
 
 with test_tabs
@@ -19,7 +19,7 @@ test "the map puts a whorl on its own flank, and follows the comb" {
   set_time_limit(120s)
   (whorl, ridge) =
     (TestColor { r: 36, g: 115, b: 107, a: 255 }, TestColor { r: 240, g: 160, b: 75, a: 255 })
-  tab = open_from_above("Pepper")
+  tab = open_after(["Pepper", "Top"])
   expect map_has(tab, 0.52, -58.0, whorl) and not map_has(tab, 0.52, 58.0, whorl)
 
   tab.click("Biscuit")
@@ -31,7 +31,7 @@ test "the map puts a whorl on its own flank, and follows the comb" {
 
 test "the card counts whorls, length, mats and braids" {
   set_time_limit(120s)
-  tab = open_from_above("Truffle")
+  tab = open_after(["Truffle", "Top"])
   expect tab.is_visible("A boar with 2 whorls")
   tab.click("Braid")
   stroke(tab, (0.6, -30.0), (0.6, -60.0))

@@ -1,12 +1,12 @@
 import test_tabs { BrowserTab, css, role, wait }
-import ./hands { let_visits_pass, open_from_above, stroke }
+import ./hands { let_visits_pass, open_after, stroke }
 import ./stored { saved_pig, set_patience }
 
 with test_tabs
 
 // Biscuit has a braid halfway along, and no patience left. The pull that's too much isn't made.
 fn expect_blame(label: Str, noun: Str, along: F64) {
-  tab = open_from_above("Biscuit")
+  tab = open_after(["Biscuit", "Top"])
   tab.set_frame_rate(2)
   tab.click("Braid")
   stroke(tab, (0.5, 0.0), (0.5, 60.0))

@@ -1,5 +1,5 @@
 import test_tabs { BrowserTab, css, open_tab, role, wait }
-import ./hands { let_visits_pass, open_from_above, point_at_skin, stroke }
+import ./hands { let_visits_pass, open_after, point_at_skin, stroke }
 import ./stored { lengths_among, mid_back, saved_pig }
 
 with test_tabs
@@ -14,7 +14,7 @@ fn cut(tab: BrowserTab) {
 }
 
 fn cut_while_full() -> BrowserTab {
-  tab = open_from_above("Biscuit")
+  tab = open_after(["Biscuit", "Top"])
   tab.set_frame_rate(1)
   tab.set_storage_full(true)
   cut(tab)
@@ -57,7 +57,7 @@ test "trying again never brings back hair that another tab has cut since" {
   set_time_limit(120s)
   stale = cut_while_full()
   stale.set_storage_full(false)
-  other = open_from_above("Truffle")
+  other = open_after(["Truffle", "Top"])
   other.set_frame_rate(1)
   cut(other)
   wait(12s)
@@ -86,8 +86,7 @@ test "a visit and a portrait are saved once there's room too, and just once" {
 
 // The button is pressed as by a second finger, so the table keeps the focus and the stroke goes on.
 fn press_during_cut(label: Str) -> BrowserTab {
-  tab = open_from_above("Biscuit")
-  tab.click("Trim")
+  tab = open_after(["Biscuit", "Top", "Trim"])
   point_at_skin(tab, 0.5, 0.0)
   tab.pointer_down()
   point_at_skin(tab, 0.75, 0.0)
@@ -114,7 +113,7 @@ test "a visit in the middle of a cut comes after it, and adds one week's growth"
 
 test "all that's saved is in the one area that outlasts a crash" {
   set_time_limit(120s)
-  tab = open_from_above("Biscuit")
+  tab = open_after(["Biscuit", "Top"])
   cut(tab)
   let_visits_pass(tab, 1)
   tab.click("Studio")
@@ -130,7 +129,7 @@ test "a tab that can never save again says so, though its notice was dismissed" 
   stale = cut_while_full()
   stale.click("Dismiss")
   stale.set_storage_full(false)
-  other = open_from_above("Truffle")
+  other = open_after(["Truffle", "Top"])
   other.set_frame_rate(1)
   cut(other)
   let_visits_pass(stale, 1)
@@ -140,7 +139,7 @@ test "a tab that can never save again says so, though its notice was dismissed" 
 
 test "the browser asks before a stroke that's still going on is lost to full storage" {
   set_time_limit(120s)
-  tab = open_from_above("Biscuit")
+  tab = open_after(["Biscuit", "Top"])
   tab.set_storage_full(true)
   tab.click("Trim")
   point_at_skin(tab, 0.5, 0.0)
@@ -154,7 +153,7 @@ type Deed = cut | visit | portrait | adoption
 
 test "whatever couldn't be saved, the page says so for just as long as that's true" {
   set_time_limit(240s)
-  tab = open_from_above("Biscuit")
+  tab = open_after(["Biscuit", "Top"])
   tab.set_frame_rate(1)
   tab.set_storage_full(true)
   expect not tab.is_visible(reminder)

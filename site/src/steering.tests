@@ -2,8 +2,8 @@
 import test_tabs { BrowserTab, css }
 import ./drawing/shapes { at }
 import ./hands {
-  middle_of, move_finger, move_mouse, open_after, open_from_above, open_phone_after, point_at_skin,
-  put_finger, stage,
+  middle_of, move_finger, move_mouse, open_after, open_phone_after, point_at_skin, put_finger,
+  stage,
 }
 import ./rules/body
 import ./rules/founders
@@ -13,8 +13,7 @@ import ./stored { saved_pig }
 with test_tabs
 
 fn open_with_scissors() -> BrowserTab {
-  tab = open_from_above("Biscuit")
-  tab.click("Trim")
+  tab = open_after(["Biscuit", "Top", "Trim"])
   tab.focus(stage)
   tab
 }
@@ -49,7 +48,7 @@ type Holder = keys | mouse
 
 // The same short stroke each time. Whoever isn't making it may meddle after each step.
 fn stroke_by(holder: Holder, tool: Str, is_meddled_with: Bool) -> Pig {
-  tab = open_from_above("Biscuit", browser: if is_meddled_with { "meddled" } else { "alone" })
+  tab = open_after(["Biscuit", "Top"], browser: if is_meddled_with { "meddled" } else { "alone" })
   tab.click(tool)
   tab.focus(stage)
   point_at_skin(tab, 0.5, 0.0)

@@ -1,5 +1,5 @@
 import test_tabs { BrowserTab, css, open_tab }
-import ./hands { let_visits_pass, open_from_above, point_at_skin, stroke }
+import ./hands { let_visits_pass, open_after, point_at_skin, stroke }
 import ./rules/body
 import ./stored { lengths_among, mid_back, saved_pig }
 
@@ -9,8 +9,7 @@ const low_flanks = body.spots_where(root => 0.55 < root.along < 0.7 and root.aro
 
 test "the scissors cut to the chosen length, and only growing brings the hair back" {
   set_time_limit(120s)
-  tab = open_from_above("Biscuit")
-  tab.click("Trim")
+  tab = open_after(["Biscuit", "Top", "Trim"])
   tab.type("Length to leave", "20")
   expect tab.is_visible("Leave 20 mm")
   stroke(tab, (0.5, 0.0), (0.75, 0.0))
@@ -28,13 +27,12 @@ test "the scissors cut to the chosen length, and only growing brings the hair ba
 
 test "a stroke that ends after another tab's cut doesn't bring that hair back" {
   set_time_limit(120s)
-  slow = open_from_above("Biscuit")
+  slow = open_after(["Biscuit", "Top"])
   point_at_skin(slow, 0.4, 0.0)
   slow.pointer_down()
   point_at_skin(slow, 0.4, 40.0)
 
-  quick = open_from_above("Biscuit")
-  quick.click("Trim")
+  quick = open_after(["Biscuit", "Top", "Trim"])
   stroke(quick, (0.5, 0.0), (0.75, 0.0))
 
   point_at_skin(slow, 0.4, 60.0)
@@ -45,8 +43,7 @@ test "a stroke that ends after another tab's cut doesn't bring that hair back" {
 
 test "nothing else that the page can do brings back cut hair" {
   set_time_limit(120s)
-  tab = open_from_above("Biscuit")
-  tab.click("Trim")
+  tab = open_after(["Biscuit", "Top", "Trim"])
   stroke(tab, (0.5, 0.0), (0.75, 0.0))
   cut = saved_pig(tab, "Biscuit").coat
   expect lengths_among(tab, "Biscuit", mid_back) == [15]
@@ -70,13 +67,12 @@ test "nothing else that the page can do brings back cut hair" {
 
 test "two tabs draw on one animal's patience, and a cut that comes too late isn't made" {
   set_time_limit(120s)
-  slow = open_from_above("Biscuit")
-  slow.click("Trim")
+  slow = open_after(["Biscuit", "Top", "Trim"])
   point_at_skin(slow, 0.5, 0.0)
   slow.pointer_down()
   point_at_skin(slow, 0.75, 0.0)
 
-  quick = open_from_above("Biscuit")
+  quick = open_after(["Biscuit", "Top"])
   hands.scrub_until_gone(quick)
   slow.pointer_up()
   expect slow.is_visible("Gone to hide") and lengths_among(slow, "Biscuit", mid_back) == [56]

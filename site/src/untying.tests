@@ -1,7 +1,8 @@
 // Untie takes the braid that shows where it's pressed.
 import random
 import test_tabs { BrowserTab, TestColor }
-import ./drawing/camera { Camera, Point, Pose }
+import ./drawing/angles { Angle }
+import ./drawing/camera { Camera, Point }
 import ./drawing/canvas { Fit }
 import ./drawing/depths { Depths }
 import ./drawing/figure { Figure }
@@ -81,17 +82,11 @@ fn could_show(plait: Plait, figure: Figure, lens: Camera, point: Point) -> Bool 
 
 test "from any side, a bow that shows is untied, and a braid that's hidden never is" {
   set_time_limit(240s)
-  (label, turn, tilt) = each(
-    ("Front", 48, 20),
-    ("Left", -90, 14),
-    ("Top", 90, 90),
-    ("Right", 90, 14),
-    ("Back", 150, 30),
-  )
-  (animals, lens) = (braided_herd(u64(turn + tilt + 180)), Camera(Pose { turn, tilt }))
+  angle = each(Angle.all)
+  (animals, lens) = (braided_herd(u64(angle.pose.turn + angle.pose.tilt + 180)), Camera(angle.pose))
   before = animals.pigs.get(1) else panic("Biscuit is missing")
   figure = Figure(before.genes, before.coat)
-  tab = open_after(["Biscuit", "Untie", label])
+  tab = open_after(["Biscuit", "Untie", angle.label])
   box = tab.bounding_box(stage)
   var bows = 0
   for end in figure.plaits.flat_map(it => [it.points[0], it.points[it.points.size - 1]]) {
@@ -128,13 +123,13 @@ test "of two plaits that overlap beyond the rump, the near one is untied, even b
   figure = Figure(biscuit.genes, biscuit.coat)
   tab = open_after(["Biscuit", "Untie"])
   box = tab.bounding_box(stage)
-  for (label, turn, far) in [("Left", -90, Ribbon.red), ("Right", 90, Ribbon.teal)] {
-    tab.click(label)
+  for (angle, far) in [(Angle.left, Ribbon.red), (Angle.right, Ribbon.teal)] {
+    tab.click(angle.label)
     near = figure.plaits.first_where(it => it.braid.ribbon != far) else panic("there are two")
     last = near.points.size - 1
     for aimed in [near.points[last - 2], near.points[last - 1].toward(near.points[last], 3.8)] {
       store_herd(tab, animals)
-      point = Camera(Pose { turn, tilt: 14 }).project(aimed)
+      point = Camera(angle.pose).project(aimed)
       click_at(tab, at(box.x, box.y) + Fit(at(box.width, box.height)).to_box(point))
       expect braid_sizes(tab).map(it => it.0) == [far]
     }

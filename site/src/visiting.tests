@@ -2,7 +2,7 @@ import test_tabs { BrowserTab, css, open_tab }
 import ./drawing/canvas { Fit }
 import ./drawing/chart
 import ./drawing/shapes { at }
-import ./hands { drag_mouse, open_from_above, stroke }
+import ./hands { drag_mouse, newest_photo, open_after, stroke }
 import ./rules/guestbook { Visitor }
 
 with test_tabs
@@ -11,7 +11,7 @@ const wish = css(".wish > *")
 
 test "a visitor signs the guest book only on seeing the style that they wished for" {
   set_time_limit(120s)
-  tab = open_from_above("Biscuit")
+  tab = open_after(["Biscuit", "Top"])
   expect tab.texts(wish) == [
     "Visit 1 · The librarian would love to see",
     "Tidy center parting",
@@ -83,7 +83,7 @@ fn parted_places(tab: BrowserTab) -> Int {
 
 test "a parting that has fallen out loses its name, though its portrait keeps it" {
   set_time_limit(120s)
-  tab = open_from_above("Biscuit")
+  tab = open_after(["Biscuit", "Top"])
   for x in 380..=620 by 40 {
     drag_mouse(tab, at(F64(x), 390.0), at(F64(x), 290.0))
     drag_mouse(tab, at(F64(x), 410.0), at(F64(x), 510.0))
@@ -96,6 +96,6 @@ test "a parting that has fallen out loses its name, though its portrait keeps it
   tab.click("Carry on")
   expect parted_places(tab) == 0
   expect tab.texts(css("#hairstyle")) == ["Au naturel"]
-  for target in ["Studio", css(".wall .photo")] { tab.click(target) }
+  for target in ["Studio", newest_photo] { tab.click(target) }
   expect tab.texts(css("dialog hgroup p")) == ["Tidy center parting"]
 }

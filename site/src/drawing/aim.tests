@@ -1,4 +1,5 @@
 import ../rules/founders
+import ./angles { Angle }
 import ./camera { Pose }
 import ./depths { Depths }
 
@@ -78,8 +79,7 @@ fn expect_none_through_body(sitter: Sitter, pose: Pose) {
 
 test "in each button's view, three roots under the hand make a braid of just the locks rooted there" {
   figure = Sitter { id: each(0, 1), weeks: 2, is_half_shorn: false }.figure()
-  (turn, tilt) = each((48, 20), (-90, 14), (90, 90), (90, 14), (150, 30))
-  for aim in aims(Pose { turn, tilt }, :ribbon) {
+  for aim in aims(each(Angle.all).pose, :ribbon) {
     rooted = figure.tufts.filter(tuft => {
       root = roots[tuft.spot]
       tuft.lock.can_braid()

@@ -2,7 +2,8 @@ import ../rules/founders
 import ../rules/pig { Pig }
 import ../rules/styles
 import ./aim { Aim }
-import ./camera { Camera, Pose }
+import ./angles { Angle }
+import ./camera { Camera }
 import ./figure { Figure }
 
 // Strokes down each side in the Top view, measured in the picture's pixels.
@@ -17,7 +18,7 @@ fn Combing.coat_of(self, pig: Pig) -> Coat {
   var coat = copy pig.coat
   as_it_lies = Map.of(body.spots_where(_ => true), spot => (spot, pig.coat.locks[spot].heading))
   while coat.matted_count() > 0 { coat.apply(:comb(as_it_lies)) }
-  (figure, lens) = (Figure(pig.genes, coat), Camera(Pose { turn: 90, tilt: 90 }))
+  (figure, lens) = (Figure(pig.genes, coat), Camera(Angle.top.pose))
   for stroke in 0..=280 / @apart {
     for side in [-1.0, 1.0] {
       start = at(245.0 + F64(stroke * @apart), 320.0 + side * F64(@from_spine))

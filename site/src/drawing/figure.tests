@@ -1,5 +1,6 @@
 import ../rules/body
 import ../rules/samples
+import ./angles { Angle }
 import ./camera { Pose }
 
 test "the tallest crest stays in a portrait's frame, and a short coat isn't shrunk" {
@@ -33,7 +34,7 @@ fn highest(figure: Figure) -> F64 {
 
 test "the area to repaint after a cut takes in where the hair used to be" {
   var coat = samples.coat_after(5, samples.smooth)
-  (before, lens) = (Figure(samples.smooth, coat), Camera(Pose { turn: 90, tilt: 90 }))
+  (before, lens) = (Figure(samples.smooth, coat), Camera(Angle.top.pose))
   cut = body.spots_where(root => 0.45 < root.along < 0.5 and root.around.abs() < 20.0)
   coat.apply(:trim(Set.of(cut), 5))
   changed = Figure(samples.smooth, coat).changes_since(before, lens)
