@@ -18,8 +18,10 @@ fn open_with_scissors() -> BrowserTab {
   tab
 }
 
+// How many of Biscuit's locks are shorter than in a new game, where some are already short.
 fn cut_count(tab: BrowserTab) -> Int {
-  saved_pig(tab, "Biscuit").coat.locks.count(lock => lock.length == 15)
+  (was, now) = (founders.founders()[1].coat, saved_pig(tab, "Biscuit").coat)
+  body.spots_where(_ => true).count(spot => now.locks[spot].length < was.locks[spot].length)
 }
 
 test "a nudge of the mouse doesn't drag scissors that Space has pressed" {
@@ -86,12 +88,6 @@ test "a click takes over from the keys, and keeps what they had cut" {
   expect 0 < by_keys < cut_count(tab)
 }
 
-// How many of Biscuit's locks are shorter than in a new game.
-fn shortened(tab: BrowserTab) -> Int {
-  (was, now) = (founders.founders()[1].coat, saved_pig(tab, "Biscuit").coat)
-  body.spots_where(_ => true).count(spot => now.locks[spot].length < was.locks[spot].length)
-}
-
 test "a pinch cuts nothing, though its first finger would by itself" {
   set_time_limit(120s)
   tab = open_phone_after(["Biscuit", "Trim"])
@@ -102,17 +98,17 @@ test "a pinch cuts nothing, though its first finger would by itself" {
   move_finger(tab, middle - step * 5.0)
   move_finger(tab, middle + step * 5.0, finger: 2)
   for finger in [1, 2] { tab.finger_up(finger: finger) }
-  expect shortened(tab) == 0
+  expect cut_count(tab) == 0
   expect tab.is_visible("Patience 135 of 135")
 
   hands.tap_at(tab, middle - step)
-  expect shortened(tab) == 27
+  expect cut_count(tab) == 27
 
   alone = open_phone_after(["Biscuit", "Trim"], browser: "alone")
   put_finger(alone, middle - step)
   move_finger(alone, middle - step * 5.0)
   alone.finger_up()
-  expect shortened(alone) == 83
+  expect cut_count(alone) == 83
 }
 
 test "turning the wheel during a press cuts no more than a click" {
@@ -126,7 +122,7 @@ test "turning the wheel during a press cuts no more than a click" {
   expect tab.bounding_box(stage).y == top - 100.0
   move_mouse(tab, at(421.0, 500.0))
   tab.pointer_up()
-  expect shortened(tab) == 26
+  expect cut_count(tab) == 26
 }
 
 test "with any tool, scrolling at the end of a stroke adds nothing to it" {
@@ -158,7 +154,7 @@ test "after a second finger, not even the keys groom until every finger is lifte
   tab.finger_up(finger: 2)
   for key in ["space", "space"] { tab.press_in(stage, key) }
   tab.finger_up()
-  expect shortened(tab) == 0
+  expect cut_count(tab) == 0
   for key in ["left", "space", "space"] { tab.press_in(stage, key) }
-  expect shortened(tab) > 0
+  expect cut_count(tab) > 0
 }
