@@ -1,11 +1,8 @@
-import json
 import test_tabs { css, open_tab, wait }
 import ./hands { open_after, stage }
-import ./stored { braids, saved_herd, saved_pig }
+import ./stored { braids, saved_pig }
 
 with test_tabs
-
-const warnings = css("main > .warning")
 
 test "the table shows the chosen animal, in its own color" {
   set_time_limit(120s)
@@ -59,58 +56,6 @@ test "every room fits a phone" {
     tab.click(name)
     expect not tab.overflows_horizontally(css("html"))
   }
-}
-
-test "a saved herd that breaks the rules isn't used, and the page says so" {
-  set_time_limit(120s)
-  notice = "Your saved herd couldn’t be read, so this is a new one."
-  tab = open_tab("/")
-  saved = json.encode(saved_herd(tab)).replace("Clementine", "Cheat")
-  tab.store(:unsent, "herd", saved)
-  expect tab.is_visible("Cheat") and not tab.is_visible(notice)
-  tab.store(:unsent, "herd", saved.replace(`"patience":11000`, `"patience":99000`))
-  tab.reload()
-  expect tab.is_visible("Clementine") and tab.is_visible(notice)
-}
-
-test "a saved herd with no animals is replaced, and the page says so" {
-  set_time_limit(120s)
-  tab = open_tab("/")
-  tab.store(:unsent, "herd", `{"pigs":[],"next_id":9}`)
-  tab.reload()
-  expect tab.texts(warnings) == ["Your saved herd couldn’t be read, so this is a new one."]
-  expect tab.name_of(stage) == "Clementine on the grooming table"
-}
-
-test "an unreadable album or guest book gets a notice, and its text is kept when it's replaced" {
-  set_time_limit(120s)
-  tab = open_tab("/")
-  tab.store(:unsent, "album", `{"entries":7}`)
-  tab.store(:unsent, "guestbook", `{"expected":"burglar"}`)
-  tab.reload()
-  album_notice = "Your saved album couldn’t be read, so this is a new one."
-  expect tab.texts(warnings)
-    == ["Your saved guest book couldn’t be read, so this is a new one.", album_notice]
-  hands.let_visits_pass(tab, 1)
-  expect tab.texts(warnings) == [album_notice]
-  tab.click("Studio")
-  tab.click("Take portrait")
-  expect tab.texts(warnings).is_empty()
-  expect tab.stored(:unsent, "album.unread") == `{"entries":7}`
-  expect tab.stored(:unsent, "guestbook.unread") == `{"expected":"burglar"}`
-}
-
-test "a cut stays cut when the browser's storage is full" {
-  set_time_limit(120s)
-  tab = open_after(["Biscuit", "Top"])
-  tab.set_storage_full(true)
-  tab.click("Trim")
-  hands.stroke(tab, (0.5, 0.0), (0.75, 0.0))
-  expect tab.has_text(css("body"), "Your changes couldn't be saved on this device.")
-  expect not tab.is_visible("Patience 135 of 135")
-  tab.set_storage_full(false)
-  tab.click("Offer parsley")
-  expect saved_pig(tab, "Biscuit").coat.locks.count(lock => lock.length == 15) > 20
 }
 
 test "clicking about at random breaks nothing" {

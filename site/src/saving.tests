@@ -1,6 +1,7 @@
+import json
 import test_tabs { BrowserTab, css, open_tab, role, wait }
-import ./hands { let_visits_pass, open_after, point_at_skin, stroke }
-import ./stored { lengths_among, mid_back, saved_pig }
+import ./hands { let_visits_pass, open_after, point_at_skin, stage, stroke }
+import ./stored { lengths_among, mid_back, saved_herd, saved_pig }
 
 with test_tabs
 
@@ -20,6 +21,19 @@ fn cut_while_full() -> BrowserTab {
   cut(tab)
   expect tab.has_text(css("body"), notice) and not is_cut_saved(tab, "Biscuit")
   tab
+}
+
+test "a cut stays cut when the browser's storage is full" {
+  set_time_limit(120s)
+  tab = open_after(["Biscuit", "Top"])
+  tab.set_storage_full(true)
+  tab.click("Trim")
+  stroke(tab, (0.5, 0.0), (0.75, 0.0))
+  expect tab.has_text(css("body"), notice)
+  expect not tab.is_visible("Patience 135 of 135")
+  tab.set_storage_full(false)
+  tab.click("Offer parsley")
+  expect saved_pig(tab, "Biscuit").coat.locks.count(lock => lock.length == 15) > 20
 }
 
 test "a cut that couldn't be saved is saved by itself once there's room" {
@@ -167,12 +181,53 @@ test "whatever couldn't be saved, the page says so for just as long as that's tr
   wait(12s)
   tab.click("Dismiss")
   tab.click("Salon")
-  table_place = tab.bounding_box(hands.stage)
+  table_place = tab.bounding_box(stage)
   expect tab.is_visible(reminder) and tab.stored_keys(:unsent).is_empty()
   tab.set_storage_full(false)
   wait(5s)
   expect not tab.is_visible(reminder) and not tab.stored_keys(:unsent).is_empty()
 
   // It may go in the middle of a stroke, so the table mustn't move when it does.
-  expect tab.bounding_box(hands.stage) == table_place
+  expect tab.bounding_box(stage) == table_place
+}
+
+const warnings = css("main > .warning")
+
+test "a saved herd that breaks the rules isn't used, and the page says so" {
+  set_time_limit(120s)
+  herd_notice = "Your saved herd couldn’t be read, so this is a new one."
+  tab = open_tab("/")
+  saved = json.encode(saved_herd(tab)).replace("Clementine", "Cheat")
+  tab.store(:unsent, "herd", saved)
+  expect tab.is_visible("Cheat") and not tab.is_visible(herd_notice)
+  tab.store(:unsent, "herd", saved.replace(`"patience":11000`, `"patience":99000`))
+  tab.reload()
+  expect tab.is_visible("Clementine") and tab.is_visible(herd_notice)
+}
+
+test "a saved herd with no animals is replaced, and the page says so" {
+  set_time_limit(120s)
+  tab = open_tab("/")
+  tab.store(:unsent, "herd", `{"pigs":[],"next_id":9}`)
+  tab.reload()
+  expect tab.texts(warnings) == ["Your saved herd couldn’t be read, so this is a new one."]
+  expect tab.name_of(stage) == "Clementine on the grooming table"
+}
+
+test "an unreadable album or guest book gets a notice, and its text is kept when it's replaced" {
+  set_time_limit(120s)
+  tab = open_tab("/")
+  tab.store(:unsent, "album", `{"entries":7}`)
+  tab.store(:unsent, "guestbook", `{"expected":"burglar"}`)
+  tab.reload()
+  album_notice = "Your saved album couldn’t be read, so this is a new one."
+  expect tab.texts(warnings)
+    == ["Your saved guest book couldn’t be read, so this is a new one.", album_notice]
+  let_visits_pass(tab, 1)
+  expect tab.texts(warnings) == [album_notice]
+  tab.click("Studio")
+  tab.click("Take portrait")
+  expect tab.texts(warnings).is_empty()
+  expect tab.stored(:unsent, "album.unread") == `{"entries":7}`
+  expect tab.stored(:unsent, "guestbook.unread") == `{"expected":"burglar"}`
 }
