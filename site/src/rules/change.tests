@@ -1,8 +1,4 @@
-import ./body
-import ./samples
-
-const back = body.spots_where(root => root.around.abs() < 30.0 and 0.45 < root.along < 0.75)
-const everywhere = body.spots_where(_ => true)
+import ./samples { back, everywhere, pepper }
 
 // These overlap, and a few scrubs use up any animal's patience.
 type Move = comb | scrub | trim | braid | untie
@@ -22,8 +18,8 @@ const founded = Herd()
 
 test "a stroke is saved just as it was shown, one touch after another" (moves: Moves) {
   var saved = founded
-  var shown = founded.pigs.get(2) else panic("Pepper is missing")
+  var shown = founded.pigs.get(pepper) else panic("Pepper is missing")
   for move in moves { shown.groom(touch_for(move)) }
-  expect Change.groom(2, moves.map(touch_for)).make(edit saved).is_empty()
-  expect saved.pigs.get(2) == shown
+  expect Change.groom(pepper, moves.map(touch_for)).make(edit saved).is_empty()
+  expect saved.pigs.get(pepper) == shown
 }

@@ -1,6 +1,4 @@
-import ./samples { braid_of, coat_after, knotty, smooth }
-
-const back = body.spots_where(root => root.around.abs() < 30.0 and 0.45 < root.along < 0.75)
+import ./samples { back, braid_of, coat_after, knotty, smooth }
 
 test "hair grows 14 mm between visits, until it reaches its full length" {
   lengths = List.filled_by(7, visits => coat_after(visits, smooth).locks[back[0]].length)

@@ -1,11 +1,7 @@
 import ./founders
 import ./genes { Side }
-import ./samples
+import ./samples { biscuit, clementine, pepper, truffle }
 
-const clementine = 0
-const biscuit = 1
-const pepper = 2
-const truffle = 3
 const founding_genes = founders.founders().map(it => it.genes)
 
 fn odds_of(mother: Int, father: Int) -> Odds {
@@ -18,7 +14,7 @@ fn Odds.shares(self, side: Side, whorls: Size) -> List<Int> {
   List.filled_by(whorls, index => @percent_with(Source { side, index }))
 }
 
-// The ticket expects about 390, 20, 460 and 170.
+// The imagined pups are the same each time, so these counts out of 1,000 are exact.
 test "the founders' odds of a mohawk, five whorls and a long coat" {
   expect odds_of(clementine, biscuit).figures() == [0, 3, 376]
   expect odds_of(clementine, truffle).figures() == [0, 19, 0]

@@ -1,12 +1,7 @@
 import ./change { Change }
-import ./samples
+import ./samples { back, biscuit, clementine, everywhere, pepper }
 
-const clementine = 0
-const biscuit = 1
-const pepper = 2
 const founded = Herd()
-const everywhere = body.spots_where(_ => true)
-const back = body.spots_where(root => root.around.abs() < 30.0 and 0.45 < root.along < 0.75)
 
 fn pig_in(animals: Herd, id: Int) -> Pig { animals.pigs.get(id) else panic("it isn't in the herd") }
 
@@ -78,8 +73,8 @@ test "a haircut for an animal that has left the herd changes nobody" {
   expect animals == founded
 }
 
-// The ticket's rule, worked out on plain numbers: the lengths that are left, the patience, and
-// whether the animal walked away.
+// A repeated haircut as README.md describes it, worked out on plain numbers. Returns the lengths
+// that are left, the patience, and whether the animal walked away.
 fn model(was: Pig, wanted: [Millimeters]) -> (List<Millimeters>, Int, Bool) {
   var lengths = was.coat.locks.map(lock => lock.length), patience = was.patience
   if was.is_away { return (lengths, patience, true) }

@@ -1,10 +1,5 @@
 import ./body
-import ./samples
-
-const clementine = 0
-const biscuit = 1
-const pepper = 2
-const truffle = 3
+import ./samples { biscuit, clementine, everywhere, pepper, truffle }
 
 fn Herd.pig(self, id: Int) -> Pig { @pigs.get(id) else panic("there's no such animal") }
 
@@ -24,9 +19,9 @@ test "a pair's three pups arrive at the next visit, and are too young and too cl
 
 test "shaved and combed parents have the same pups as untouched ones" {
   var groomed = Herd(), untouched = Herd()
-  back = body.spots_where(root => root.around.abs() < 70.0)
-  groomed.groom(pepper, :comb(Map.of(back, spot => (spot, 90))))
-  groomed.groom(truffle, :trim(Set.of(back), 5))
+  upper = body.spots_where(root => root.around.abs() < 70.0)
+  groomed.groom(pepper, :comb(Map.of(upper, spot => (spot, 90))))
+  groomed.groom(truffle, :trim(Set.of(upper), 5))
   expect groomed.pig(pepper).coat != untouched.pig(pepper).coat
   expect groomed.pig(truffle).coat != untouched.pig(truffle).coat
   groomed.pair(pepper, truffle, 99)
@@ -74,9 +69,7 @@ test "a trim spares a braid, and untying it cuts nothing" {
 
 test "parsley and a new name each go to one animal, and do nothing else" {
   var herd = Herd()
-  for id in [pepper, truffle] {
-    herd.groom(id, :trim(Set.of(body.spots_where(_ => true)), 5))
-  }
+  for id in [pepper, truffle] { herd.groom(id, :trim(Set.of(everywhere), 5)) }
 
   (tired_pepper, tired_truffle) = (herd.pig(pepper), herd.pig(truffle))
   herd.rename(pepper, "Salt")

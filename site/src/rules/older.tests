@@ -1,11 +1,6 @@
 import ./herd { Herd }
-import ./samples { older_save, raise_litter }
+import ./samples { biscuit, clementine, older_save, pepper, raise_litter, truffle }
 import ./studbook { Link }
-
-const clementine = 0
-const biscuit = 1
-const pepper = 2
-const truffle = 3
 
 fn opened(text: Str) -> Herd {
   json.try_decode<Herd>(text) else panic("the save can't be read")

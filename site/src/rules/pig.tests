@@ -1,11 +1,6 @@
-import ./samples { pig_after, smooth }
+import ./samples { back, everywhere, pig_after, smooth }
 
-const everywhere = Set.of(body.spots_where(_ => true))
-const back = body.spots_where(root => root.around.abs() < 30.0 and 0.45 < root.along < 0.75)
-
-fn comb_all(heading: body.Heading) -> Touch {
-  :comb(Map.of(body.spots_where(_ => true), it => (it, heading)))
-}
+fn comb_all(heading: body.Heading) -> Touch { :comb(Map.of(everywhere, it => (it, heading))) }
 
 fn driven_off_by_comb() -> Pig {
   var pig = pig_after(4, smooth)
@@ -30,7 +25,7 @@ test "it blames the tool that drove it off, and is wary of no other" {
   braided.groom(samples.braid_of(back[..5], :red))
   for (touch, tool) in [
     (comb_all(180), Tool.comb),
-    (:trim(everywhere, 5), :scissors),
+    (:trim(Set.of(everywhere), 5), :scissors),
     (samples.braid_of(back, :teal), Tool.ribbon),
     (:untie(0), :fingers),
   ] {
@@ -44,7 +39,7 @@ test "it blames the tool that drove it off, and is wary of no other" {
 test "one that has walked away can't be trimmed or bribed, and is back by the next visit" {
   var pig = driven_off_by_comb()
   gone = copy pig
-  pig.groom(:trim(everywhere, 5))
+  pig.groom(:trim(Set.of(everywhere), 5))
   pig.give_treat()
   expect pig == gone
   pig.rest()
@@ -56,7 +51,8 @@ test "the tool that drove it off pulls half as hard again for three visits, and 
   for _ in 0..3 {
     pig.rest()
     expect pig.felt_pull(comb_all(0)) == pig.coat.pull_of(comb_all(0)) * 3 / 2
-    expect pig.felt_pull(:trim(everywhere, 5)) == pig.coat.pull_of(:trim(everywhere, 5))
+    expect pig.felt_pull(:trim(Set.of(everywhere), 5))
+      == pig.coat.pull_of(:trim(Set.of(everywhere), 5))
   }
 
   pig.rest()
@@ -67,7 +63,7 @@ test "a second tool that drives it off doesn't make it forgive the first" {
   var pig = driven_off_by_comb()
   pig.rest()
   pig = Pig { ..pig, patience: 0 }
-  pig.groom(:trim(everywhere, 5))
+  pig.groom(:trim(Set.of(everywhere), 5))
   pig.rest()
   expect Tool.all.filter(it => pig.is_wary_of(it)) == [:comb, :scissors]
 }

@@ -9,6 +9,15 @@ import ./pig { Parent, Pig }
 import ./touch { Touch }
 import ./older
 
+// The founders' ids.
+pub const clementine = 0
+pub const biscuit = 1
+pub const pepper = 2
+pub const truffle = 3
+
+pub const everywhere = body.spots_where(_ => true)
+pub const back = body.spots_where(root => root.around.abs() < 30.0 and 0.45 < root.along < 0.75)
+
 pub fn genes_with(whorls: List<Whorl>, full_length: genes.FullLength = 70) -> Genes {
   require 1 <= whorls.size <= genes.most_whorls
 
