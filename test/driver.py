@@ -1,4 +1,5 @@
 """Serves the built site, and drives Chromium over its debugging pipe, for the scripts here."""
+import contextlib
 import fcntl
 import functools
 import http.server
@@ -8,10 +9,14 @@ import shutil
 import signal
 import subprocess
 import sys
+import tempfile
 import threading
 import time
 
 LONGEST_WAIT = 30
+
+# The saved herd's text, as an expression for the page to read or assign to.
+SAVE = "localStorage[Object.keys(localStorage).find(key => key.endsWith('/herd'))]"
 
 
 class QuietHandler(http.server.SimpleHTTPRequestHandler):
@@ -20,7 +25,8 @@ class QuietHandler(http.server.SimpleHTTPRequestHandler):
 
 
 class Browser:
-    def __init__(self, chromium, profile):
+    def __init__(self, profile):
+        chromium = chromium_or_skip()
         commands, self.commands = os.pipe()
         self.replies, replies = os.pipe()
         # Chromium wants its ends at 3 and 4, so they're first moved out of the way.
@@ -70,6 +76,9 @@ class Browser:
                 sys.exit(f"expected {wanted}, but the page has {found}")
             time.sleep(0.1)
 
+    def saved_pig(self, index):
+        return json.loads(self.read(SAVE))["pigs"][index][1]
+
     def click(self, label):
         button = f"""[...document.querySelectorAll('button')]
           .find(it => it.textContent.trim() == {json.dumps(label)})"""
@@ -100,6 +109,17 @@ class Browser:
 
     def wait_for_frame(self):
         self.read("new Promise(go => requestAnimationFrame(() => setTimeout(go)))")
+
+
+@contextlib.contextmanager
+def start_browser():
+    """Chromium with a new profile, which is thrown away afterward."""
+    with new_profile() as profile, Browser(profile) as browser:
+        yield browser
+
+
+def new_profile():
+    return tempfile.TemporaryDirectory(ignore_cleanup_errors=True)
 
 
 def chromium_or_skip():

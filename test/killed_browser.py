@@ -3,10 +3,9 @@
 
 A page test can't kill its browser, so this drives Chromium itself, over its debugging pipe.
 """
-import tempfile
 import time
 
-from driver import Browser, chromium_or_skip, serve_site
+from driver import Browser, new_profile, serve_site
 
 PROGRESS = """[
   document.querySelector('#patience')?.textContent,
@@ -37,13 +36,13 @@ def play(browser):
 
 
 def main():
-    chromium, url = chromium_or_skip(), serve_site()
-    with tempfile.TemporaryDirectory(ignore_cleanup_errors=True) as profile:
-        with Browser(chromium, profile) as browser:
+    url = serve_site()
+    with new_profile() as profile:
+        with Browser(profile) as browser:
             browser.open(url)
             progress = play(browser)
 
-        with Browser(chromium, profile) as browser:
+        with Browser(profile) as browser:
             browser.open(url)
             browser.expect(PROGRESS, progress)
             browser.click("Studio")

@@ -7,12 +7,10 @@ else it's running, so they're held to their limits only with --timed.
 import json
 import statistics
 import sys
-import tempfile
 from time import monotonic
 
-from driver import Browser, chromium_or_skip, serve_site
+from driver import SAVE, serve_site, start_browser
 
-SAVE = "localStorage[Object.keys(localStorage).find(key => key.endsWith('/herd'))]"
 ALBUM = SAVE.replace("/herd", "/album")
 
 STROKE_TIMES = """(async () => {
@@ -84,7 +82,7 @@ def add_generations(herd):
 
 def time_strokes(browser):
     times = browser.read(STROKE_TIMES)
-    assert json.loads(browser.read(SAVE))["pigs"][0][1]["patience"] < 11000
+    assert browser.saved_pig(0)["patience"] < 11000
     return statistics.median(times)
 
 
@@ -104,7 +102,7 @@ def time_untying(browser, herd):
     browser.mouse("Released", (500, 400))
     browser.wait_for_frame()
     time = 1000 * (monotonic() - start)
-    locks = json.loads(browser.read(SAVE))["pigs"][0][1]["coat"]["locks"]
+    locks = browser.saved_pig(0)["coat"]["locks"]
     assert sum(not lock.get("b") for lock in locks) == 3
     return time
 
@@ -128,35 +126,33 @@ def time_haircut(browser, herd):
     browser.expect("!!document.querySelector('[role=alertdialog]')", True)
     time = browser.read(HAIRCUT_TIME)
     browser.expect("document.body.textContent.includes('720 locks were changed')", True)
-    assert [lock["l"] for lock in json.loads(browser.read(SAVE))["pigs"][0][1]["coat"]["locks"]] == lengths
+    assert [lock["l"] for lock in browser.saved_pig(0)["coat"]["locks"]] == lengths
     return time
 
 
 def main():
-    chromium, url = chromium_or_skip(), serve_site()
-    with tempfile.TemporaryDirectory(ignore_cleanup_errors=True) as profile:
-        with Browser(chromium, profile) as browser:
-            browser.open(url)
-            browser.click("Next visit")
-            browser.click("Carry on")
-            herd = full_hutch(json.loads(browser.read(SAVE))["pigs"][0][1])
-            load(browser, herd)
-            thin = time_strokes(browser)
-            add_generations(herd)
-            load(browser, herd)
-            thick = time_strokes(browser)
-            ranking, stall = browser.read(RANKING_TIMES)
-            browser.expect("document.querySelector('#best-pairs table').ariaRowCount", "37")
+    with start_browser() as browser:
+        browser.open(serve_site())
+        browser.click("Next visit")
+        browser.click("Carry on")
+        herd = full_hutch(browser.saved_pig(0))
+        load(browser, herd)
+        thin = time_strokes(browser)
+        add_generations(herd)
+        load(browser, herd)
+        thick = time_strokes(browser)
+        ranking, stall = browser.read(RANKING_TIMES)
+        browser.expect("document.querySelector('#best-pairs table').ariaRowCount", "37")
 
-            browser.click("Stud book")
-            browser.read("document.querySelector('#contents input').focus()")
-            browser.call("Input.insertText", text="Cavy 999")
-            browser.click("Cavy 999")
-            browser.click("Whorl 6: burst, on the right")
-            browser.expect("['#line button', '#origin'].map(it => document.querySelector(it)?.textContent)",
-                           ["Cavy 998 (no. 999, has left)", "Cavy 0 brought this whorl to the herd."])
-            haircut = time_haircut(browser, herd)
-            untying = time_untying(browser, herd)
+        browser.click("Stud book")
+        browser.read("document.querySelector('#contents input').focus()")
+        browser.call("Input.insertText", text="Cavy 999")
+        browser.click("Cavy 999")
+        browser.click("Whorl 6: burst, on the right")
+        browser.expect("['#line button', '#origin'].map(it => document.querySelector(it)?.textContent)",
+                       ["Cavy 998 (no. 999, has left)", "Cavy 0 brought this whorl to the herd."])
+        haircut = time_haircut(browser, herd)
+        untying = time_untying(browser, herd)
 
     print(f"A stroke takes {thin:.0f} ms with 12 entries, and {thick:.0f} ms with 1,000.")
     print(f"The best pairs take {ranking:.0f} ms, and stall the page for at most {stall:.0f} ms.")

@@ -4,15 +4,11 @@
 A page test has one mouse button, and can't lose its release, so this drives Chromium itself. The
 fumbles are the same in each run, unless a seed is given as the argument.
 """
-import json
 import math
 import random
 import sys
-import tempfile
 
-from driver import Browser, chromium_or_skip, serve_site
-
-SAVE = "localStorage[Object.keys(localStorage).find(key => key.endsWith('/herd'))]"
+from driver import SAVE, serve_site, start_browser
 
 
 def new_game(browser, tool, size=(900, 700)):
@@ -25,7 +21,7 @@ def new_game(browser, tool, size=(900, 700)):
 
 
 def saved_biscuit(browser):
-    return json.loads(browser.read(SAVE))["pigs"][1][1]
+    return browser.saved_pig(1)
 
 
 def both_buttons(browser):
@@ -139,14 +135,12 @@ def check_fumbles(browser, tool, count, luck):
 
 
 def main():
-    chromium = chromium_or_skip()
-    with tempfile.TemporaryDirectory(ignore_cleanup_errors=True) as profile:
-        with Browser(chromium, profile) as browser:
-            for play in (both_buttons, lost_release):
-                check_cuts_as_a_click(browser, play)
-            luck = random.Random(sys.argv[1] if sys.argv[1:] else "")
-            for tool, count in (("Comb", 6), ("Trim", 4), ("Braid", 4)):
-                check_fumbles(browser, tool, count, luck)
+    with start_browser() as browser:
+        for play in (both_buttons, lost_release):
+            check_cuts_as_a_click(browser, play)
+        luck = random.Random(sys.argv[1] if sys.argv[1:] else "")
+        for tool, count in (("Comb", 6), ("Trim", 4), ("Braid", 4)):
+            check_fumbles(browser, tool, count, luck)
 
 
 main()
