@@ -1,9 +1,9 @@
 import test_tabs { BrowserTab, open_tab }
 import ./drawing/shapes { at }
-import ./hands { drag_mouse, open_after, stage, stroke }
+import ./hands { click_at, drag_mouse, open_after, stage, stroke }
 import ./rules/body
 import ./rules/flow
-import ./stored { braids, saved_herd, saved_pig, store_herd }
+import ./stored { braid_sizes, braids, lengths, saved_herd, saved_pig, store_herd }
 
 with test_tabs
 
@@ -29,6 +29,16 @@ test "a braid is tied the way that it's pulled, and one beside it takes none of 
   tab.click("Untie")
   stroke(tab, (0.58, 20.0), (0.58, 20.0))
   expect braids(tab, "Biscuit").keys().map(braid => braid.ribbon) == [:violet]
+}
+
+test "a click braids hair as it lies" {
+  set_time_limit(120s)
+  tab = open_after(["Biscuit", "Top", "Braid"])
+  headings = saved_pig(tab, "Biscuit").coat.locks.map(lock => lock.heading)
+  click_at(tab, at(520.0, 470.0))
+  expect braid_sizes(tab, "Biscuit") == [(:red, 32)]
+  expect saved_pig(tab, "Biscuit").coat.locks.map(lock => lock.heading) == headings
+  expect tab.is_visible("Patience 127 of 135")
 }
 
 test "hair that's too short to braid, or has no braid to untie, gets a word and costs nothing" {
@@ -97,4 +107,19 @@ test "the hem of a long coat is braided, unless it has been trimmed" {
   store_herd(tab, grown)
   drag_mouse(tab, at(700.0, 450.0), at(740.0, 510.0))
   expect tab.is_visible(too_short) and saved_herd(tab) == grown
+}
+
+test "a braid at the hem is thick and costly, and untying it changes no length" {
+  set_time_limit(120s)
+  tab = open_tab("/")
+  hands.let_visits_pass(tab, 3)
+  for target in ["Biscuit", "Left", "Braid"] { tab.click(target) }
+  grown = lengths(tab, "Biscuit")
+  drag_mouse(tab, at(790.0, 520.0), at(830.0, 580.0))
+  expect braid_sizes(tab, "Biscuit") == [(:red, 95)] and tab.is_visible("Patience 100 of 135")
+
+  tab.click("Untie")
+  click_at(tab, at(790.0, 490.0))
+  expect braids(tab, "Biscuit").is_empty() and lengths(tab, "Biscuit") == grown
+  expect tab.is_visible("Patience 86 of 135")
 }

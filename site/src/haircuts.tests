@@ -107,6 +107,18 @@ test "Biscuit gets the haircut of an animal that has left, but only after a yes"
   expect [2, 3].all(id => saved_herd(tab).pigs.get(id) == before.pigs.get(id))
 }
 
+test "the haircut is the enlarged portrait's, though a newer one is in the album" {
+  set_time_limit(120s)
+  tab = open_after(["Studio", "Take portrait", "Biscuit", "Take portrait"])
+  for target in [css(".wall li:last-child .photo"), "Give Biscuit this haircut", "Cut it"] {
+    tab.click(target)
+  }
+
+  expect tab.is_visible("720 locks were changed. {matches}")
+  expect salon(tab) == ["Biscuit", "52 of 95 mm", "Patience 91 of 135"]
+  expect lengths(tab, "Biscuit") == lengths(tab, "Clementine")
+}
+
 test "Pepper's repeated haircut grows out again" {
   set_time_limit(120s)
   tab = open_with_portrait("Pepper")

@@ -1,6 +1,6 @@
 import test_tabs { BrowserTab, TestColor, css, open_tab, role }
 import ./drawing/chart
-import ./hands { open_after, stroke }
+import ./hands { open_after, rehome, stroke }
 import ./stored { saved_pig }
 
 with test_tabs
@@ -74,6 +74,18 @@ test "an animal goes to a new home only after a yes, and never while it's expect
   tab.click("Say goodbye")
   expect tab.texts(roster) == ["Clementine", "Biscuit", "Truffle"]
   expect tab.name_of(hands.stage) == "Clementine on the grooming table"
+}
+
+test "the last animal stays without a question, and the nursery says who is missing" {
+  set_time_limit(120s)
+  tab = open_tab("/")
+  for name in ["Clementine", "Pepper", "Truffle"] { rehome(tab, name) }
+  for target in ["Biscuit", "Find a new home"] { tab.click(target) }
+  expect tab.count(css("dialog")) == 0 and tab.texts(roster) == ["Biscuit"]
+  expect tab.is_visible("Biscuit is the last of the herd, and has to stay.")
+  tab.click("Nursery")
+  expect tab.is_visible("There’s no sow in the herd.")
+  expect tab.is_visible("A litter takes a sow and a boar. Adopt the one that’s missing.")
 }
 
 test "a yes is about the animal that was named, even if another tab has rehomed it meanwhile" {

@@ -158,3 +158,34 @@ test "after a second finger, not even the keys groom until every finger is lifte
   for key in ["left", "space", "space"] { tab.press_in(stage, key) }
   expect cut_count(tab) > 0
 }
+
+test "a tool's key or Escape ends a mouse's stroke, and the rest of the drag does nothing" {
+  set_time_limit(120s)
+  (key, tool) = each(("1", "Comb"), ("escape", "Trim"))
+  tab = open_after(["Biscuit", "Left", "Trim"])
+  headings = saved_pig(tab, "Biscuit").coat.locks.map(lock => lock.heading)
+  move_mouse(tab, at(500.0, 400.0))
+  tab.pointer_down()
+  tab.press(key)
+  move_mouse(tab, at(700.0, 400.0))
+  tab.pointer_up()
+  expect cut_count(tab) == 18 and tab.is_visible("Patience 134 of 135")
+  expect saved_pig(tab, "Biscuit").coat.locks.map(lock => lock.heading) == headings
+  expect tab.texts(css(".tools [aria-pressed=true]")) == [tool]
+}
+
+test "a finger goes on turning the table when a second lands on the animal" {
+  set_time_limit(120s)
+  tab = test_tabs.open_blank_tab()
+  tab.add_touch_screen()
+  tab.visit("/")
+  for target in ["Biscuit", "Right", "Trim"] { tab.tap(target) }
+  put_finger(tab, at(200.0, 220.0))
+  move_finger(tab, at(260.0, 220.0))
+  put_finger(tab, at(550.0, 400.0), finger: 2)
+  move_finger(tab, at(583.0, 220.0))
+  move_finger(tab, at(600.0, 400.0), finger: 2)
+  for finger in [1, 2] { tab.finger_up(finger: finger) }
+  expect tab.texts(css(".poses [aria-pressed=true]")) == ["Left"]
+  expect cut_count(tab) == 0 and tab.is_visible("Patience 135 of 135")
+}

@@ -3,7 +3,7 @@ import json
 import test_tabs { BrowserTab, open_tab }
 import ./rules/body { Spot }
 import ./rules/herd { Herd }
-import ./rules/lock { Braid }
+import ./rules/lock { Braid, Ribbon }
 import ./rules/pig { Pig }
 
 // The locks that a stroke along the spine, from 0.5 to 0.75, is sure to reach.
@@ -31,6 +31,10 @@ pub fn lengths_among(tab: BrowserTab, name: Str, spots: [Spot]) -> List<Int> {
 
 pub fn braids(tab: BrowserTab, name: Str) -> Map<Braid, List<Spot>> {
   saved_pig(tab, name).coat.braids()
+}
+
+pub fn braid_sizes(tab: BrowserTab, name: Str) -> List<(Ribbon, Int)> {
+  braids(tab, name).map((braid, spots) => (braid.ribbon, Int(spots.size)))
 }
 
 // The page hears of it as it would of another tab's save.

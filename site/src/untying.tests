@@ -13,15 +13,12 @@ import ./rules/body { Heading }
 import ./rules/herd { Herd }
 import ./rules/lock { Ribbon }
 import ./rules/samples
-import ./stored { braids, saved_pig, store_herd }
+import ./stored { braid_sizes, saved_pig, store_herd }
 
 with test_tabs
 
 const no_braid = "There’s no braid there."
 
-fn braid_sizes(tab: BrowserTab) -> List<(Ribbon, Int)> {
-  braids(tab, "Biscuit").map((braid, spots) => (braid.ribbon, Int(spots.size)))
-}
 
 fn open_with_red_pigtail() -> BrowserTab {
   tab = open_after(["Biscuit", "Top", "Braid"])
@@ -34,10 +31,10 @@ test "of two pigtails, the near one is untied" {
   tab = open_with_red_pigtail()
   tab.click("teal ribbon")
   drag_mouse(tab, at(520.0, 325.0), at(520.0, 235.0))
-  expect Set.of(braid_sizes(tab)) == Set.of([(Ribbon.red, 32), (Ribbon.teal, 33)])
+  expect Set.of(braid_sizes(tab, "Biscuit")) == Set.of([(Ribbon.red, 32), (Ribbon.teal, 33)])
   for target in ["Untie", "Left"] { tab.click(target) }
   click_at(tab, at(595.0, 365.0))
-  expect braid_sizes(tab) == [(:red, 32)]
+  expect braid_sizes(tab, "Biscuit") == [(:red, 32)]
   expect tab.is_visible("Patience 114 of 135")
 }
 
@@ -46,11 +43,11 @@ test "a pigtail on the far side can't be untied until the table is turned" {
   tab = open_with_red_pigtail()
   for target in ["Untie", "Left"] { tab.click(target) }
   click_at(tab, at(595.0, 340.0))
-  expect braid_sizes(tab) == [(:red, 32)]
+  expect braid_sizes(tab, "Biscuit") == [(:red, 32)]
   expect tab.is_visible(no_braid) and tab.is_visible("Patience 127 of 135")
   tab.click("Right")
   click_at(tab, at(517.0, 365.0))
-  expect braid_sizes(tab).is_empty()
+  expect braid_sizes(tab, "Biscuit").is_empty()
 }
 
 // Biscuit has a braid in each ribbon, tied anywhere and pulled any way.
@@ -131,7 +128,7 @@ test "of two plaits that overlap beyond the rump, the near one is untied, even b
       store_herd(tab, animals)
       point = Camera(angle.pose).project(aimed)
       click_at(tab, at(box.x, box.y) + Fit(at(box.width, box.height)).to_box(point))
-      expect braid_sizes(tab).map(it => it.0) == [far]
+      expect braid_sizes(tab, "Biscuit").map(it => it.0) == [far]
     }
   }
 }
