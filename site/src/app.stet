@@ -11,9 +11,9 @@ import ./state/album
 import ./state/bench
 import ./state/hutch
 import ./state/portraits { Album }
-import ./state/retries
 import ./state/saves
 import ./state/second_presses
+import ./state/unsaved
 import ./state/visits
 import ./views/enlargement
 import ./views/help { Help }
@@ -148,7 +148,7 @@ view Page() {
         }
       </tabs.Panel>
     </main>
-    if retries.has_unsaved_work {
+    if unsaved.has_failed {
       <p class="unsaved" id="unsaved">
         "Not saved: storage is full, or another tab has saved since."
       </p>

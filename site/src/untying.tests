@@ -19,7 +19,6 @@ with test_tabs
 
 const no_braid = "There’s no braid there."
 
-
 fn open_with_red_pigtail() -> BrowserTab {
   tab = open_after(["Biscuit", "Top", "Braid"])
   drag_mouse(tab, at(520.0, 470.0), at(520.0, 560.0))

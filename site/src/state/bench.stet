@@ -10,7 +10,9 @@ import ../rules/body { Spot }
 import ../rules/coat
 import ../rules/lock { Millimeters, Ribbon }
 import ../rules/touch { Tool, Touch }
+import ./chosen
 import ./hutch
+import ./touches
 
 // A tool works once in every so many pixels, so a stroke does the same however fast it's made.
 const dab_spacing = 14.0
@@ -38,7 +40,7 @@ var pressed_by = Input.pointer
 // From when a second finger comes onto the table until the last has left it.
 var is_crowded = false
 
-pub live pig = hutch.chosen
+pub live pig = chosen.pig
 pub live figure = @pig.map(it => Frozen.of(Figure(it.genes, it.coat)))
 pub live camera = Camera(@pose)
 pub live is_present = @pig is some(it) and not it.is_away
@@ -237,6 +239,6 @@ task let_clippings_fall {
 
 fn apply(touch: Touch) {
   if not @is_present { return }
-  hutch.groom(touch)
+  touches.add(@pig else return, touch)
   if not @is_present { cancel() }
 }

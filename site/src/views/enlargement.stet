@@ -10,6 +10,7 @@ import ../drawing/shapes { Pen, at }
 import ../rules/haircut { Haircut }
 import ../rules/pig { Pig }
 import ../state/album
+import ../state/chosen
 import ../state/hutch
 import ../state/portraits { Entry }
 import ./print { Print }
@@ -27,6 +28,7 @@ pub view Enlargement(entry: Entry, on.close, on.haircut) {
     if not await confirm_haircut(pig) { return }
     outcome =
       hutch.repeat_haircut(pig.id, cut) else return toasts.show("{pig.name} has left the herd.")
+    chosen.name_in_address(pig.id)
     kind: toasts.Kind = if outcome.is_match() { :success } else { :warning }
     toasts.show(words.haircut_news(pig.name, outcome), kind: kind, duration: 10s)
     await on.haircut()
@@ -36,7 +38,7 @@ pub view Enlargement(entry: Entry, on.close, on.haircut) {
     <Print shown={@shown}/>
     <div class="row">
       <hgroup><h2>{@shown.name}</h2><p>{words.hairstyle(@shown.styles)}</p></hgroup>
-      if hutch.chosen is some(pig) {
+      if chosen.pig is some(pig) {
         <button
           class="haircut"
           disabled={pig.is_away}
@@ -51,7 +53,7 @@ pub view Enlargement(entry: Entry, on.close, on.haircut) {
       </button>
       <button class="primary" autofocus on.click={on.close()}>"Close"</button>
     </div>
-    if hutch.chosen is some(pig) and pig.is_away {
+    if chosen.pig is some(pig) and pig.is_away {
       <p class="muted hiding">"{pig.name} is hiding until after the next visit."</p>
     }
   </dialog.Dialog>

@@ -1,3 +1,4 @@
+import ../state/chosen
 import ../state/hutch
 import ./likeness { Likeness }
 
@@ -9,8 +10,8 @@ pub view Roster() {
         <button
           class="plain tile"
           aria-label={pig.name}
-          aria-pressed={hutch.chosen?.id == id}
-          on.click={hutch.choose(id)}
+          aria-pressed={chosen.pig?.id == id}
+          on.click={chosen.bring_out(id)}
         >
           <Likeness pig={pig}/>
           <span>{pig.name}</span>
