@@ -21,12 +21,12 @@ fn aims(pose: Pose, tool: Tool) -> List<Aim> {
   List.filled_by(16 * 12, index => Aim {
     camera: Camera(pose),
     point: at(75.0 + 50.0 * F64(index % 16), 45.0 + 50.0 * F64(index / 16)),
-    reach: reach_of(tool),
+    tool,
   })
 }
 
 fn Aim.is_near(self, position: Vector) -> Bool {
-  (@camera.project(position) - @point).length() <= @reach * @camera.scale
+  (@camera.project(position) - @point).length() <= reach_of(@tool) * @camera.scale
 }
 
 test "Braid takes hold wherever three locks that could be braided are in plain sight" (

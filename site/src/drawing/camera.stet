@@ -58,6 +58,25 @@ pub fn Camera.project_direction(self, direction: Vector) -> Point {
 // Larger for what's nearer. Of a normal, it says how squarely that surface faces us.
 pub fn Camera.nearness(self, position: Vector) -> F64 { position.dot(@toward) }
 
+// A normal's nearness is 1 where the skin faces us squarely, 0 at the outline, and below 0 round
+// the far side. Hair stands off the skin, so it's still seen a little way round, where its root
+// isn't.
+const least_facing_of_root = 0.05
+const least_facing_in_front = -0.12
+const least_facing_of_near_hair = -0.15
+
+// Whether a root with this normal is clear of the outline, so that a tool can work at it.
+pub fn Camera.faces_root(self, normal: Vector) -> Bool { @nearness(normal) > least_facing_of_root }
+
+// Whether what grows from this skin is painted before the body, and so is covered by it.
+pub fn Camera.has_behind(self, normal: Vector) -> Bool { @nearness(normal) < least_facing_in_front }
+
+// Whether a tool counts this skin's hair as the near side's. That takes in all the hair that's
+// painted in front of the body, and a little more.
+pub fn Camera.has_on_near_side(self, normal: Vector) -> Bool {
+  @nearness(normal) > least_facing_of_near_hair
+}
+
 // How much a lamp over our left shoulder lightens a surface, or below 0, leaves it in shadow.
 pub fn Camera.shade_of(self, normal: Vector) -> F64 {
   lamp = (@toward * 0.55 + vector.up * 0.75 - @right * 0.35).unit()

@@ -25,7 +25,7 @@ fn Combing.coat_of(self, pig: Pig) -> Coat {
       course = at(F64(@slant), side * 14.0)
       step = course * (14.0 / course.length())
       for dab in 1..=8 {
-        hand = Aim { camera: lens, point: start + step * F64(dab), reach: aim.reach_of(:comb) }
+        hand = Aim { camera: lens, point: start + step * F64(dab), tool: :comb }
         coat.apply(:comb(hand.comb_headings(figure, step)))
       }
     }

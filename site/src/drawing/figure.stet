@@ -152,7 +152,7 @@ pub fn Figure.paint(self, pen: Pen, camera: Camera, manner: Manner = Manner {}) 
   }
 }
 
-fn Piece.is_behind(self, camera: Camera) -> Bool { camera.nearness(@facing) < -0.12 }
+fn Piece.is_behind(self, camera: Camera) -> Bool { camera.has_behind(@facing) }
 
 // Whether the body would be painted over all of this part.
 fn Figure.is_hidden(self, part: Part, camera: Camera) -> Bool {

@@ -80,14 +80,25 @@ const cross_sections = {
   List.filled_by(234, behind => fine[fine.partition_point(it => it.x > slices[0].x - F64(behind))])
 }
 
+// A line of sight is tried at every few millimeters. It starts clear of the skin that its point may
+// be on, and goes on for longer than the body is.
+const sight_start = 8
+const sight_end = 240
+const sight_step = 4
+
+// A point of that line is inside the body if it's more than this many millimeters under the skin.
+// The line may dip further between two steps, which is why README.md allows a graze of 3 mm.
+const least_depth = 2.0
+
 // Whether a line of sight from a point, in a direction of length 1, passes through the body. One
 // that only grazes the skin doesn't.
 pub fn blocks(from: Vector, direction: Vector) -> Bool {
-  for distance in 8..240 by 4 {
+  for distance in sight_start..sight_end by sight_step {
     point = from + direction * F64(distance)
     behind = (slices[0].x - point.x).round().to_int() else continue
     section = cross_sections.get(behind) else continue
-    if Vector { y: point.y - section.y, z: point.z }.length() < section.z - 2.0 { return true }
+    from_center = Vector { y: point.y - section.y, z: point.z }.length()
+    if from_center < section.z - least_depth { return true }
   }
 
   false

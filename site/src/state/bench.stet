@@ -55,12 +55,10 @@ pub live holds_tool = match @gesture {
   else => true
 }
 
-fn aim_at(point: Point) -> Aim { Aim { camera: @camera, point, reach: aim.reach_of(@tool) } }
+fn aim_at(point: Point) -> Aim { Aim { camera: @camera, point, tool: @tool } }
 
 fn is_on_pig(point: Point) -> Bool {
-  @is_present
-    and @figure is some(figure)
-    and (aim_at(point).is_on(figure) or (@tool == :fingers and aim_at(point).is_on_a_tail(figure)))
+  @is_present and @figure is some(figure) and aim_at(point).is_on(figure)
 }
 
 pub fn set_pose(pose: Pose) {
