@@ -1,18 +1,13 @@
 // The grooming bench: how it's turned, and what the hand over it is doing.
-import widgets/toasts
 import ../drawing/aim { Aim }
 import ../drawing/camera { Camera, Point, Pose }
-import ../drawing/clippings { Clipping }
 import ../drawing/figure { Figure }
 import ../drawing/fur { Tuft }
-import ../drawing/strands
-import ../rules/body { Spot }
-import ../rules/coat
 import ../rules/lock { Millimeters, Ribbon }
-import ../rules/touch { Tool, Touch }
+import ../rules/touch { Tool }
 import ./chosen
 import ./hutch
-import ./touches
+import ./tools
 
 // A tool works once in every so many pixels, so a stroke does the same however fast it's made.
 const dab_spacing = 14.0
@@ -30,7 +25,6 @@ pub var pose = Pose {}
 pub var tool = Tool.comb
 pub var trim_length: Millimeters = 15
 pub var ribbon = Ribbon.red
-pub var clippings: List<Clipping> = []
 
 // Where the tool is in the picture.
 pub var hand: Point? = none
@@ -103,10 +97,15 @@ pub fn press(input: Input, point: Point, should_wait: Bool = false) {
     :comb => @gesture = :stroking(point)
     :scissors => {
       @gesture = :stroking(point)
-      trim(shown, aim_at(point))
+      work(() => tools.trim(shown, aim_at(point)))
     }
-    :ribbon => gather(shown, aim_at(point))
-    :fingers => untie(shown, aim_at(point))
+    :ribbon => if tools.gather(shown, aim_at(point)) is some(tufts) {
+      @gesture = :gathering(point, tufts)
+    }
+    :fingers => {
+      tools.untie(shown, aim_at(point))
+      cancel()
+    }
   }
 }
 
@@ -148,7 +147,11 @@ pub fn stop_waiting() {
 pub fn release(input: Input) {
   if not can_steer(input) { return }
   stop_waiting()
-  if @gesture is some(:gathering(from, tufts)) and @hand is some(to) { tie(tufts, to - from) }
+  if @gesture is some(:gathering(from, tufts)) and @hand is some(to) {
+    pull = to - from
+    work(() => tools.tie(tufts, if pull.length() >= dab_spacing { pull } else { none }))
+  }
+
   cancel()
 }
 
@@ -173,70 +176,12 @@ fn stroke(from: Point, to: Point) {
 }
 
 fn dab(figure: Figure, aim: Aim, step: Point) {
-  if @tool == :comb { apply(:comb(aim.comb_headings(figure, step))) } else { trim(figure, aim) }
+  work(() => if @tool == :comb { tools.comb(figure, aim, step) } else { tools.trim(figure, aim) })
 }
 
-fn trim(figure: Figure, aim: Aim) {
-  tufts = aim.tufts_to_trim(figure).filter(tuft => length_at(tuft.spot) > @trim_length)
-  apply(:trim(Set.of(tufts.map(tuft => tuft.spot)), @trim_length))
+// The animal may walk away from any use of a tool, and that ends the gesture.
+fn work(use_tool: fn()) {
   if not @is_present { return }
-  for tuft in tufts {
-    @clippings.push(Clipping {
-      from: @camera.project(tuft.strand.points[strands.steps - 2]),
-      length: 8.0 + F64(tuft.lock.length - @trim_length),
-      color: tuft.color,
-      seed: tuft.spot,
-    })
-  }
-}
-
-// A figure shows the coat as it was before this move of the hand, and this is how it is now.
-fn length_at(spot: Spot) -> Int { @pig.map(it => it.coat.locks[spot].length) else 0 }
-
-fn gather(figure: Figure, aim: Aim) {
-  tufts = aim.tufts_to_braid(figure)
-  if tufts.size >= coat.fewest_in_braid {
-    @gesture = :gathering(aim.point, tufts)
-  } else {
-    toasts.show(
-      "A braid needs loose hair that’s at least {lock.shortest_to_braid} mm long, and not matted."
-    )
-  }
-}
-
-// Hair that hasn't been pulled any way is braided as it lies.
-fn tie(tufts: [Tuft], pull: Point) {
-  headings = Map.of(tufts, tuft => {
-    is_pulled = pull.length() >= dab_spacing
-    (
-      tuft.spot,
-      if is_pulled { aim.heading_along(pull, tuft.spot, @camera) } else { tuft.lock.heading },
-    )
-  })
-
-  apply(:braid(headings, @ribbon))
-}
-
-fn untie(figure: Figure, aim: Aim) {
-  braid = aim.braid_to_untie(figure) else return toasts.show("There’s no braid there.")
-  apply(:untie(braid.number))
-  hutch.save_touches()
-}
-
-task let_clippings_fall {
-  run while not @clippings.is_empty()
-
-  var last_frame = await Window.next_frame()
-  loop {
-    now = await Window.next_frame()
-    for edit clipping in @clippings { clipping.seconds += (now - last_frame) / 1000.0 }
-    @clippings.retain(clipping => not clipping.has_landed())
-    last_frame = now
-  }
-}
-
-fn apply(touch: Touch) {
-  if not @is_present { return }
-  touches.add(@pig else return, touch)
+  use_tool()
   if not @is_present { cancel() }
 }
