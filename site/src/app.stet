@@ -8,7 +8,7 @@ import ./rules/change { Change }
 import ./rules/haircut { Haircut }
 import ./rules/herd { Herd }
 import ./state/album
-import ./state/bench
+import ./state/hand
 import ./state/hutch
 import ./state/portraits { Album }
 import ./state/saves
@@ -103,7 +103,7 @@ view Page() {
 
   fn hear(event: KeyEvent) {
     if @room == :salon and @listener.press(event, toolbar.commands) is some(tool) {
-      bench.pick_up(tool)
+      hand.pick_up(tool)
     }
   }
 

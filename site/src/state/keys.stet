@@ -1,6 +1,6 @@
 // Grooming without a pointer. The arrow keys move the hand, and Space presses and lifts it.
 import ../drawing/camera { Point }
-import ./bench
+import ./hand { Move }
 
 const stride = 18.0
 const middle = Point { x: camera.width / 2.0, y: camera.height / 2.0 }
@@ -14,7 +14,7 @@ pub fn press(event: KeyEvent) -> Bool {
     "ArrowUp" => nudge(Point { y: -stride })
     "ArrowDown" => nudge(Point { y: stride })
     " " => if not event.repeat { press_or_lift() }
-    "Escape" => bench.cancel()
+    "Escape" => hand.end()
     else => return false
   }
 
@@ -22,15 +22,13 @@ pub fn press(event: KeyEvent) -> Bool {
 }
 
 fn nudge(by: Point) {
-  to = (bench.hand else middle) + by
-  bench.move_to(:keys, Point {
-    x: to.x.clamp(0.0, camera.width),
-    y: to.y.clamp(0.0, camera.height),
-  })
+  wanted = (hand.place else middle) + by
+  to = Point { x: wanted.x.clamp(0.0, camera.width), y: wanted.y.clamp(0.0, camera.height) }
+  hand.move(:keys, Move { to })
 }
 
 // A hand that isn't showing is only brought out, since a cut can't be taken back.
 fn press_or_lift() {
-  hand = bench.hand else return bench.move_to(:keys, middle)
-  if bench.is_pressing { bench.release(:keys) } else { bench.press(:keys, hand) }
+  place = hand.place else return hand.move(:keys, Move { to: middle })
+  if hand.is_pressing { hand.lift(:keys) } else { hand.press(:keys, place) }
 }

@@ -1,71 +1,70 @@
-// Grooming with a mouse, a pen or a finger: which of their events are part of a stroke.
+// Hands the events of a mouse, a pen or a finger on to the hand, as places in the picture. Only one
+// pointer is heard at a time.
 import browser
 import ../drawing/camera { Point }
 import ../drawing/canvas { Fit }
-import ./bench
-
-// A finger grooms once it's this many of the window's pixels from where it landed.
-const least_drag = 10.0
+import ./hand { Input, Move }
 
 // The pointer that's down, with its places in the window. No other can press until it's lifted.
 data Holder { id: Int, first: Point, latest: Point }
 
 var holder: Holder? = none
-var fingers = Set<Int>()
 
-pub fn start_afresh() {
-  @fingers = Set()
-  bench.count_fingers(0)
-  let_go()
-}
-
-pub fn let_go() {
-  @holder = none
-  bench.cancel()
-  bench.withdraw()
-}
-
-// A finger counts wherever it is on the table, even if its press was ignored.
-pub fn enter(event: PointerEvent) {
-  if event.touch { @fingers.add(event.id) }
-  bench.count_fingers(@fingers.size)
-}
-
-pub fn leave(event: PointerEvent) {
-  @fingers.swap_remove(event.id)
-  bench.count_fingers(@fingers.size)
-}
-
-pub fn press(event: PointerEvent) {
+pub fn went_down(event: PointerEvent) {
   // If this pointer is still the holder, the page missed its release.
-  if @holder?.id == event.id { lift(event) }
+  if is_holder(event) { came_up(event) }
   if @holder is not none or event.button != 0 { return }
   place = place_of(event)
   @holder = Holder { id: event.id, first: place, latest: place }
-  bench.press(:pointer, in_picture(place, event), should_wait: event.touch)
+  hand.press(input_of(event), in_picture(place, event))
 }
 
-pub fn follow(event: PointerEvent) {
-  if is_main_button_up(event) { lift(event) }
+pub fn moved(event: PointerEvent) {
+  if is_main_button_up(event) { came_up(event) }
   place = place_of(event)
-  held = copy @holder else return bench.move_to(:pointer, in_picture(place, event))
+  to = in_picture(place, event)
+  held = copy @holder else return hand.move(input_of(event), Move { to })
   if held.id != event.id { return }
   @holder = Holder { ..held, latest: place }
-  bench.drag(in_picture(held.latest, event), in_picture(place, event))
-  if (place - held.first).length() >= least_drag { bench.stop_waiting() }
+  hand.move(input_of(event), Move {
+    to,
+    from: in_picture(held.latest, event),
+    strayed: (place - held.first).length(),
+  })
 }
 
-pub fn lift(event: PointerEvent, is_canceled: Bool = false) {
-  if @holder?.id != event.id { return }
+pub fn came_up(event: PointerEvent) {
+  if not is_holder(event) { return }
   @holder = none
-  if is_canceled { bench.cancel() } else { bench.release(:pointer) }
-  if event.touch { bench.withdraw() }
+  hand.lift(input_of(event))
+  if event.touch { hand.hide() }
 }
 
-// The canvas keeps a pointer for as long as it's down, so one that leaves has been lifted.
-pub fn withdraw(event: PointerEvent) {
-  lift(event)
-  bench.withdraw()
+// The browser has taken the pointer for itself, so the player never let go.
+pub fn was_canceled(event: PointerEvent) {
+  if not is_holder(event) { return }
+  @holder = none
+  hand.end()
+  if event.touch { hand.hide() }
+}
+
+// The canvas keeps a pointer for as long as it's down, so one that leaves has come up.
+pub fn left_canvas(event: PointerEvent) {
+  came_up(event)
+  hand.hide()
+}
+
+// For when the canvas is new or has lost the focus, and may never hear the rest of a press.
+pub fn forget() {
+  @holder = none
+  hand.end()
+  hand.hide()
+}
+
+fn is_holder(event: PointerEvent) -> Bool { @holder?.id == event.id }
+
+fn input_of(event: PointerEvent) -> Input {
+  if event.touch { :finger } else { :mouse }
 }
 
 fn is_main_button_up(event: PointerEvent) -> Bool {

@@ -1,4 +1,4 @@
-// What each tool does at one place in the picture. bench.stet decides when and where.
+// What each tool does at one place in the picture. hand.stet decides when and where.
 import widgets/toasts
 import ../drawing/aim { Aim }
 import ../drawing/camera { Point }

@@ -2,7 +2,7 @@
 import storage
 import ../rules/guestbook { Guestbook, Visitor }
 import ../rules/pig { Pig }
-import ./bench
+import ./hand
 import ./hutch
 import ./saves
 
@@ -20,7 +20,7 @@ pub var report: Report? = none
 
 pub fn open_door() {
   if @report is not none { return }
-  bench.cancel()
+  hand.end()
   (visitor, seen, was_full) = (@book.expected, @star, @book.is_full())
   see_off(seen is not none)
   pups = hutch.rest().filter_map(id => hutch.herd.pigs.get(id))

@@ -9,6 +9,7 @@ import ../drawing/scene { Scene }
 import ../rules/pig { Pig }
 import ../rules/styles
 import ../state/bench
+import ../state/hand
 import ../state/keys
 import ../state/pointers
 import ./overlay { Overlay }
@@ -62,7 +63,7 @@ pub view Stage(pig: Pig) {
   }
 
   task paint {
-    restart on @surface, @window_size, @expression, @exit, pig.coat, bench.pose, bench.is_turning
+    restart on @surface, @window_size, @expression, @exit, pig.coat, bench.pose, hand.is_turning
 
     target = @surface else return
     scene = Scene {
@@ -70,7 +71,7 @@ pub view Stage(pig: Pig) {
       pose: bench.pose,
       expression: @expression,
       exit: @exit,
-      is_turning: bench.is_turning,
+      is_turning: hand.is_turning,
     }
 
     if canvas.match_screen(target) { @painted = none }
@@ -81,13 +82,15 @@ pub view Stage(pig: Pig) {
 
   fn begin(element: HTMLCanvasElement) {
     @surface = element
-    pointers.start_afresh()
+    hand.forget_fingers()
+    pointers.forget()
   }
 
+  // A finger counts wherever it is on the table, even if it isn't on the canvas.
   <div
     class="stage"
-    on.pointerenter={pointers.enter(event)}
-    on.pointerleave={pointers.leave(event)}
+    on.pointerenter={if event.touch { hand.add_finger(event.id) }}
+    on.pointerleave={hand.remove_finger(event.id)}
   >
     <canvas
       id="stage"
@@ -95,19 +98,19 @@ pub view Stage(pig: Pig) {
       tabindex="0"
       aria-describedby="hint"
       aria-label="{pig.name} on the grooming table"
-      class.holding={bench.holds_tool and bench.can_steer(:pointer)}
+      class.holding={hand.holds_tool and not hand.is_pressed_by_keys}
       on.mount={begin(element)}
-      on.pointerdown={pointers.press(event)}
-      on.pointermove={pointers.follow(event)}
-      on.pointerup={pointers.lift(event)}
-      on.pointercancel={pointers.lift(event, is_canceled: true)}
-      on.pointerleave={pointers.withdraw(event)}
+      on.pointerdown={pointers.went_down(event)}
+      on.pointermove={pointers.moved(event)}
+      on.pointerup={pointers.came_up(event)}
+      on.pointercancel={pointers.was_canceled(event)}
+      on.pointerleave={pointers.left_canvas(event)}
       on.keydown={if keys.press(event) { event.prevent_default() }}
-      on.blur={pointers.let_go()}
+      on.blur={pointers.forget()}
     ></canvas>
     <Overlay/>
     <div class="frame">
-      if bench.hand is some(hand) { <Ring hand={hand}/> }
+      if hand.place is some(place) { <Ring place={place}/> }
     </div>
     if not pig.is_away {
       <p class="hairstyle" id="hairstyle">
@@ -115,21 +118,21 @@ pub view Stage(pig: Pig) {
       </p>
       <p class="tip">"Drag beside {pig.name} to turn the table"</p>
     }
-    <PoseButtons pose={bench.pose} on.choose={bench.set_pose(value)}/>
+    <PoseButtons pose={bench.pose} on.choose={hand.turn_table(value)}/>
     if pig.is_away and @exit == 1.0 { <Gone pig={pig}/> }
   </div>
 }
 
-view Ring(hand: Point) {
+view Ring(place: Point) {
   <div
     class="ring"
-    class.idle={not bench.holds_tool}
-    class.pressing={bench.is_pressing}
-    style.left="{100.0 * hand.x / camera.width}%"
-    style.top="{100.0 * hand.y / camera.height}%"
-    style.width="{200.0 * aim.reach_of(bench.tool) * bench.camera.scale / camera.width}%"
+    class.idle={not hand.holds_tool}
+    class.pressing={hand.is_pressing}
+    style.left="{100.0 * place.x / camera.width}%"
+    style.top="{100.0 * place.y / camera.height}%"
+    style.width="{200.0 * aim.reach_of(hand.tool) * bench.camera.scale / camera.width}%"
   >
-    <ToolIcon tool={bench.tool}/>
+    <ToolIcon tool={hand.tool}/>
   </div>
 }
 

@@ -8,6 +8,7 @@ import ../rules/pig { Pig }
 import ../rules/styles { Style }
 import ../state/album
 import ../state/bench
+import ../state/hand
 import ./gallery { Gallery }
 import ./poses { PoseButtons }
 import ./print { Print }
@@ -46,7 +47,7 @@ view Sitting(pig: Pig) {
     } else {
       <div class="viewfinder" class.flash={@is_taken}>
         <Print shown={@shot}/>
-        <PoseButtons pose={bench.pose} on.choose={bench.set_pose(value)}/>
+        <PoseButtons pose={bench.pose} on.choose={hand.turn_table(value)}/>
       </div>
       <div class="controls">
         <Backdrops/>
@@ -89,7 +90,7 @@ view PoseSliders(pose: Pose) {
       min="-180"
       max="180"
       value={pose.turn}
-      on.input={bench.set_pose(Pose { ..pose, turn: value })}
+      on.input={hand.turn_table(Pose { ..pose, turn: value })}
     />
   </label>
   <label>
@@ -99,7 +100,7 @@ view PoseSliders(pose: Pose) {
       min="5"
       max="90"
       value={pose.tilt}
-      on.input={bench.set_pose(Pose { ..pose, tilt: value })}
+      on.input={hand.turn_table(Pose { ..pose, tilt: value })}
     />
   </label>
 }

@@ -4,6 +4,7 @@ import ../rules/lock { Ribbon }
 import ../rules/pig { Pig }
 import ../rules/touch { Tool }
 import ../state/bench
+import ../state/hand
 
 table Kit | tool: Tool | label: Str | hint: Str {
   comb    | :comb      | "Comb"     | "Drag through the coat. Comb hair apart for a parting, or together for a crest."
@@ -23,8 +24,8 @@ pub view Toolbar(pig: Pig) {
         <button
           class="plain"
           aria-label={kit.label}
-          aria-pressed={bench.tool == kit.tool}
-          on.click={bench.pick_up(kit.tool)}
+          aria-pressed={hand.tool == kit.tool}
+          on.click={hand.pick_up(kit.tool)}
         >
           <ToolIcon tool={kit.tool}/>
           {kit.label}
@@ -33,9 +34,9 @@ pub view Toolbar(pig: Pig) {
       }
     </div>
     <div class="settings">
-      if bench.tool == :scissors { <TrimLength/> }
-      if bench.tool == :ribbon { <Ribbons/> }
-      <p id="hint">{Kit.all.first_where(kit => kit.tool == bench.tool)?.hint else ""}</p>
+      if hand.tool == :scissors { <TrimLength/> }
+      if hand.tool == :ribbon { <Ribbons/> }
+      <p id="hint">{Kit.all.first_where(kit => kit.tool == hand.tool)?.hint else ""}</p>
     </div>
   </div>
 }
