@@ -94,7 +94,7 @@ pub fn Change.make(self, edit animals: Herd) -> List<Int> {
 
 spec fn may_become(was: Pig, now: Pig, change: Change) -> Bool {
   match change {
-    :groom(id, touches) if id == was.id => follows_touches(was, now, touches)
+    :groom(id, touches) if id == was.id => follows_stroke(was, now, touches)
     :repeat_haircut(id, cut) if id == was.id => follows_haircut(was, now, cut)
     :give_treat(id) if id == was.id => follows_treat(was, now)
     :rename(id, name) if id == was.id => is_only_renamed(was, now, name)
@@ -103,8 +103,8 @@ spec fn may_become(was: Pig, now: Pig, change: Change) -> Bool {
   }
 }
 
-// Each touch keeps the rules of `Herd.groom`, and this is what a run of them comes to.
-spec fn follows_touches(was: Pig, now: Pig, touches: [Touch]) -> Bool {
+// A stroke is a run of touches. Each keeps `pig.follows_touch`, and this is what they come to.
+spec fn follows_stroke(was: Pig, now: Pig, touches: [Touch]) -> Bool {
   if was.is_away { return now == was }
   now.genes == was.genes
     and now.patience <= was.patience
@@ -144,21 +144,21 @@ spec fn unties(touch: Touch, tied: Lock) -> Bool {
   touch is :untie(number) and tied.braid?.number == number
 }
 
-spec fn follows_stroke(id: Int, before: Herd, after: Herd, touches: [Touch]) -> Bool {
+spec fn herd_follows_stroke(id: Int, before: Herd, after: Herd, touches: [Touch]) -> Bool {
   if before.pigs.get(id) is some(was) {
-    after.pigs.get(id) is some(now) and follows_touches(was, now, touches)
+    after.pigs.get(id) is some(now) and follows_stroke(was, now, touches)
   }
 }
 
 fn groom(edit animals: Herd, id: Int, touches: [Touch]) {
   claim herd.changes_only(id, old animals, animals)
   claim identical(animals.book, old animals.book)
-  claim follows_stroke(id, old animals, animals, touches)
+  claim herd_follows_stroke(id, old animals, animals, touches)
 
   for done, touch in touches {
     invariant herd.changes_only(id, old animals, animals)
     invariant identical(animals.book, old animals.book)
-    invariant follows_stroke(id, old animals, animals, touches[..done])
+    invariant herd_follows_stroke(id, old animals, animals, touches[..done])
 
     animals.groom(id, touch)
   }

@@ -70,7 +70,7 @@ fn full_length_at(spot: Spot, genes: Genes) -> Millimeters {
 }
 
 pub fn Coat.apply(edit self, touch: Touch) {
-  claim follows_touch(old self, self, touch)
+  claim locks_follow_touch(old self, self, touch)
 
   claim if touch is :braid(headings, ribbon) and not old @is_too_thin(touch) {
     // A braid takes just those of the gathered locks that can be braided.
@@ -91,8 +91,8 @@ pub fn Coat.apply(edit self, touch: Touch) {
   if touch is :braid(_, _) { @braids_tied += 1 }
 }
 
-// What a touch may do to a coat. An animal and the herd claim this too.
-pub spec fn follows_touch(before: Coat, after: Coat, touch: Touch) -> Bool {
+// What a touch may do to each lock. This is one part of `pig.follows_touch`.
+pub spec fn locks_follow_touch(before: Coat, after: Coat, touch: Touch) -> Bool {
   every spot in 0..lock_count {
     (was, now) = (before.locks[spot], after.locks[spot])
     now.length == length_after(touch, spot, was)
@@ -124,6 +124,7 @@ spec fn joins_only_a_new_braid(was: Lock, now: Lock, before: Coat) -> Bool {
   }
 }
 
+// Claims have their own numbers, so that a slip in `mat_tangle` or `shortest_to_braid` fails them.
 spec fn is_braidable(it: Lock) -> Bool { it.braid is none and it.tangle < 50 and it.length >= 35 }
 
 // A tool changes only the locks that it's used on.

@@ -5,9 +5,7 @@ import ./founders
 import ./genes { Genes, Pup, fits_sources }
 import ./names
 import ./older { HerdV1 }
-import ./pig {
-  Name, Pig, Sex, follows_touch, follows_treat, follows_week, is_only_renamed, keeps_coat_rules,
-}
+import ./pig { Name, Pig, Sex, follows_touch, follows_treat, follows_week, is_only_renamed }
 import ./studbook { Arrival, Entry, Parents, Studbook, keeps_entries }
 import ./touch { Touch }
 
@@ -101,10 +99,7 @@ pub fn Herd.name_of(self, id: Int) -> Name { @book.entry(id).name }
 pub fn Herd.groom(edit self, id: Int, touch: Touch) {
   claim changes_only(id, old self, self) and identical(@book, old @book)
   claim if old @pigs.get(id) is some(was) {
-    @pigs.get(id) is some(now)
-      and now.genes == was.genes
-      and follows_touch(was, now, touch)
-      and keeps_coat_rules(was, now)
+    @pigs.get(id) is some(now) and now.genes == was.genes and follows_touch(was, now, touch)
   }
 
   if edit @pigs.get(id) is some(pig) { pig.groom(touch) }
@@ -171,6 +166,7 @@ pub spec fn changes_only(id: Int, before: Herd, after: Herd) -> Bool {
 }
 
 pub fn Herd.obstacle_to_pairing(self, mother_id: Int, father_id: Int) -> Obstacle? {
+  // The claim has its own numbers, so that a slip in `litter_size` or `capacity` fails it.
   claim (result is none)
     == (@litter is none
       and @pigs.size + 3 <= 12
@@ -216,7 +212,8 @@ pub fn Herd.suitable_pairs(self) -> List<Parents> {
   pairs.filter(pair => @obstacle_between(pair.mother, pair.father) is none)
 }
 
-// A grown sow and a grown boar, with no parent in common, and neither the other's ancestor.
+// A grown sow and a grown boar, with no parent in common, and neither the other's ancestor. The 2
+// is spelled out, so that a slip in `pig.adult_age` fails the claims.
 spec fn may_breed(mother: Pig, father: Pig, book: Studbook) -> Bool {
   mother.sex == :sow
     and father.sex == :boar

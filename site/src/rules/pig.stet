@@ -1,4 +1,7 @@
 // One guinea pig: its coat, its patience and what it remembers.
+//
+// Each `follows_…` here says all that one event does to an animal. The claims spell out their
+// numbers on purpose. If they shared the code's constants, a slip in one would pass its own proof.
 import json { Json }
 import ./body { lock_count }
 import ./coat { Coat }
@@ -66,7 +69,6 @@ pub fn Pig.groom(edit self, touch: Touch) {
   // Grooming never changes what its offspring inherit.
   claim @genes == old @genes and @id == old @id
   claim follows_touch(old self, self, touch)
-  claim keeps_coat_rules(old self, self)
 
   if @is_away { return }
   pull = @felt_pull(touch)
@@ -95,18 +97,10 @@ pub spec fn follows_touch(was: Pig, now: Pig, touch: Touch) -> Bool {
 
   // One that stays pays for the pull, and only its coat changes besides, never for free.
   now.patience == was.patience - was.felt_pull(touch)
-    and coat.follows_touch(was.coat, now.coat, touch)
+    and coat.locks_follow_touch(was.coat, now.coat, touch)
     and (now.patience < was.patience
       or every spot in 0..lock_count { now.coat.locks[spot] == was.coat.locks[spot] })
     and now == Pig { ..was, patience: now.patience, coat: now.coat }
-}
-
-// No lock has got longer, and none has gone straight from one braid into another.
-pub spec fn keeps_coat_rules(before: Pig, after: Pig) -> Bool {
-  every spot in 0..lock_count {
-    (was, now) = (before.coat.locks[spot], after.coat.locks[spot])
-    now.length <= was.length and (was.braid is none or now.braid is none or now.braid == was.braid)
-  }
 }
 
 pub fn Pig.wants_treat(self) -> Bool {
@@ -149,7 +143,7 @@ pub fn Pig.rest(edit self) {
 }
 
 // It's a visit older and has all its patience back, with the same genes, memories and braids. No
-// lock is shorter, or more than 14 mm longer.
+// lock is shorter, or more than 14 mm longer, which is `lock.growth_per_visit` spelled out.
 pub spec fn follows_week(was: Pig, now: Pig) -> Bool {
   now.age == was.age + 1
     and now.patience == was.genes.temper * 100

@@ -26,6 +26,7 @@ pub fn Album.new() -> Album { Album {} }
 
 // Does nothing if the album is full.
 pub fn Album.add(edit self, portrait: Portrait) {
+  // The claim has its own number, so that a slip in `capacity` fails it.
   claim if old @entries.size < 48 {
     @entries == [Entry { id: old @next_id, portrait }] + old @entries
   } else {
