@@ -87,9 +87,9 @@ test "a whorl can be chosen on the map, and is marked on the map of the parent t
   }
 }
 
-test "an older save's whorls are traced if both parents were still there" {
+test "a save from before the stud book has its whorls traced if both parents were still there" {
   set_time_limit(120s)
-  tab = open_save(samples.older_save(herd_with_pups()))
+  tab = open_save(samples.as_v1_save(herd_with_pups()))
   expect_lines_by_flank(tab, "Truffle (no. 4)")
   expect lines_of(tab, "Biscuit (no. 2)") == ["Biscuit brought this whorl to the herd."]
 }
@@ -98,7 +98,7 @@ test "if the father had already left, he has no map, and no origin is recorded" 
   set_time_limit(120s)
   var animals = herd_with_pups()
   animals.rehome(3)
-  tab = open_save(samples.older_save(animals))
+  tab = open_save(samples.as_v1_save(animals))
   open_entry(tab, "Truffle (no. 4, has left)")
   expect tab.is_visible("No. 4. A boar, who left before this book was kept.")
   expect tab.texts(css("#pups li")) == pups and tab.count(css(".map")) == 0

@@ -4,7 +4,7 @@ import json { Json }
 import ./founders
 import ./genes { Genes, Pup, fits_sources }
 import ./names
-import ./older { HerdV1 }
+import ./herd_v1 { HerdV1 }
 import ./pig { Name, Pig, Sex, follows_touch, follows_treat, follows_week, is_only_renamed }
 import ./studbook { Arrival, Entry, Parents, Studbook, keeps_entries }
 import ./touch { Touch }

@@ -161,12 +161,13 @@ pub spec fn follows_week(was: Pig, now: Pig) -> Bool {
     }
 }
 
-// Before there was a stud book, an animal was saved with its parents.
+// An animal in a save from before the stud book, when each was saved with its parents. The rest of
+// that version is in herd_v1.stet, and this part is here because only this file can build a Pig.
 pub type PigV1 {
   pub readonly id: Int,
   pub readonly name: Name,
   pub readonly sex: Sex,
-  pub readonly parents: List<Parent>,
+  pub readonly parents: List<ParentV1>,
   pub readonly genes: Genes,
   coat: Coat,
   age: Size = 0,
@@ -180,8 +181,9 @@ pub type PigV1 {
 
 pub PigV1 is Json
 
-pub data Parent { id: Int, name: Name }
-pub Parent is Json
+// A parent as such a save named it. Today's herd keeps just their ids, in `studbook.Parents`.
+pub data ParentV1 { id: Int, name: Name }
+pub ParentV1 is Json
 
 pub fn PigV1.upgraded(self) -> Pig {
   PigV1 { id, name, sex, genes, coat, age, patience, is_away, has_had_treat, memories, .. } = self

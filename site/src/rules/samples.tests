@@ -5,9 +5,9 @@ import ./coat { Coat }
 import ./genes { Genes, Whorl }
 import ./herd { Herd }
 import ./lock { Ribbon }
-import ./pig { Parent, Pig }
+import ./pig { ParentV1, Pig }
 import ./touch { Touch }
-import ./older
+import ./herd_v1
 
 // The founders' ids.
 pub const clementine = 0
@@ -67,9 +67,9 @@ pub fn raise_litter(edit animals: Herd, mother: Int, father: Int, luck: u32) -> 
 }
 
 // The text that the version before the stud book saved for this herd, if nobody was renamed.
-pub fn older_save(animals: Herd) -> Text {
+pub fn as_v1_save(animals: Herd) -> Text {
   pigs = animals.pigs.map((id, pig) => {
-    parents: List<Parent> = match animals.book.parents_of(id) {
+    parents: List<ParentV1> = match animals.book.parents_of(id) {
       some(it) => [as_parent(animals, it.mother), as_parent(animals, it.father)]
       none => []
     }
@@ -78,7 +78,7 @@ pub fn older_save(animals: Herd) -> Text {
   })
 
   litter = animals.litter.map(it => {
-    json.encode_raw(older.LitterV1 {
+    json.encode_raw(herd_v1.LitterV1 {
       mother: as_parent(animals, it.parents.mother),
       father: as_parent(animals, it.parents.father),
       pups: it.pups.map(pup => pup.genes),
@@ -88,7 +88,7 @@ pub fn older_save(animals: Herd) -> Text {
   "\{\"pigs\":[{pigs.join(",")}],\"litter\":{litter?.json() else "null"},\"next_id\":{animals.book.entries.size}\}"
 }
 
-fn as_parent(animals: Herd, id: Int) -> Parent { Parent { id, name: animals.name_of(id) } }
+fn as_parent(animals: Herd, id: Int) -> ParentV1 { ParentV1 { id, name: animals.name_of(id) } }
 
 // Raises the first litter that's wanted, and keeps only its daughter and son.
 fn raise_heirs(

@@ -2,7 +2,7 @@
 // would bring back cut hair, and Stet keeps `:unsent` safe from that.
 import page { StorageArea }
 
-// An earlier version saved in `:local`, so this first moves what's there. If there's no room to,
+// The game used to be saved in `:local`, so this first moves what's there. If there's no room to,
 // the game goes on where it is, and the next page to open tries again.
 pub fn area_for(key: Str) -> StorageArea {
   // The move overwrites nothing, and the old text goes only once the new one is in place.

@@ -31,7 +31,7 @@ pub view StudBook() {
 
   live table = data_table.table(@listings, it => "{it.id}", columns)
 
-  // An older save, or another tab's new game, may not have the animal that was open.
+  // A save from before the book, or another tab's new game, may not have the animal that was open.
   live shown_id = if hutch.herd.book.entries.has(@open_id) { @open_id } else { @listings[0].id }
 
   <div class="stud-book">

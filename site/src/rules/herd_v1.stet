@@ -1,13 +1,14 @@
-// The herd as it was saved before there was a stud book, and what can be made out from one.
+// Version 1 of the saved herd, from before the stud book, and what can be made out from one. Its
+// limits are spelled out, since they're that version's and mustn't follow today's.
 import json { Json }
 import ./genes { Genes, Pup, Source, Whorl }
 import ./herd { Litter }
-import ./pig { Parent, Pig, PigV1, Sex }
+import ./pig { ParentV1, Pig, PigV1, Sex }
 import ./studbook { Arrival, Entry, Parents, Studbook }
 
 const founder_count = 4
 
-pub data LitterV1 { mother: Parent, father: Parent, pups: List<Genes> } where pups.size == 3
+pub data LitterV1 { mother: ParentV1, father: ParentV1, pups: List<Genes> } where pups.size == 3
 
 pub type HerdV1 {
   pub readonly pigs: Map<Int, PigV1> = Map(),
@@ -89,7 +90,7 @@ pub fn HerdV1.traced_litter(self) -> Litter? {
 }
 
 // Each pairing recorded a parent's name as it was then, so one that has left gets the latest.
-fn HerdV1.recall(self, parent: Parent, sex: Sex, edit book: Studbook) {
+fn HerdV1.recall(self, parent: ParentV1, sex: Sex, edit book: Studbook) {
   if @pigs.has(parent.id) { return }
   if book.entries.has(parent.id) { return book.rename(parent.id, parent.name) }
   book.enter(parent.id, Entry {

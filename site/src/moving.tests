@@ -1,4 +1,4 @@
-// An earlier version of the page saved in `:local`.
+// The game used to be saved in `:local`, and saves.stet moves what it finds there to `:unsent`.
 import json
 import test_tabs { BrowserTab, css, open_blank_tab }
 import ./drawing/camera { Pose }
@@ -19,7 +19,7 @@ fn herd_with(name: Name) -> Text {
   json.encode(animals)
 }
 
-fn tab_with_earlier_game() -> BrowserTab {
+fn tab_with_local_save() -> BrowserTab {
   var album = Album()
   album.add(Portrait(Herd().pigs.values()[0], Pose {}, :meadow))
   tab = open_blank_tab()
@@ -29,17 +29,17 @@ fn tab_with_earlier_game() -> BrowserTab {
   tab
 }
 
-fn shows_earlier_game(tab: BrowserTab) -> Bool {
+fn shows_that_game(tab: BrowserTab) -> Bool {
   tab.click("Studio")
   tab.texts(css("#signatures, .roster li:first-child span, #album-size"))
     == ["Guest book: 1 of 14", "Veteran", "1 of 48 portraits"]
 }
 
-test "an earlier version's game is moved, and goes on" {
+test "a game that was saved in :local is moved, and goes on" {
   set_time_limit(120s)
-  tab = tab_with_earlier_game()
+  tab = tab_with_local_save()
   tab.visit("/")
-  expect shows_earlier_game(tab)
+  expect shows_that_game(tab)
   expect tab.stored_keys(:unsent) == keys and tab.stored_keys(:local).is_empty()
   let_visits_pass(tab, 1)
   expect saved_pig(tab, "Veteran").age == 4
@@ -47,21 +47,21 @@ test "an earlier version's game is moved, and goes on" {
 
 test "with no room to move it, it goes on where it is, and is moved later" {
   set_time_limit(120s)
-  tab = tab_with_earlier_game()
+  tab = tab_with_local_save()
   tab.set_storage_full(true)
   tab.visit("/")
-  expect shows_earlier_game(tab) and tab.stored_keys(:local) == keys
+  expect shows_that_game(tab) and tab.stored_keys(:local) == keys
   tab.set_storage_full(false)
   let_visits_pass(tab, 1)
   tab.reload()
   expect saved_pig(tab, "Veteran").age == 4 and tab.stored_keys(:local).is_empty()
 }
 
-test "what an earlier version saves afterward doesn't replace the game, and isn't erased" {
+test "what's saved in :local afterward doesn't replace the game, and isn't erased" {
   set_time_limit(120s)
-  tab = tab_with_earlier_game()
+  tab = tab_with_local_save()
   tab.visit("/")
   tab.store(:local, "herd", herd_with("Straggler"))
   tab.reload()
-  expect shows_earlier_game(tab) and tab.stored(:local, "herd") == herd_with("Straggler")
+  expect shows_that_game(tab) and tab.stored(:local, "herd") == herd_with("Straggler")
 }
