@@ -15,6 +15,11 @@ pub type Heading = Int where 0 <= it < 360
 // The belly, which is further round than this, has no hair that can be groomed.
 pub const widest_around = 128.0
 
+// The degrees to each side that count as the spine.
+const spine_edge = 15.0
+
+pub type Region = left | spine | right
+
 const neighbor_count = 6
 
 // Slices through the body from nose to rump, about 25 mm of skin apart. Each has its center at x
@@ -71,6 +76,12 @@ pub fn Skin.fullness(self) -> F64 {
   hairline = 0.15 + 0.09 * ramp(@around.abs(), 15.0, 50.0)
   0.1 + 0.9 * ramp(@along, hairline, hairline + 0.16)
 }
+
+pub fn region_at(around: F64) -> Region {
+  if around.abs() < spine_edge { :spine } else if around < 0.0 { :left } else { :right }
+}
+
+expect [-15.0, -14.9, 14.9, 15.0].map(region_at) == [:left, :spine, :spine, :right]
 
 pub fn radius_at(along: F64) -> F64 { slice_at(along).z }
 

@@ -1,5 +1,5 @@
 // The hairstyles that have names, and how each is recognized in a coat.
-import ./body { Heading, Spot, roots }
+import ./body { Heading, Region, Spot, roots }
 import ./coat { Coat }
 import ./flow
 import ./genes { Genes }
@@ -28,23 +28,34 @@ data Stretch { left: List<Spot>, right: List<Spot> }
 // How the two sides of a stretch lean.
 type Lie = together | apart | leftward | rightward | plain
 
-// The degrees to each side that count as the spine.
-const spine_edge = 15.0
+// The back runs from the shoulders to the hips. These are shares of the body's length.
+const back_start = 0.38
+const back_length = 0.44
 
-const stretches = List.filled_by(8, index => stretch_from(0.38 + 0.055 * F64(index)))
+const stretch_count = 8
+const stretch_length = back_length / F64(stretch_count)
+
+const stretches =
+  List.filled_by(stretch_count, index => stretch_from(back_start + stretch_length * F64(index)))
+
 const stretches_in_ridge = 5
 
 const trunk = body.spots_where(root => root.along > 0.4)
-const back = body.spots_where(root => 0.38 < root.along < 0.82 and root.around.abs() < 35.0)
-const spine = back.filter(spot => roots[spot].around.abs() < spine_edge)
-const places_on_spine = List.filled_by(111, index => 0.38 + 0.004 * F64(index))
+
+const back = body.spots_where(root => {
+  back_start < root.along < back_start + back_length and root.around.abs() < 35.0
+})
+
+const spine = back.filter(spot => body.region_at(roots[spot].around) == :spine)
+const places_on_spine = List.filled_by(111, index => back_start + back_length / 110.0 * F64(index))
 const flanks = trunk.filter(spot => 55.0 < roots[spot].around.abs() < 110.0)
 const shoulders = body.spots_where(root => 0.33 < root.along < 0.47)
 const hindquarters = body.spots_where(root => root.along > 0.65)
 
 fn stretch_from(along: F64) -> Stretch {
-  near =
-    body.spots_where(root => along <= root.along < along + 0.055 and 8.0 < root.around.abs() < 38.0)
+  near = body.spots_where(
+    root => along <= root.along < along + stretch_length and 8.0 < root.around.abs() < 38.0
+  )
   Stretch {
     left: near.filter(spot => roots[spot].around < 0.0),
     right: near.filter(spot => roots[spot].around > 0.0),
@@ -99,7 +110,7 @@ fn Survey.shows(self, style: Style) -> Bool {
     :permanent_mohawk => @shows(:mohawk) and @has_born_ridge
     :mohawk => is_ridge(@lies) and @length(spine) >= 25
     :maypole => @coat.braids().size >= 5
-    :pigtails => @coat.braids().values() is [one, other] and side_of(one) * side_of(other) < 0
+    :pigtails => @coat.braids().values().map(region_of) is ([:left, :right] | [:right, :left])
     :parting => {
       @count(:apart) >= 6
         and @length(back) >= 25
@@ -123,10 +134,9 @@ fn Survey.length(self, spots: [Spot]) -> Int {
   spots.sum(spot => Int(@coat.locks[spot].length)) / spots.size
 }
 
-// 1 for a braid on the animal's right, -1 for one on its left, and 0 for one on its spine.
-fn side_of(spots: [Spot]) -> Int {
-  middle = spots.sum(spot => roots[spot].around) / F64(spots.size)
-  if middle >= spine_edge { 1 } else if middle <= -spine_edge { -1 } else { 0 }
+// Where the middle of a braid's roots is.
+fn region_of(spots: [Spot]) -> Region {
+  body.region_at(spots.sum(spot => roots[spot].around) / F64(spots.size))
 }
 
 fn lies_of(headings: [Heading]) -> List<Lie> {

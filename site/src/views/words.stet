@@ -1,4 +1,5 @@
 // How the page speaks of animals and tools.
+import ../rules/body
 import ../rules/genes { Whorl }
 import ../rules/haircut { Outcome }
 import ../rules/herd { Herd }
@@ -73,8 +74,7 @@ pub fn couple(parents: Parents, herd: Herd) -> Text {
 
 // Its number is the one beside it on a map.
 pub fn whorl(index: Int, it: Whorl) -> Text {
-  place = if it.around.abs() < 15 { "spine" } else if it.around < 0 { "left" } else { "right" }
-  "Whorl {index + 1}: {it.spin.label}, on the {place}"
+  "Whorl {index + 1}: {it.spin.label}, on the {body.region_at(F64(it.around)).name}"
 }
 
 // What it remembers about a tool, if anything.
